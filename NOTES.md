@@ -1,0 +1,14 @@
+# Notes
+
+## Open questions
+- **Does a server that only the child lists need glue?** Decided: no. Glue belongs to the parent's name-server records, so that server is reported once, as not listed by the parent. Its glue is asked for when the parent lists it.
+- **What do the 255 bytes of a name count?** Decided: its size in a DNS message (RFC 1035), which adds a byte for each label and one for the root. So the longest plain name has 253 characters.
+- **What are the limits on time-to-live?** SPEC.md gives none. Decided: 0 to 2,147,483,647 seconds (RFC 2181). A registry declares tighter ones on its own record type.
+
+## Rules that must always hold
+1. A name is inside a zone exactly when it is the zone or lies below it, label by label and ignoring ASCII case. So ns.example.com is never inside ample.com.
+2. I'm told that glue is missing exactly when one of the parent's name servers is inside the zone and has none.
+3. Glue for a name outside the zone is always reported as extra, and I'm never asked for it.
+4. A delegation never passes if the parent and the child disagree about the zone, its name servers or their glue addresses.
+5. Each broken field rule is reported exactly once, and a rule that holds is never reported.
+6. Each problem names the place where I can find it.
