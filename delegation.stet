@@ -8,3 +8,4 @@ import ./src/names
 
 pub type Label = names.Label
 pub type Name = names.Name
+pub type BadEscape = names.BadEscape

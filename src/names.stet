@@ -26,3 +26,88 @@ pub fn Name.is_inside(self, zone: Name) -> Bool {
   extra = @labels.size - zone.labels.size
   extra >= 0 and @labels[extra..] == zone.labels
 }
+
+// The name's size in a DNS message, which has a length byte for each label and one for the root.
+pub fn Name.wire_size(self) -> Int { @labels.sum(label => label.size + 1) + 1 }
+
+// A backslash is at the end of the text, or before digits that aren't three that make 000 to 255.
+pub data BadEscape { offset: Int }
+
+pub BadEscape is Shown {
+  fn text(self) -> Text { "the name has a bad escape at byte {@offset}" }
+}
+
+// Reads a name as a zone file spells it (RFC 1035, section 5.1), where `\.` is a dot inside a label
+// and `\065` is the byte 65. The final dot is optional, and "." is the root.
+pub fn Name.new(text: Str) -> Name fails BadEscape {
+  if text == "." { return Name.from_labels([]) }
+
+  var labels = List<Label>(), label = Label(), offset = 0
+  while offset < text.size {
+    decreases text.size - offset
+
+    match text.bytes[offset] {
+      '.' => {
+        labels.push(replace(edit label, []))
+        offset += 1
+      }
+      '\\' => {
+        (byte, size) = unescape(text.bytes[offset + 1..]) else fail BadEscape { offset }
+        label.push(byte)
+        offset += 1 + size
+      }
+      byte => {
+        label.push(byte)
+        offset += 1
+      }
+    }
+  }
+
+  // An empty text becomes one empty label, so that a blank field isn't taken for the root.
+  if not label.is_empty() or labels.is_empty() { labels.push(label) }
+  Name.from_labels(labels)
+}
+
+// Given what follows a backslash, returns the byte that it stands for and how much of it was used.
+fn unescape(rest: [u8]) -> (u8, Int)? {
+  claim if result is some((_, size)) { 1 <= size <= rest.size }
+
+  first = try rest.first()
+  if not first.is_digit() { return (first, 1) }
+  digits = try rest.slice(0, 3)
+  (try u8.of(try digits.parse_digits(10)), 3)
+}
+
+pub Name is Shown {
+  fn text(self) -> Text {
+    dotted = @labels.map(escape).join(".")
+
+    // These are the names that would read back as others without their final dot.
+    is_root = @labels.is_empty()
+    ends_in_empty_label = @labels.size > 1 and @labels[@labels.size - 1].is_empty()
+    if is_root or ends_in_empty_label { "{dotted}." } else { dotted }
+  }
+}
+
+// This lets a record that holds names be read from JSON or another format.
+pub Name is FromText {
+  misfit = "must be a domain name"
+
+  fn read(text: Str) -> Name? {
+    Name.new(text) catch _ { return none }
+  }
+}
+
+// Control bytes are escaped too, so that a hostile name can't forge a line of a report.
+fn escape(label: Label) -> Text {
+  var text = ""
+  for byte in label {
+    match byte {
+      '.' | '\\' => text.add("\\{Char(byte)}")
+      '!'..='~' => text.push(byte)
+      else => text.add("\\{Int(byte).zero_pad(3)}")
+    }
+  }
+
+  text
+}
