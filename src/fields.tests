@@ -1,0 +1,85 @@
+fn report(record: any Checked) -> List<Text> {
+  broken_rules(record, "it").map(it => "{it.place} {it.rule.complaint(it.found)}")
+}
+
+data Host { name: Name, ttl: Int = 300 }
+
+Host is Checked { ttl as [Rule.number(min: 300, max: 86_400)] }
+
+data Entry { owner: Text = "ann", hosts: List<Host> = [], ports: List<List<Int>> = [] }
+
+Entry is Checked {
+  owner as [Rule.bytes(max: 4), Rule.characters(min: 2, max: 3)]
+  hosts as [Rule.items(max: 2)]
+  ports as [Rule.items(max: 2), Rule.number(min: 1)]
+}
+
+expect report(Entry { hosts: [Host { name: Name("a.com") }] }) == []
+
+test "every broken rule is reported once, at its place" {
+  good = Host { name: Name("a.com") }
+  hosts: List<Host> = [good, Host { name: Name("a..com"), ttl: 299 }, Host { ..good, ttl: 86_401 }]
+  expect report(Entry { owner: "bobby", hosts }) == [
+    "it.owner has 5 bytes, but must have at most 4",
+    "it.owner has 5 characters, but must have 2 to 3",
+    "it.hosts has 3 items, but must have at most 2",
+    "it.hosts[1].name.labels[1] has 0 bytes, but must have 1 to 63",
+    "it.hosts[1].ttl is 299, but must be 300 to 86400",
+    "it.hosts[2].ttl is 86401, but must be 300 to 86400",
+  ]
+}
+
+expect report(Entry { owner: "ééé" }) == ["it.owner has 6 bytes, but must have at most 4"]
+
+test "a rule about items is for the outer list, and other rules are for what's inside" {
+  expect report(Entry { ports: [[1, 2, 3], [0]] })
+    == ["it.ports[1][0] is 0, but must be at least 1"]
+}
+
+fn name_with_labels_of(sizes: [Int]) -> Name {
+  Name.from_labels(sizes.map(size => List.filled(size, u8('a'))))
+}
+
+test "a label may have 63 bytes" {
+  expect report(name_with_labels_of([63, 3])) == []
+  expect report(name_with_labels_of([64, 3]))
+    == ["it.labels[0] has 64 bytes, but must have 1 to 63"]
+}
+
+expect report(Name(`\000`.repeat(63))) == []
+expect report(Name("é".repeat(32))) == ["it.labels[0] has 64 bytes, but must have 1 to 63"]
+
+test "a name may have 255 bytes in a message, which is 253 characters" {
+  longest = name_with_labels_of([63, 63, 63, 61])
+  expect "{longest}".size == 253 and report(longest) == []
+  expect report(name_with_labels_of([63, 63, 63, 62]))
+    == ["it has 256 bytes, but must have at most 255"]
+}
+
+data Alias { name: Name }
+
+Alias is Checked { name as [Rule.bytes(max: 255), Rule.bytes(max: 100)] }
+
+test "a rule that both a field and its type declare is reported once" {
+  expect report(Alias { name: name_with_labels_of([300]) }) == [
+    "it.name has 302 bytes, but must have at most 255",
+    "it.name has 302 bytes, but must have at most 100",
+    "it.name.labels[0] has 300 bytes, but must have 1 to 63",
+  ]
+}
+
+test "the broken rules are those that a check by hand finds" (hosts: List<([u8; 5], Int)>) {
+  var entry = Entry {}, expected = List<Text>()
+  if hosts.size > 2 { expected.push("it.hosts") }
+  for index, (sizes, ttl) in hosts {
+    entry.hosts.push(Host { name: name_with_labels_of(sizes.map(size => Int(size))), ttl })
+    if sizes.sum(size => Int(size)) + 6 > 255 { expected.push("it.hosts[{index}].name") }
+    for label, size in sizes {
+      if size == 0 or size > 63 { expected.push("it.hosts[{index}].name.labels[{label}]") }
+    }
+
+    if ttl < 300 or ttl > 86_400 { expected.push("it.hosts[{index}].ttl") }
+  }
+
+  expect broken_rules(entry, "it").map(broken => "{broken.place}") == expected
+}
