@@ -1,6 +1,7 @@
 // Goes through any record, and checks the rules that are declared on its fields.
 import addr { Addr }
-import type_parts { Unit }
+import time
+import type_parts { Optional, Refused, Unit }
 import ./names { Name }
 import ./places { Place, Step }
 import ./rules { Rule, broken_by }
@@ -53,7 +54,90 @@ fn Walk.measure(edit self, rules: [Rule], unit: Unit, found: Int) {
 
 every record of Checked is Checked {
   fn inspect(self, _rules: [Rule], edit walk: Walk) {
-    for part in Self { walk.enter(:field(part.name), self[part], part.note else []) }
+    for part in Self {
+      walk.enter(step_to(part.name, part.index), self[part], field_rules<Self>[part.index])
+    }
+  }
+}
+
+// This is worked out as the program is built, which stops if a rule doesn't suit its field. Such a
+// rule would never be checked.
+const field_rules<R: record of Checked>: List<List<Rule>> = suitable_field_rules<R>()
+
+fn suitable_field_rules<R: record of Checked>() -> List<List<Rule>> fails Refused {
+  var by_field = List<List<Rule>>()
+  for part<F> in R {
+    rules = part.note else []
+    refuse_unsuitable(rules, F.units, part.name, part.place)
+    by_field.push(copy rules)
+  }
+
+  by_field
+}
+
+// A rule on a case is for the values that it holds.
+every variant of Checked is Checked {
+  fn inspect(self, _rules: [Rule], edit walk: Walk) {
+    match self {
+      for case(values) => {
+        walk.steps.push(:field(case.name))
+        for part in case {
+          walk.enter(step_to(part.name, part.index), values[part], case_rules<Self>[case.index])
+        }
+
+        _ = walk.steps.pop()
+      }
+    }
+  }
+}
+
+const case_rules<V: variant of Checked>: List<List<Rule>> = suitable_case_rules<V>()
+
+fn suitable_case_rules<V: variant of Checked>() -> List<List<Rule>> fails Refused {
+  var by_case = List<List<Rule>>()
+  for case in V {
+    var units = List<Unit>()
+    for _<F> in case { units.extend(F.units) }
+    rules = case.note else []
+    refuse_unsuitable(rules, units, case.name, case.place)
+    by_case.push(copy rules)
+  }
+
+  by_case
+}
+
+fn refuse_unsuitable(rules: [Rule], units: [Unit], name: Str, at: type_parts.Place) fails Refused {
+  if rules.first_where(rule => not units.has(rule.unit)) is some(rule) {
+    fail Refused { message: "Rule.{rule.unit} can't be checked on the type of `{name}`.", at }
+  }
+}
+
+// A tuple's parts have no names, and nor do most cases' values.
+fn step_to(name: Str, index: Int) -> Step {
+  :field(if name == "" { "{index}" } else { name })
+}
+
+// A refined or distinct type is checked as the type beneath it. Its own `where` always holds.
+every wrapper of Checked is Checked {
+  units = units_beneath<Self>()
+
+  fn inspect(self, rules: [Rule], edit walk: Walk) {
+    for part in Self { Checked.inspect(self[part], rules, edit walk) }
+  }
+}
+
+fn units_beneath<W: wrapper of Checked>() -> List<Unit> {
+  var units = List<Unit>()
+  for _<F> in W { units.extend(F.units) }
+  units
+}
+
+// A value that's absent breaks no rule.
+Optional<T: Checked> is Checked {
+  units = T.units
+
+  fn inspect(self, rules: [Rule], edit walk: Walk) {
+    if self is some(value) { Checked.inspect(value, rules, edit walk) }
   }
 }
 
@@ -96,6 +180,43 @@ Int is Checked {
   fn inspect(self, rules: [Rule], edit walk: Walk) { walk.measure(rules, :number, self) }
 }
 
+i32 is Checked {
+  units = [:number]
+
+  fn inspect(self, rules: [Rule], edit walk: Walk) { walk.measure(rules, :number, self) }
+}
+
+u32 is Checked {
+  units = [:number]
+
+  fn inspect(self, rules: [Rule], edit walk: Walk) { walk.measure(rules, :number, self) }
+}
+
+u16 is Checked {
+  units = [:number]
+
+  fn inspect(self, rules: [Rule], edit walk: Walk) { walk.measure(rules, :number, self) }
+}
+
+u8 is Checked {
+  units = [:number]
+
+  fn inspect(self, rules: [Rule], edit walk: Walk) { walk.measure(rules, :number, self) }
+}
+
+// No rule applies to these, but a record may hold them.
 Addr is Checked {
+  fn inspect(self, _rules: [Rule], edit _walk: Walk) {}
+}
+
+Bool is Checked {
+  fn inspect(self, _rules: [Rule], edit _walk: Walk) {}
+}
+
+Moment is Checked {
+  fn inspect(self, _rules: [Rule], edit _walk: Walk) {}
+}
+
+time.Date is Checked {
   fn inspect(self, _rules: [Rule], edit _walk: Walk) {}
 }

@@ -83,3 +83,55 @@ test "the broken rules are those that a check by hand finds" (hosts: List<([u8; 
 
   expect broken_rules(entry, "it").map(broken => "{broken.place}") == expected
 }
+
+type KeyTag = u16 where it > 0
+type Seconds = distinct Int
+type Refresh = inherited | fixed(u32) | between(low: i32, high: i32)
+
+Refresh is Checked {
+  fixed as [Rule.number(max: 60)]
+  between as [Rule.number(min: 0)]
+}
+
+data Mixed {
+  key_tag: KeyTag = 1,
+  expiry: Seconds = 1,
+  algorithm: u8? = none,
+  refresh: Refresh = :inherited,
+  contact: (Bool, Name)? = none,
+  cache: Map<Int, Int> = Map(),
+}
+
+Mixed is Checked {
+  key_tag as [Rule.number(max: 9)]
+  expiry as [Rule.number(max: 9)]
+  algorithm as [Rule.number(min: 8)]
+  skip cache
+}
+
+expect report(Mixed {}) == []
+
+test "rules reach through refined, distinct and optional types" {
+  expect report(Mixed { key_tag: 10, expiry: 11, algorithm: 5 }) == [
+    "it.key_tag is 10, but must be at most 9",
+    "it.expiry is 11, but must be at most 9",
+    "it.algorithm is 5, but must be at least 8",
+  ]
+}
+
+test "places go into variants and tuples" {
+  expect report(Mixed { refresh: :fixed(61), contact: (true, Name("")) }) == [
+    "it.refresh.fixed.0 is 61, but must be at most 60",
+    "it.contact.1.labels[0] has 0 bytes, but must have 1 to 63",
+  ]
+
+  expect report(Mixed { refresh: :between(low: 0, high: -1) })
+    == ["it.refresh.between.high is -1, but must be at least 0"]
+}
+
+data Tree { name: Name, below: List<Tree> = [] }
+
+test "a record may hold its own type" {
+  tree = Tree { name: Name("a"), below: [Tree { name: Name("") }] }
+  expect report(tree) == ["it.below[0].name.labels[0] has 0 bytes, but must have 1 to 63"]
+}
