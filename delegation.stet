@@ -1,18 +1,59 @@
-// Checks a DNS delegation before it's published.
+// Checks a DNS delegation before it's published. Start with `check`.
 
 pub module
 
 must be proved
 
+import ./src/agreement { Layout }
 import ./src/fields
 import ./src/names
 import ./src/places
+import ./src/problems
+import ./src/records
 import ./src/rules
 
-pub type Label = names.Label
 pub type Name = names.Name
+pub type Label = names.Label
 pub type BadEscape = names.BadEscape
+
+pub type Parent = records.Parent
+pub type Child = records.Child
+pub type AddressRecord = records.AddressRecord
+
+pub trait Checked = fields.Checked
 pub type Rule = rules.Rule
+
+pub type Problem = problems.Problem
+pub type Fault = problems.Fault
 pub type Place = places.Place
 pub type Step = places.Step
-pub trait Checked = fields.Checked
+
+const in_parent = Layout {
+  zone: Place.of_fields("parent.zone"),
+  name_servers: Place.of_fields("parent.name_servers"),
+  addresses: Place.of_fields("parent.glue"),
+}
+
+const in_child = Layout {
+  zone: Place.of_fields("child.zone"),
+  name_servers: Place.of_fields("child.name_servers"),
+  addresses: Place.of_fields("child.addresses"),
+}
+
+// Returns every problem with a delegation, so an empty list means that it can be published. Broken
+// field rules come first, and don't stop the records from being compared.
+pub fn check(parent: Parent, child: Child) -> List<Problem> {
+  check_fields(parent, "parent")
+    + check_fields(child, "child")
+    + agreement.zone_problems(parent, child, in_child)
+    + agreement.name_server_problems(parent, child, in_parent, in_child)
+}
+
+// Returns a problem for each field rule that one record breaks. Each place begins with `root`.
+pub fn check_fields(record: any Checked, root: Str) -> List<Problem> {
+  claim every problem in result { problem.fault is :broken_rule(_, _) }
+
+  fields.broken_rules(record, root).map(broken => {
+    Problem { place: broken.place, fault: :broken_rule(broken.rule, broken.found) }
+  })
+}

@@ -1,0 +1,65 @@
+// The delegation's own logic: whether the parent and the child agree.
+import ./places { Place }
+import ./problems { Fault, Problem, reports }
+import ./records { Child, Parent }
+
+// Where one side's record keeps each thing that's compared.
+pub data Layout { zone: Place, name_servers: Place, addresses: Place }
+
+pub fn zone_problems(parent: Parent, child: Child, in_child: Layout) -> List<Problem> {
+  if parent.zone == child.zone { return [] }
+  [Problem { place: in_child.zone, fault: :different_zone(parent.zone, child.zone) }]
+}
+
+pub fn name_server_problems(
+  parent: Parent,
+  child: Child,
+  in_parent: Layout,
+  in_child: Layout,
+) -> List<Problem> {
+  claim every fault: Fault {
+    reports(result, fault) == is_name_server_fault(parent, child, fault)
+  }
+
+  parent_servers = Set.of(parent.name_servers)
+  child_servers = Set.of(child.name_servers)
+
+  var problems = List<Problem>()
+  if parent.name_servers.is_empty() {
+    problems.push(Problem { place: in_parent.name_servers, fault: :no_name_servers })
+  }
+
+  problems += problems_in(parent.name_servers, in_parent.name_servers, server => {
+    if child_servers.has(server) { none } else { :not_listed_by_child(server) }
+  })
+
+  problems += problems_in(child.name_servers, in_child.name_servers, server => {
+    if parent_servers.has(server) { none } else { :not_listed_by_parent(server) }
+  })
+
+  problems
+}
+
+pub spec fn is_name_server_fault(parent: Parent, child: Child, fault: Fault) -> Bool {
+  match fault {
+    :no_name_servers => parent.name_servers.size == 0
+    :not_listed_by_child(name) => parent.name_servers.has(name) and not child.name_servers.has(name)
+    :not_listed_by_parent(name) =>
+      child.name_servers.has(name) and not parent.name_servers.has(name)
+    else => false
+  }
+}
+
+// Returns a problem for each item that has a fault, at that item's place in the list.
+fn problems_in<T>(items: [T], list: Place, fault_of: fn(T) -> Fault?) -> List<Problem> {
+  claim every fault: Fault {
+    reports(result, fault) == any item in items { fault_of(item) == fault }
+  }
+
+  var problems = List<Problem>()
+  for index, item in items {
+    if fault_of(item) is some(fault) { problems.push(Problem { place: list.item(index), fault }) }
+  }
+
+  problems
+}
