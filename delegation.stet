@@ -47,6 +47,7 @@ pub fn check(parent: Parent, child: Child) -> List<Problem> {
     + check_fields(child, "child")
     + agreement.zone_problems(parent, child, in_child)
     + agreement.name_server_problems(parent, child, in_parent, in_child)
+    + agreement.glue_problems(parent, in_parent)
 }
 
 // Returns a problem for each field rule that one record breaks. Each place begins with `root`.

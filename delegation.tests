@@ -1,11 +1,32 @@
+import addr
+
 fn names_in(text: Str) -> List<Name> { text.words().map(word => Name(word)) }
 
-fn parent_of(servers: Str) -> Parent {
-  Parent { zone: Name("example.com"), ttl: 86_400, name_servers: names_in(servers) }
+// Reads words such as "ns.example.com=192.0.2.1".
+fn records_in(text: Str) -> List<AddressRecord> {
+  text.words().map(word => {
+    (name, rest) = word.cut('=')
+    address = addr.parse(rest else panic("no address")) else panic("a bad address")
+    AddressRecord { name: Name(name), ttl: 3600, address }
+  })
 }
 
-fn child_of(servers: Str) -> Child {
-  Child { zone: Name("example.com"), ttl: 3600, name_servers: names_in(servers) }
+fn parent_of(servers: Str, glue: Str = "") -> Parent {
+  Parent {
+    zone: Name("example.com"),
+    ttl: 86_400,
+    name_servers: names_in(servers),
+    glue: records_in(glue),
+  }
+}
+
+fn child_of(servers: Str, addresses: Str = "") -> Child {
+  Child {
+    zone: Name("example.com"),
+    ttl: 3600,
+    name_servers: names_in(servers),
+    addresses: records_in(addresses),
+  }
 }
 
 fn report(parent: Parent, child: Child) -> List<Text> {
@@ -48,4 +69,41 @@ test "a broken field rule doesn't hide a disagreement" {
     "child.name_servers[1].labels[1]: has 0 bytes, but must have 1 to 63",
     "child.name_servers[1]: the parent doesn't list b..net as a name server",
   ]
+}
+
+test "a name server in the zone needs glue" {
+  server = each("example.com", "ns.example.com", "a.b.example.com")
+  expect report(parent_of("a.host.net {server}"), child_of("a.host.net {server}"))
+    == ["parent.name_servers[1]: {server} is inside the zone, but has no glue"]
+}
+
+test "one address of either family is glue enough, however its name is spelled" {
+  glue = each("NS.Example.Com.=192.0.2.1", "ns.example.com=2001:db8::1")
+  expect report(parent_of("ns.EXAMPLE.com", glue), child_of("ns.example.com", glue)) == []
+}
+
+test "ns.example.com needs no glue in ample.com, and any that it has is extra" {
+  zone = Name("ample.com")
+  child = Child { ..child_of("ns.example.com"), zone }
+  expect report(Parent { ..parent_of("ns.example.com"), zone }, child) == []
+  expect report(Parent { ..parent_of("ns.example.com", "ns.example.com=192.0.2.1"), zone }, child)
+    == ["parent.glue[0]: the glue for ns.example.com is extra, since that's outside the zone"]
+}
+
+test "glue in the zone for a name that isn't a name server is unused" {
+  expect report(parent_of("a.host.net", "www.example.com=192.0.2.1"), child_of("a.host.net")) == [
+    "parent.glue[0]: the glue for www.example.com is unused, since the parent doesn't list that server",
+  ]
+}
+
+test "a name server that only the child lists isn't asked for glue" {
+  expect report(parent_of("a.host.net"), child_of("a.host.net ns.example.com"))
+    == ["child.name_servers[1]: the parent doesn't list ns.example.com as a name server"]
+}
+
+test "an address record's own rules are checked" {
+  var parent = parent_of("ns.example.com", "ns.example.com=192.0.2.1")
+  parent.glue[0].ttl = -5
+  expect report(parent, child_of("ns.example.com", "ns.example.com=192.0.2.1"))
+    == ["parent.glue[0].ttl: is -5, but must be 0 to 2147483647"]
 }

@@ -1,5 +1,6 @@
 // Laws about several calls. This file is only here for its proofs, and users can't import it.
-import ./src/names { Label, Name }
+import ./delegation { Child, Label, Name, Parent, check }
+import ./src/problems { reports }
 
 // However two names are spelled, they're equal exactly when they match label by label.
 pub proof fn names_ignore_ascii_case(a: [Label], b: [Label]) {
@@ -17,6 +18,20 @@ pub proof fn a_longer_label_is_outside(name: Name, zone: Name) {
   require 1 <= zone.labels.size <= name.labels.size
   require name.labels[name.labels.size - zone.labels.size].size > zone.labels[0].size
   claim not name.is_inside(zone)
+}
+
+// Glue is asked for exactly when one of the parent's name servers is inside the zone and has none.
+pub proof fn glue_is_required_exactly_inside(parent: Parent, child: Child, name: Name) {
+  claim reports(check(parent, child), :missing_glue(name))
+    == (parent.name_servers.has(name)
+      and name.is_inside(parent.zone)
+      and every record in parent.glue { record.name != name })
+}
+
+// Glue is called extra exactly when its name is outside the zone.
+pub proof fn glue_is_extra_exactly_outside(parent: Parent, child: Child, name: Name) {
+  claim reports(check(parent, child), :extra_glue(name))
+    == (not name.is_inside(parent.zone) and any record in parent.glue { record.name == name })
 }
 
 // The definitions below come from SPEC.md's words, and share nothing with the code.

@@ -1,4 +1,5 @@
 // The delegation's own logic: whether the parent and the child agree.
+import ./names { Name }
 import ./places { Place }
 import ./problems { Fault, Problem, reports }
 import ./records { Child, Parent }
@@ -48,6 +49,46 @@ pub spec fn is_name_server_fault(parent: Parent, child: Child, fault: Fault) -> 
       child.name_servers.has(name) and not parent.name_servers.has(name)
     else => false
   }
+}
+
+pub fn glue_problems(parent: Parent, in_parent: Layout) -> List<Problem> {
+  claim every fault: Fault { reports(result, fault) == is_glue_fault(parent, fault) }
+
+  servers = Set.of(parent.name_servers)
+  glued = Set.of(parent.glue.map(record => record.name))
+
+  missing = problems_in(parent.name_servers, in_parent.name_servers, server => {
+    if server.is_inside(parent.zone) and not glued.has(server) {
+      :missing_glue(server)
+    } else {
+      none
+    }
+  })
+
+  needless = problems_in(parent.glue, in_parent.addresses, record => {
+    if not record.name.is_inside(parent.zone) { return :extra_glue(record.name) }
+    if servers.has(record.name) { none } else { :unused_glue(record.name) }
+  })
+
+  missing + needless
+}
+
+pub spec fn is_glue_fault(parent: Parent, fault: Fault) -> Bool {
+  match fault {
+    :missing_glue(name) => needs_glue(parent, name) and not has_glue(parent, name)
+    :extra_glue(name) => has_glue(parent, name) and not name.is_inside(parent.zone)
+    :unused_glue(name) =>
+      has_glue(parent, name) and name.is_inside(parent.zone) and not parent.name_servers.has(name)
+    else => false
+  }
+}
+
+spec fn needs_glue(parent: Parent, name: Name) -> Bool {
+  parent.name_servers.has(name) and name.is_inside(parent.zone)
+}
+
+spec fn has_glue(parent: Parent, name: Name) -> Bool {
+  any record in parent.glue { record.name == name }
 }
 
 // Returns a problem for each item that has a fault, at that item's place in the list.

@@ -16,6 +16,12 @@ pub type Fault =
   | not_listed_by_child(Name)
   // Only the child lists this name server.
   | not_listed_by_parent(Name)
+  // This name server is inside the zone, and the parent has no address for it.
+  | missing_glue(Name)
+  // The parent has glue for this name, which is outside the zone.
+  | extra_glue(Name)
+  // The parent has glue for this name, which is inside the zone but isn't one of its name servers.
+  | unused_glue(Name)
 
 pub Problem is Shown {
   fn text(self) -> Text { "{@place}: {@fault}" }
@@ -29,6 +35,10 @@ pub Fault is Shown {
       :no_name_servers => "has no name server"
       :not_listed_by_child(name) => "the child doesn't list {name} as a name server"
       :not_listed_by_parent(name) => "the parent doesn't list {name} as a name server"
+      :missing_glue(name) => "{name} is inside the zone, but has no glue"
+      :extra_glue(name) => "the glue for {name} is extra, since that's outside the zone"
+      :unused_glue(name) =>
+        "the glue for {name} is unused, since the parent doesn't list that server"
     }
   }
 }
