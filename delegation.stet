@@ -45,9 +45,7 @@ const in_child = Layout {
 pub fn check(parent: Parent, child: Child) -> List<Problem> {
   check_fields(parent, "parent")
     + check_fields(child, "child")
-    + agreement.zone_problems(parent, child, in_child)
-    + agreement.name_server_problems(parent, child, in_parent, in_child)
-    + agreement.glue_problems(parent, in_parent)
+    + agreement.disagreements(parent, child, in_parent, in_child)
 }
 
 // Returns a problem for each field rule that one record breaks. Each place begins with `root`.

@@ -107,3 +107,30 @@ test "an address record's own rules are checked" {
   expect report(parent, child_of("ns.example.com", "ns.example.com=192.0.2.1"))
     == ["parent.glue[0].ttl: is -5, but must be 0 to 2147483647"]
 }
+
+test "glue has to have the same addresses as the child" {
+  parent = parent_of("ns.example.com", "ns.example.com=192.0.2.1 ns.example.com=192.0.2.2")
+  child = child_of("ns.example.com", "ns.example.com=2001:db8::1 ns.example.com=192.0.2.1")
+  expect report(parent, child) == [
+    "parent.glue[1]: the child doesn't give ns.example.com the address 192.0.2.2",
+    "child.addresses[0]: the glue for ns.example.com lacks the address 2001:db8::1",
+  ]
+}
+
+test "two name servers can't swap their addresses" {
+  servers = "a.example.com b.example.com"
+  parent = parent_of(servers, "a.example.com=192.0.2.1 b.example.com=192.0.2.2")
+  child = child_of(servers, "a.example.com=192.0.2.2 b.example.com=192.0.2.1")
+  expect check(parent, child).size == 4
+}
+
+test "missing glue is one problem, however many addresses the child has" {
+  child = child_of("ns.example.com", "ns.example.com=192.0.2.1 ns.example.com=192.0.2.2")
+  expect report(parent_of("ns.example.com"), child)
+    == ["parent.name_servers[0]: ns.example.com is inside the zone, but has no glue"]
+}
+
+test "the child's other addresses don't need glue" {
+  child = child_of("a.host.net", "www.example.com=192.0.2.1 a.host.net=192.0.2.2")
+  expect report(parent_of("a.host.net"), child) == []
+}

@@ -1,5 +1,6 @@
 // Laws about several calls. This file is only here for its proofs, and users can't import it.
-import ./delegation { Child, Label, Name, Parent, check }
+import ./delegation { Child, Fault, Label, Name, Parent, check }
+import ./src/agreement { gives, is_fault }
 import ./src/problems { reports }
 
 // However two names are spelled, they're equal exactly when they match label by label.
@@ -34,7 +35,72 @@ pub proof fn glue_is_extra_exactly_outside(parent: Parent, child: Child, name: N
     == (not name.is_inside(parent.zone) and any record in parent.glue { record.name == name })
 }
 
+// Apart from broken field rules, a delegation has no problem exactly when it's consistent. So a
+// lame one never passes, and a sound one is never held up.
+pub proof fn only_a_consistent_delegation_passes(parent: Parent, child: Child) {
+  claim (every problem in check(parent, child) { problem.fault is :broken_rule(_, _) })
+    == is_consistent(parent, child)
+
+  spec problems = check(parent, child)
+  prove every fault: Fault {
+    if is_fault(parent, child, fault) { reports(problems, fault) }
+  }
+
+  if every problem in problems { problem.fault is :broken_rule(_, _) } {
+    faultless_is_consistent(parent, child)
+  }
+}
+
+proof fn faultless_is_consistent(parent: Parent, child: Child) {
+  require every fault: Fault { not is_fault(parent, child, fault) }
+  claim is_consistent(parent, child)
+
+  // Each way to be inconsistent has a fault.
+  prove not is_fault(parent, child, :different_zone(parent.zone, child.zone))
+  prove not is_fault(parent, child, :no_name_servers)
+  prove every server in parent.name_servers {
+    not is_fault(parent, child, :not_listed_by_child(server))
+      and not is_fault(parent, child, :missing_glue(server))
+  }
+
+  prove every server in child.name_servers {
+    not is_fault(parent, child, :not_listed_by_parent(server))
+  }
+
+  prove every glue in parent.glue {
+    not is_fault(parent, child, :extra_glue(glue.name))
+      and not is_fault(parent, child, :unused_glue(glue.name))
+      and not is_fault(parent, child, :glue_not_in_child(glue.name, glue.address))
+  }
+
+  prove every record in child.addresses {
+    not is_fault(parent, child, :address_not_in_glue(record.name, record.address))
+  }
+}
+
 // The definitions below come from SPEC.md's words, and share nothing with the code.
+
+spec fn is_consistent(parent: Parent, child: Child) -> Bool {
+  parent.zone == child.zone
+    and parent.name_servers.size > 0
+    and (every server in parent.name_servers { child.name_servers.has(server) })
+    and (every server in child.name_servers { parent.name_servers.has(server) })
+    and (every glue in parent.glue {
+      parent.name_servers.has(glue.name)
+        and glue.name.is_inside(parent.zone)
+        and gives(child.addresses, glue.name, glue.address)
+    })
+    and every server in parent.name_servers {
+      if server.is_inside(parent.zone) { is_reachable(parent, child, server) }
+    }
+}
+
+// The server has glue, with every address that the child gives it.
+spec fn is_reachable(parent: Parent, child: Child, server: Name) -> Bool {
+  (any glue in parent.glue { glue.name == server }) and every record in child.addresses {
+    if record.name == server { gives(parent.glue, server, record.address) }
+  }
+}
 
 spec fn ends_with(name: [Label], zone: [Label]) -> Bool {
   name.size >= zone.size

@@ -1,18 +1,41 @@
 // The delegation's own logic: whether the parent and the child agree.
+import addr { Addr }
 import ./names { Name }
 import ./places { Place }
 import ./problems { Fault, Problem, reports }
-import ./records { Child, Parent }
+import ./records { AddressRecord, Child, Parent }
 
 // Where one side's record keeps each thing that's compared.
 pub data Layout { zone: Place, name_servers: Place, addresses: Place }
 
-pub fn zone_problems(parent: Parent, child: Child, in_child: Layout) -> List<Problem> {
+// Returns all that's wrong with a delegation, apart from its field rules.
+pub fn disagreements(
+  parent: Parent,
+  child: Child,
+  in_parent: Layout,
+  in_child: Layout,
+) -> List<Problem> {
+  claim every fault: Fault { reports(result, fault) == is_fault(parent, child, fault) }
+
+  zone_problems(parent, child, in_child)
+    + name_server_problems(parent, child, in_parent, in_child)
+    + glue_problems(parent, in_parent)
+    + address_problems(parent, child, in_parent, in_child)
+}
+
+pub spec fn is_fault(parent: Parent, child: Child, fault: Fault) -> Bool {
+  (fault == :different_zone(parent.zone, child.zone) and parent.zone != child.zone)
+    or is_name_server_fault(parent, child, fault)
+    or is_glue_fault(parent, fault)
+    or is_address_fault(parent, child, fault)
+}
+
+fn zone_problems(parent: Parent, child: Child, in_child: Layout) -> List<Problem> {
   if parent.zone == child.zone { return [] }
   [Problem { place: in_child.zone, fault: :different_zone(parent.zone, child.zone) }]
 }
 
-pub fn name_server_problems(
+fn name_server_problems(
   parent: Parent,
   child: Child,
   in_parent: Layout,
@@ -41,7 +64,7 @@ pub fn name_server_problems(
   problems
 }
 
-pub spec fn is_name_server_fault(parent: Parent, child: Child, fault: Fault) -> Bool {
+spec fn is_name_server_fault(parent: Parent, child: Child, fault: Fault) -> Bool {
   match fault {
     :no_name_servers => parent.name_servers.size == 0
     :not_listed_by_child(name) => parent.name_servers.has(name) and not child.name_servers.has(name)
@@ -51,7 +74,7 @@ pub spec fn is_name_server_fault(parent: Parent, child: Child, fault: Fault) -> 
   }
 }
 
-pub fn glue_problems(parent: Parent, in_parent: Layout) -> List<Problem> {
+fn glue_problems(parent: Parent, in_parent: Layout) -> List<Problem> {
   claim every fault: Fault { reports(result, fault) == is_glue_fault(parent, fault) }
 
   servers = Set.of(parent.name_servers)
@@ -73,7 +96,7 @@ pub fn glue_problems(parent: Parent, in_parent: Layout) -> List<Problem> {
   missing + needless
 }
 
-pub spec fn is_glue_fault(parent: Parent, fault: Fault) -> Bool {
+spec fn is_glue_fault(parent: Parent, fault: Fault) -> Bool {
   match fault {
     :missing_glue(name) => needs_glue(parent, name) and not has_glue(parent, name)
     :extra_glue(name) => has_glue(parent, name) and not name.is_inside(parent.zone)
@@ -89,6 +112,69 @@ spec fn needs_glue(parent: Parent, name: Name) -> Bool {
 
 spec fn has_glue(parent: Parent, name: Name) -> Bool {
   any record in parent.glue { record.name == name }
+}
+
+// Compares the addresses of the name servers that need glue and have some. Glue that's missing,
+// extra or unused has been reported as that already.
+fn address_problems(
+  parent: Parent,
+  child: Child,
+  in_parent: Layout,
+  in_child: Layout,
+) -> List<Problem> {
+  claim every fault: Fault {
+    reports(result, fault) == is_address_fault(parent, child, fault)
+  }
+
+  glued = Set.of(parent.glue.map(record => record.name))
+  compared = Set.of(
+    parent.name_servers.filter(server => server.is_inside(parent.zone) and glued.has(server))
+  )
+  parent_addresses = address_set(parent.glue)
+  child_addresses = address_set(child.addresses)
+
+  only_in_parent = problems_in(parent.glue, in_parent.addresses, record => {
+    if not compared.has(record.name) or child_addresses.has((record.name, record.address)) {
+      return none
+    }
+
+    :glue_not_in_child(record.name, record.address)
+  })
+
+  only_in_child = problems_in(child.addresses, in_child.addresses, record => {
+    if not compared.has(record.name) or parent_addresses.has((record.name, record.address)) {
+      return none
+    }
+
+    :address_not_in_glue(record.name, record.address)
+  })
+
+  only_in_parent + only_in_child
+}
+
+fn address_set(records: [AddressRecord]) -> Set<(Name, Addr)> {
+  claim every name: Name {
+    every address: Addr { result.has((name, address)) == gives(records, name, address) }
+  }
+
+  Set.of(records.map(record => (record.name, record.address)))
+}
+
+spec fn is_address_fault(parent: Parent, child: Child, fault: Fault) -> Bool {
+  match fault {
+    :glue_not_in_child(name, address) => needs_glue(parent, name)
+      and gives(parent.glue, name, address)
+      and not gives(child.addresses, name, address)
+    :address_not_in_glue(name, address) => needs_glue(parent, name)
+      and has_glue(parent, name)
+      and gives(child.addresses, name, address)
+      and not gives(parent.glue, name, address)
+    else => false
+  }
+}
+
+pub spec fn gives(records: [AddressRecord], name: Name, address: Addr) -> Bool {
+  any record in records { record.name == name and record.address == address }
 }
 
 // Returns a problem for each item that has a fault, at that item's place in the list.

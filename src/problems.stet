@@ -1,4 +1,5 @@
 // What a check reports.
+import addr { Addr }
 import ./names { Name }
 import ./places { Place }
 import ./rules { Rule }
@@ -22,6 +23,10 @@ pub type Fault =
   | extra_glue(Name)
   // The parent has glue for this name, which is inside the zone but isn't one of its name servers.
   | unused_glue(Name)
+  // The parent's glue gives a name server this address, and the child doesn't.
+  | glue_not_in_child(Name, Addr)
+  // The child gives a name server this address, and the parent's glue for it has only others.
+  | address_not_in_glue(Name, Addr)
 
 pub Problem is Shown {
   fn text(self) -> Text { "{@place}: {@fault}" }
@@ -39,6 +44,8 @@ pub Fault is Shown {
       :extra_glue(name) => "the glue for {name} is extra, since that's outside the zone"
       :unused_glue(name) =>
         "the glue for {name} is unused, since the parent doesn't list that server"
+      :glue_not_in_child(name, address) => "the child doesn't give {name} the address {address}"
+      :address_not_in_glue(name, address) => "the glue for {name} lacks the address {address}"
     }
   }
 }
