@@ -4,12 +4,12 @@ pub module
 
 must be proved
 
-import ./src/agreement { Layout }
+import ./src/agreement
 import ./src/fields
 import ./src/names
 import ./src/places
 import ./src/problems
-import ./src/records
+import ./src/records { child_layout, parent_layout }
 import ./src/rules
 
 pub type Name = names.Name
@@ -21,6 +21,8 @@ pub type Child = records.Child
 pub type AddressRecord = records.AddressRecord
 
 pub trait Checked = fields.Checked
+pub trait ParentRecord = records.ParentRecord
+pub trait ChildRecord = records.ChildRecord
 pub type Rule = rules.Rule
 
 pub type Problem = problems.Problem
@@ -28,24 +30,17 @@ pub type Fault = problems.Fault
 pub type Place = places.Place
 pub type Step = places.Step
 
-const in_parent = Layout {
-  zone: Place.of_fields("parent.zone"),
-  name_servers: Place.of_fields("parent.name_servers"),
-  addresses: Place.of_fields("parent.glue"),
-}
-
-const in_child = Layout {
-  zone: Place.of_fields("child.zone"),
-  name_servers: Place.of_fields("child.name_servers"),
-  addresses: Place.of_fields("child.addresses"),
-}
-
 // Returns every problem with a delegation, so an empty list means that it can be published. Broken
 // field rules come first, and don't stop the records from being compared.
-pub fn check(parent: Parent, child: Child) -> List<Problem> {
+pub fn check<P: ParentRecord, C: ChildRecord>(parent: P, child: C) -> List<Problem> {
   check_fields(parent, "parent")
     + check_fields(child, "child")
-    + agreement.disagreements(parent, child, in_parent, in_child)
+    + agreement.disagreements(
+      parent.as_parent(),
+      child.as_child(),
+      parent_layout<P>,
+      child_layout<C>,
+    )
 }
 
 // Returns a problem for each field rule that one record breaks. Each place begins with `root`.

@@ -134,3 +134,59 @@ test "the child's other addresses don't need glue" {
   child = child_of("a.host.net", "www.example.com=192.0.2.1 a.host.net=192.0.2.2")
   expect report(parent_of("a.host.net"), child) == []
 }
+
+// A registry's own record, with other names for its fields and tighter rules.
+data Registration { registrar: Text, domain: Name, dns: Hosting }
+data Hosting { ttl: u32, hosts: List<Name>, glue: List<AddressRecord> }
+
+Registration is Checked { registrar as [Rule.characters(min: 3, max: 16)] }
+
+Hosting is Checked {
+  ttl as [Rule.number(min: 300, max: 172_800)]
+  hosts as [Rule.items(min: 2, max: 13)]
+}
+
+Registration is ParentRecord {
+  zone_field = "domain"
+  name_servers_field = "dns.hosts"
+  glue_field = "dns.glue"
+
+  fn as_parent(self) -> Parent {
+    Parent { zone: @domain, ttl: @dns.ttl, name_servers: @dns.hosts, glue: @dns.glue }
+  }
+}
+
+test "a registry's own parent record has its own rules and places" {
+  glue = records_in("a.host.net=192.0.2.1")
+  dns = Hosting { ttl: 0xffff_ffff, hosts: names_in("ns.example.com"), glue }
+  registration = Registration { registrar: "x", domain: Name("example.com"), dns }
+  expect check(registration, child_of("ns.example.com")).map(problem => "{problem}") == [
+    "parent.registrar: has 1 character, but must have 3 to 16",
+    "parent.dns.ttl: is 4294967295, but must be 300 to 172800",
+    "parent.dns.hosts: has 1 item, but must have 2 to 13",
+    "parent.dns.hosts[0]: ns.example.com is inside the zone, but has no glue",
+    "parent.dns.glue[0]: the glue for a.host.net is extra, since that's outside the zone",
+  ]
+}
+
+data Probe { apex: Name, serial: Int, ns: List<Name>, hosts: List<AddressRecord> }
+
+Probe is Checked { serial as [Rule.number(min: 1)] }
+
+Probe is ChildRecord {
+  zone_field = "apex"
+  name_servers_field = "ns"
+  addresses_field = "hosts"
+
+  fn as_child(self) -> Child {
+    Child { zone: @apex, ttl: 0, name_servers: @ns, addresses: @hosts }
+  }
+}
+
+test "so does its own child record" {
+  parent = parent_of("ns.example.com", "ns.example.com=192.0.2.1")
+  hosts = records_in("ns.example.com=192.0.2.1 ns.example.com=192.0.2.2")
+  probe = Probe { apex: Name("com"), serial: 0, ns: names_in("ns.example.com a.host.net"), hosts }
+  expect check(parent, probe).map(problem => "{problem.place}")
+    == ["child.serial", "child.apex", "child.ns[1]", "child.hosts[1]"]
+}

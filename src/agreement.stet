@@ -3,10 +3,7 @@ import addr { Addr }
 import ./names { Name }
 import ./places { Place }
 import ./problems { Fault, Problem, reports }
-import ./records { AddressRecord, Child, Parent }
-
-// Where one side's record keeps each thing that's compared.
-pub data Layout { zone: Place, name_servers: Place, addresses: Place }
+import ./records { AddressRecord, Child, Layout, Parent }
 
 // Returns all that's wrong with a delegation, apart from its field rules.
 pub fn disagreements(

@@ -24,6 +24,9 @@ pub trait Checked reads {
   // What a rule on a field of this type can limit.
   internal const units: [Unit] = []
 
+  // Whether these fields' names lead to a value, each inside the one before.
+  internal has_field(path: [Str]) -> Bool uses nothing { path.is_empty() }
+
   // Checks the value against the rules of the field that holds it, and then checks its parts.
   internal inspect(self, rules: [Rule], edit walk: Walk) uses nothing
 }
@@ -35,6 +38,18 @@ pub fn broken_rules(record: any Checked, root: Str) -> List<BrokenRule> {
   var walk = Walk { steps: [], broken: [] }
   walk.enter(:field(root), record, [])
   walk.broken
+}
+
+// Returns the place of a field of R, such as "glue" or "dns.glue".
+pub fn field_place<R: Checked>(root: Str, path: Str) -> Place fails Refused {
+  names = path.split('.').list()
+  if not R.has_field(names) {
+    fail Refused {
+      message: "The {root} record has no field `{path}`. Name the right one in its line.",
+    }
+  }
+
+  Place { steps: [Step.field(root)].list() + names.map(name => Step.field(name)) }
 }
 
 // Holds the path to the value that's being checked, and what has been found so far.
@@ -53,6 +68,15 @@ fn Walk.measure(edit self, rules: [Rule], unit: Unit, found: Int) {
 }
 
 every record of Checked is Checked {
+  fn has_field(path: [Str]) -> Bool {
+    first = path.first() else return true
+    for part<F> in Self {
+      if part.name == first { return F.has_field(path[1..]) }
+    }
+
+    false
+  }
+
   fn inspect(self, _rules: [Rule], edit walk: Walk) {
     for part in Self {
       walk.enter(step_to(part.name, part.index), self[part], field_rules<Self>[part.index])

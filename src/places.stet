@@ -19,9 +19,4 @@ pub Place is Shown {
   }
 }
 
-// Makes a place from fields' names with dots between them, such as "parent.glue".
-pub fn Place.of_fields(path: Str) -> Place {
-  Place { steps: path.split('.').map(name => Step.field(name)) }
-}
-
 pub fn Place.item(self, index: Int) -> Place { Place { steps: @steps + [:item(index)] } }
