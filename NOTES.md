@@ -4,6 +4,7 @@
 - **Does a server that only the child lists need glue?** Decided: no. Glue belongs to the parent's name-server records, so that server is reported once, as not listed by the parent. Its glue is asked for when the parent lists it.
 - **What do the 255 bytes of a name count?** Decided: its size in a DNS message (RFC 1035), which adds a byte for each label and one for the root. So the longest plain name has 253 characters.
 - **What are the limits on time-to-live?** SPEC.md gives none. Decided: 0 to 2,147,483,647 seconds (RFC 2181). A registry declares tighter ones on its own record type.
+- **What does a field rule look like?** Decided: a limit on a number or a size, written in the record's `Checked` line. A Stet `where` wouldn't do, since a record that breaks one can't exist to be checked.
 
 ## Rules that must always hold
 1. A name is inside a zone exactly when it is the zone or lies below it, label by label and ignoring ASCII case. So ns.example.com is never inside ample.com.
@@ -12,3 +13,14 @@
 4. A delegation never passes if the parent and the child disagree about the zone, its name servers or their glue addresses.
 5. Each broken field rule is reported exactly once, and a rule that holds is never reported.
 6. Each problem names the place where I can find it.
+
+## Other rules
+- The order of a list doesn't matter, and a repeated entry isn't a problem. If it has a problem, each repeat is reported at its own place.
+- Broken field rules come first, the parent's before the child's, and don't stop the comparison. If the zones differ, the parent's decides what's inside.
+- One address, IPv4 or IPv6, is enough for glue to be present. Missing glue is one problem, however many addresses the child has.
+- Required glue that the child gives no address for is a problem. The child's addresses for other hosts are never compared.
+- The two sides' times-to-live needn't match.
+- A rule that a field declares twice, or that its type declares too, is one rule. A name with two long labels breaks the label rule in two places.
+- An optional field that's absent breaks no rule.
+- A name's final dot is optional, "." is the root, and "" is a name with one empty label, which is reported. A label may hold any bytes, so host-name syntax isn't checked, and international names aren't converted.
+- Reports print a name in lower case, and escape any byte that isn't visible ASCII. A place counts items from 0.

@@ -1,3 +1,76 @@
 # delegation
 
-A Stet package that checks a DNS delegation before a registry publishes it. SPEC.md describes it.
+A Stet package that checks a DNS delegation before a registry publishes it. Give it the parent's record and the child's, and it returns every problem with its place. It checks the rules declared on the records' fields, and then that the two sides agree. It does no I/O, and needs no grants.
+
+Add it to your program with `stet add PATH/TO/THIS/FOLDER dns/delegation`.
+
+```stet
+import dns/delegation { Child, Name, Parent }
+
+fn main() {
+  zone = Name("ample.com")
+  name_servers: List<Name> = [Name("NS1.ample.com"), Name("ns.example.com")]
+  parent = Parent { zone, ttl: -1, name_servers, glue: [] }
+  child = Child { zone, ttl: 3600, name_servers, addresses: [] }
+
+  for problem in delegation.check(parent, child) { Console.print("{problem}") }
+}
+```
+```
+parent.ttl: is -1, but must be 0 to 2147483647
+parent.name_servers[0]: ns1.ample.com is inside the zone, but has no glue
+```
+
+`glue` and `addresses` are lists of `AddressRecord { name, ttl, address }`, where the address is std's `addr.Addr`. `Name(text)` reads a name as a zone file spells it, and fails only for a bad `\` escape. `Name.from_labels` takes raw bytes. Both put ASCII letters in lower case.
+
+## What it reports
+A `Problem` has a `place` and a `fault`.
+
+| Fault | Meaning |
+|-|-|
+| `broken_rule` | A field breaks a rule. Each label has to have 1 to 63 bytes, and each name at most 255 in a DNS message. The package's own records allow a time-to-live of 0 to 2^31 - 1. |
+| `different_zone` | The two records are for different zones. |
+| `no_name_servers` | The parent lists no name server. |
+| `not_listed_by_child`, `not_listed_by_parent` | Only one side lists a name server. |
+| `missing_glue` | One of the parent's name servers is the zone or lies below it, and has no glue. |
+| `extra_glue` | There's glue for a name outside the zone. |
+| `unused_glue` | There's glue for a name in the zone that isn't one of the parent's name servers. |
+| `glue_not_in_child`, `address_not_in_glue` | A name server's required glue has other addresses than the child gives it. |
+
+## Your own records and rules
+Declare rules on any record's fields. To pass it to `check`, also make it a `ParentRecord`, or a `ChildRecord` with `as_child`. `check_fields(record, "root")` checks just one record's rules.
+
+```stet
+import dns/delegation { AddressRecord, Checked, Name, Parent, ParentRecord, Rule }
+
+data Request { zone: Name, ttl: Int, hosts: List<Name>, glue: List<AddressRecord> }
+
+Request is Checked {
+  ttl as [Rule.number(min: 300, max: 172_800)]
+  hosts as [Rule.items(min: 2, max: 13), Rule.bytes(max: 100)]
+}
+
+Request is ParentRecord {
+  name_servers_field = "hosts"  // Name any field that isn't called what it is in Parent.
+
+  fn as_parent(self) -> Parent {
+    Parent { zone: @zone, ttl: @ttl, name_servers: @hosts, glue: @glue }
+  }
+}
+```
+
+- `Rule.number` limits an Int, i32, u32, u16 or u8, `Rule.bytes` a Name or a Text, `Rule.characters` a Text, and `Rule.items` a List. On a List, other rules apply to each item. A rule that doesn't suit its field stops the build.
+- Records, variants, optionals and lists are checked at any depth. A field may also be a Bool, an Addr, a Moment or a Date. For any other, write `skip field` in the `Checked` line, and add `may read` there if the record has private fields.
+- Only your record's own fields are checked, and not the `Parent` that it returns. So declare your limits on time-to-live, and keep names as `Name`s, which bring their limits with them.
+
+demo/main.stet reads such a record from JSON and checks it. Run it with `stet run demo/main.stet`.
+
+## What's proved
+- A name is inside a zone exactly when its last labels are the zone's, ignoring ASCII case. Two names are equal exactly when all their labels match in that way.
+- `check` reports missing glue for a name exactly when it's one of the parent's name servers, is inside the zone and has none. It reports extra glue exactly for the names that have glue and are outside the zone.
+- Broken field rules aside, `check` finds no problem exactly when the zones match, both sides list the same name servers and at least one, each one inside the zone has glue with just the child's addresses, and there's no other glue.
+- Given a value's number or size and its rules, each rule that it breaks is picked out once, and no other is.
+
+The proofs about `check` are for `Parent` and `Child`, and for calls that return. Your own records go through the same comparison, once your `as_parent` or `as_child` has converted them.
+
+These are only tested: reading and printing names, finding and measuring every field of a record (and so that each broken rule is reported exactly once), and each problem's place and wording. Time grows in step with the input, and a delegation with 200,000 name servers takes under a second.
