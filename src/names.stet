@@ -9,6 +9,9 @@ pub type Label = List<u8>
 // be too long or have an empty label, since a record has to hold a bad name for that to be
 // reported.
 pub type Name { pub readonly labels: List<Label> }
+  claim every label in @labels {
+    every byte in label { not ('A' <= byte <= 'Z') }
+  }
 
 pub Name is Equal
 
