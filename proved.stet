@@ -41,12 +41,7 @@ pub proof fn only_a_consistent_delegation_passes(parent: Parent, child: Child) {
   claim (every problem in check(parent, child) { problem.fault is :broken_rule(_, _) })
     == is_consistent(parent, child)
 
-  spec problems = check(parent, child)
-  prove every fault: Fault {
-    if is_fault(parent, child, fault) { reports(problems, fault) }
-  }
-
-  if every problem in problems { problem.fault is :broken_rule(_, _) } {
+  if every problem in check(parent, child) { problem.fault is :broken_rule(_, _) } {
     faultless_is_consistent(parent, child)
   }
 }
