@@ -17,6 +17,7 @@
 ## Other rules
 - The order of a list doesn't matter, and a repeated entry isn't a problem. If it has a problem, each repeat is reported at its own place.
 - Broken field rules come first, the parent's before the child's, and don't stop the comparison. If the zones differ, the parent's decides what's inside.
+- The other problems follow in this order, and within each group in their list's order: different zones, no name servers, servers that only the parent lists, those that only the child lists, missing glue, extra or unused glue, addresses that only the glue has, and those that only the child has.
 - One address, IPv4 or IPv6, is enough for glue to be present. Missing glue is one problem, however many addresses the child has.
 - Required glue that the child gives no address for is a problem. The child's addresses for other hosts are never compared.
 - The two sides' times-to-live needn't match.

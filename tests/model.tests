@@ -1,7 +1,7 @@
-// Compares `check` with a slow model that works on text. It covers what the proofs don't: each
-// problem's place, and how many times it's reported.
-import addr { Addr }
-import delegation { AddressRecord, Child, Name, Parent, Problem }
+// Compares `check` with a slow model that works on text. The two have to give the same problems in
+// the same order, each with its place, its names and its address.
+import addr
+import delegation { AddressRecord, Child, Name, Parent, Problem, Rule }
 
 // With so few names and addresses, the lists often overlap.
 table Host | text: Str {
@@ -15,7 +15,11 @@ table Host | text: Str {
   broken   | "a..example.com"
 }
 
-type Ip = first | second
+table Ip | text: Str {
+  first  | "192.0.2.1"
+  second | "2001:db8::1"
+}
+
 data Entry { host: Host, ip: Ip, has_bad_ttl: Bool }
 data Side { zone: Host, has_bad_ttl: Bool, servers: List<Host>, entries: List<Entry> }
 
@@ -46,7 +50,7 @@ fn checked(parent: Side, child: Side) -> List<Text> {
     },
   )
 
-  problems.map(summary).sorted()
+  problems.map(summary)
 }
 
 fn name_of(host: Host) -> Name {
@@ -58,75 +62,118 @@ fn ttl(is_bad: Bool) -> Int {
 }
 
 fn record_of(entry: Entry) -> AddressRecord {
-  address = Addr.v4(u32(entry.ip))
+  address = addr.parse(entry.ip.text) else panic("a bad address")
   AddressRecord { name: name_of(entry.host), ttl: ttl(entry.has_bad_ttl), address }
 }
 
 fn summary(problem: Problem) -> Text {
-  kind = match problem.fault {
-    :broken_rule(_, _) => "rule"
-    :different_zone(_, _) => "zone"
+  fault = match problem.fault {
+    :broken_rule(rule, found) => breach(rule, found)
+    :different_zone(parent, child) => "zone {parent} {child}"
     :no_name_servers => "empty"
-    :not_listed_by_child(_) | :not_listed_by_parent(_) => "unmatched"
-    :missing_glue(_) => "missing"
-    :extra_glue(_) => "extra"
-    :unused_glue(_) => "unused"
-    :glue_not_in_child(_, _) | :address_not_in_glue(_, _) => "address"
+    :not_listed_by_child(name) => "not in child {name}"
+    :not_listed_by_parent(name) => "not in parent {name}"
+    :missing_glue(name) => "missing {name}"
+    :extra_glue(name) => "extra {name}"
+    :unused_glue(name) => "unused {name}"
+    :glue_not_in_child(name, address) => "not in child {name} {address}"
+    :address_not_in_glue(name, address) => "not in glue {name} {address}"
   }
 
-  "{problem.place} {kind}"
+  "{problem.place} {fault}"
 }
 
+fn breach(rule: Rule, found: Int) -> Text { "{found} breaks {rule}" }
+
 fn model(parent: Side, child: Side) -> List<Text> {
-  var lines = model_rules(parent, "parent", "glue") + model_rules(child, "child", "addresses")
-  if not is_same(parent.zone, child.zone) { lines.push("child.zone zone") }
+  model_rules(parent, "parent", "glue")
+    + model_rules(child, "child", "addresses")
+    + model_comparison(parent, child)
+}
+
+fn model_comparison(parent: Side, child: Side) -> List<Text> {
+  var lines = List<Text>()
+  if not is_same(parent.zone, child.zone) {
+    lines.push("child.zone zone {shown(parent.zone)} {shown(child.zone)}")
+  }
+
   if parent.servers.is_empty() { lines.push("parent.name_servers empty") }
 
   for i, host in parent.servers {
-    if not lists(child, host) { lines.push("parent.name_servers[{i}] unmatched") }
-    if is_inside(host, parent.zone) and not has_entry(parent, host) {
-      lines.push("parent.name_servers[{i}] missing")
+    if not lists(child, host) {
+      lines.push("parent.name_servers[{i}] not in child {shown(host)}")
     }
   }
 
   for i, host in child.servers {
-    if not lists(parent, host) { lines.push("child.name_servers[{i}] unmatched") }
+    if not lists(parent, host) {
+      lines.push("child.name_servers[{i}] not in parent {shown(host)}")
+    }
+  }
+
+  for i, host in parent.servers {
+    if is_inside(host, parent.zone) and not has_entry(parent, host) {
+      lines.push("parent.name_servers[{i}] missing {shown(host)}")
+    }
   }
 
   for i, entry in parent.entries {
     if not is_inside(entry.host, parent.zone) {
-      lines.push("parent.glue[{i}] extra")
+      lines.push("parent.glue[{i}] extra {shown(entry.host)}")
     } else if not lists(parent, entry.host) {
-      lines.push("parent.glue[{i}] unused")
-    } else if not has_address(child, entry) {
-      lines.push("parent.glue[{i}] address")
+      lines.push("parent.glue[{i}] unused {shown(entry.host)}")
+    }
+  }
+
+  for i, entry in parent.entries {
+    if is_compared(parent, entry.host) and not has_address(child, entry) {
+      lines.push("parent.glue[{i}] not in child {shown(entry.host)} {entry.ip.text}")
     }
   }
 
   for i, entry in child.entries {
-    needs_glue = lists(parent, entry.host) and is_inside(entry.host, parent.zone)
-    if needs_glue and has_entry(parent, entry.host) and not has_address(parent, entry) {
-      lines.push("child.addresses[{i}] address")
+    if is_compared(parent, entry.host) and not has_address(parent, entry) {
+      lines.push("child.addresses[{i}] not in glue {shown(entry.host)} {entry.ip.text}")
     }
   }
 
-  lines.sorted()
+  lines
 }
 
 fn model_rules(side: Side, root: Str, entries: Str) -> List<Text> {
-  var lines = List<Text>()
-  if side.zone == :broken { lines.push("{root}.zone.labels[1] rule") }
-  if side.has_bad_ttl { lines.push("{root}.ttl rule") }
-  for i, host in side.servers {
-    if host == :broken { lines.push("{root}.name_servers[{i}].labels[1] rule") }
-  }
+  var lines = model_name(side.zone, "{root}.zone") + model_ttl(side.has_bad_ttl, "{root}.ttl")
+  for i, host in side.servers { lines += model_name(host, "{root}.name_servers[{i}]") }
+  lines + model_entries(side.entries, "{root}.{entries}")
+}
 
-  for i, entry in side.entries {
-    if entry.host == :broken { lines.push("{root}.{entries}[{i}].name.labels[1] rule") }
-    if entry.has_bad_ttl { lines.push("{root}.{entries}[{i}].ttl rule") }
+fn model_entries(entries: [Entry], place: Str) -> List<Text> {
+  var lines = List<Text>()
+  for i, entry in entries {
+    lines += model_name(entry.host, "{place}[{i}].name")
+    lines += model_ttl(entry.has_bad_ttl, "{place}[{i}].ttl")
   }
 
   lines
+}
+
+fn model_name(host: Host, place: Str) -> List<Text> {
+  if host == :broken {
+    ["{place}.labels[1] {breach(Rule.bytes(min: 1, max: 63), 0)}"]
+  } else {
+    []
+  }
+}
+
+fn model_ttl(is_bad: Bool, place: Str) -> List<Text> {
+  if is_bad {
+    ["{place} {breach(Rule.number(min: 0, max: 2_147_483_647), -1)}"]
+  } else {
+    []
+  }
+}
+
+fn shown(host: Host) -> Text {
+  if host == :root { "." } else { dotted(host).trim_prefix(".") }
 }
 
 // With a dot before each label, a suffix of the text can only start where a label does.
@@ -141,4 +188,8 @@ fn has_entry(side: Side, host: Host) -> Bool { side.entries.any(it => is_same(it
 
 fn has_address(side: Side, entry: Entry) -> Bool {
   side.entries.any(it => is_same(it.host, entry.host) and it.ip == entry.ip)
+}
+
+fn is_compared(parent: Side, host: Host) -> Bool {
+  lists(parent, host) and is_inside(host, parent.zone) and has_entry(parent, host)
 }
