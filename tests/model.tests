@@ -1,7 +1,9 @@
 // Compares `check` with a slow model that works on text. The two have to give the same problems in
 // the same order, each with its place, its names and its address.
 import addr
-import delegation { AddressRecord, Child, Name, Parent, Problem, Rule }
+import delegation {
+  AddressRecord, Checked, Child, ChildRecord, Name, Parent, ParentRecord, Problem, Rule,
+}
 
 // With so few names and addresses, the lists often overlap.
 table Host | text: Str {
@@ -32,6 +34,70 @@ test "check agrees with the model when the sides are nearly alike" (side: Side, 
   expect checked(side, side) == model(side, side)
   expect checked(side, longer) == model(side, longer)
   expect checked(longer, side) == model(longer, side)
+}
+
+test "check agrees with the model on a registry's own records" (parent: Side, child: Side) {
+  expect checked_as_own(parent, child) == model_of_own(parent, child)
+}
+
+test "so it does when those are nearly alike" (side: Side, entry: Entry) {
+  longer = Side { ..side, servers: side.servers + [entry.host], entries: side.entries + [entry] }
+  expect checked_as_own(side, side) == model_of_own(side, side)
+  expect checked_as_own(side, longer) == model_of_own(side, longer)
+  expect checked_as_own(longer, side) == model_of_own(longer, side)
+}
+
+// These have other names for their fields, another order, and other types around the lists.
+data Registration { dns: Hosting, domain: Name }
+data Hosting { records: List<AddressRecord>?, ttl: Int, hosts: List<Server> }
+data Server { name: Name }
+data Probe { answers: List<AddressRecord>, ns: Frozen<List<Name>>, apex: Name }
+
+Hosting is Checked {
+  ttl as [Rule.number(min: 60)]
+  hosts as [Rule.items(max: 2)]
+}
+
+Registration is ParentRecord {
+  zone_field = "domain"
+  name_servers_field = "dns.hosts"
+  glue_field = "dns.records"
+
+  fn as_parent(self) -> Parent {
+    // The broken time-to-live here isn't the record's own, so it mustn't be reported.
+    Parent {
+      zone: @domain,
+      ttl: -1,
+      name_servers: @dns.hosts.map(host => host.name),
+      glue: @dns.records else [],
+    }
+  }
+}
+
+Probe is ChildRecord {
+  zone_field = "apex"
+  name_servers_field = "ns"
+  addresses_field = "answers"
+
+  fn as_child(self) -> Child {
+    Child { zone: @apex, ttl: -1, name_servers: @ns.map(name => name), addresses: @answers }
+  }
+}
+
+fn checked_as_own(parent: Side, child: Side) -> List<Text> {
+  dns = Hosting {
+    records: if parent.entries.is_empty() { none } else { parent.entries.map(record_of) },
+    ttl: ttl(parent.has_bad_ttl),
+    hosts: parent.servers.map(host => Server { name: name_of(host) }),
+  }
+
+  probe = Probe {
+    answers: child.entries.map(record_of),
+    ns: Frozen.of(child.servers.map(name_of)),
+    apex: name_of(child.zone),
+  }
+
+  delegation.check(Registration { dns, domain: name_of(parent.zone) }, probe).map(summary)
 }
 
 fn checked(parent: Side, child: Side) -> List<Text> {
@@ -89,6 +155,32 @@ fn model(parent: Side, child: Side) -> List<Text> {
   model_rules(parent, "parent", "glue")
     + model_rules(child, "child", "addresses")
     + model_comparison(parent, child)
+}
+
+fn model_of_own(parent: Side, child: Side) -> List<Text> {
+  var lines = model_entries(parent.entries, "parent.dns.records")
+  if parent.has_bad_ttl {
+    lines.push("parent.dns.ttl {breach(Rule.number(min: 60), -1)}")
+  }
+
+  if parent.servers.size > 2 {
+    lines.push("parent.dns.hosts {breach(Rule.items(max: 2), parent.servers.size)}")
+  }
+
+  for i, host in parent.servers { lines += model_name(host, "parent.dns.hosts[{i}].name") }
+  lines += model_name(parent.zone, "parent.domain")
+  lines += model_entries(child.entries, "child.answers")
+  for i, host in child.servers { lines += model_name(host, "child.ns[{i}]") }
+  lines += model_name(child.zone, "child.apex")
+
+  lines + model_comparison(parent, child).map(line => {
+    line
+      .replace("parent.name_servers", "parent.dns.hosts")
+      .replace("parent.glue", "parent.dns.records")
+      .replace("child.zone", "child.apex")
+      .replace("child.name_servers", "child.ns")
+      .replace("child.addresses", "child.answers")
+  })
 }
 
 fn model_comparison(parent: Side, child: Side) -> List<Text> {
