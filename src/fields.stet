@@ -24,8 +24,10 @@ pub trait Checked reads {
   // What a rule on a field of this type can limit.
   internal const units: [Unit] = []
 
-  // Whether these fields' names lead to a value, each inside the one before.
-  internal has_field(path: [Str]) -> Bool uses nothing { path.is_empty() }
+  // The same for the field that these steps lead to, or none if there's no such field.
+  internal units_at(path: [Step]) -> List<Unit>? uses nothing {
+    if path.is_empty() { copy Self.units } else { none }
+  }
 
   // Checks the value against the rules of the field that holds it, and then checks its parts.
   internal inspect(self, rules: [Rule], edit walk: Walk) uses nothing
@@ -40,16 +42,25 @@ pub fn broken_rules(record: any Checked, root: Str) -> List<BrokenRule> {
   walk.broken
 }
 
-// Returns the place of a field of R, such as "glue" or "dns.glue".
+// Returns the place of a field of R, such as "zone" or "dns.zone".
 pub fn field_place<R: Checked>(root: Str, path: Str) -> Place fails Refused {
-  names = path.split('.').list()
-  if not R.has_field(names) {
+  steps = path.split('.').map(name => Step.field(name))
+  if R.units_at(steps) is none {
     fail Refused {
       message: "The {root} record has no field `{path}`. Name the right one in its line.",
     }
   }
 
-  Place { steps: [Step.field(root)].list() + names.map(name => Step.field(name)) }
+  Place { steps: [Step.field(root)].list() + steps }
+}
+
+// The same for a field that has to be a list, since problems are reported at its items.
+pub fn list_place<R: Checked>(root: Str, path: Str) -> Place fails Refused {
+  place = field_place<R>(root, path)
+  if R.units_at(place.steps[1..]) is some(units) and units.has(:items) { return place }
+  fail Refused {
+    message: "The {root} record's field `{path}` isn't a list. Name the right one in its line.",
+  }
 }
 
 // Holds the path to the value that's being checked, and what has been found so far.
@@ -68,13 +79,13 @@ fn Walk.measure(edit self, rules: [Rule], unit: Unit, found: Int) {
 }
 
 every record of Checked is Checked {
-  fn has_field(path: [Str]) -> Bool {
-    first = path.first() else return true
+  fn units_at(path: [Step]) -> List<Unit>? {
+    first = path.first() else return []
     for part<F> in Self {
-      if part.name == first { return F.has_field(path[1..]) }
+      if step_to(part.name, part.index) == first { return F.units_at(path[1..]) }
     }
 
-    false
+    none
   }
 
   fn inspect(self, _rules: [Rule], edit walk: Walk) {

@@ -1,6 +1,6 @@
 // What each side of a delegation says about it.
 import addr { Addr }
-import ./fields { Checked, field_place }
+import ./fields { Checked, field_place, list_place }
 import ./names { Name }
 import ./places { Place }
 import ./rules { Rule }
@@ -28,7 +28,8 @@ Child is Checked { ttl as [ttl_rule] }
 
 // A record for the parent's side, with the fields and rules that a registry chooses.
 pub trait ParentRecord: Checked {
-  // Problems are reported at these fields. The build stops if the record doesn't have them.
+  // Problems are reported at these fields. The build stops if the record doesn't have them, or if
+  // the last two aren't lists.
   const zone_field: Str = "zone"
   const name_servers_field: Str = "name_servers"
   const glue_field: Str = "glue"
@@ -60,12 +61,12 @@ pub data Layout { zone: Place, name_servers: Place, addresses: Place }
 
 pub const parent_layout<P: ParentRecord>: Layout = Layout {
   zone: field_place<P>("parent", P.zone_field),
-  name_servers: field_place<P>("parent", P.name_servers_field),
-  addresses: field_place<P>("parent", P.glue_field),
+  name_servers: list_place<P>("parent", P.name_servers_field),
+  addresses: list_place<P>("parent", P.glue_field),
 }
 
 pub const child_layout<C: ChildRecord>: Layout = Layout {
   zone: field_place<C>("child", C.zone_field),
-  name_servers: field_place<C>("child", C.name_servers_field),
-  addresses: field_place<C>("child", C.addresses_field),
+  name_servers: list_place<C>("child", C.name_servers_field),
+  addresses: list_place<C>("child", C.addresses_field),
 }

@@ -5,41 +5,74 @@ mkdir -p tmp
 folder=$(mktemp -d tmp/misuse.XXXXXX)
 trap 'rm -r "$folder"' EXIT
 
-# Builds a program from the rules on a field, the rules on a case, and the name of its zone's field.
-build() {
+# Builds a program whose declarations are sound, apart from any that the arguments replace.
+build() (
+  field_rules='Rule.items(max: 2), Rule.number(max: 9)' case_rules='Rule.number(max: 9)'
+  zone=domain servers=hosts glue=dns.1 child_servers=hosts addresses=dns.1
+  for setting; do export "$setting"; done
+
   cat > "$folder/main.stet" <<END
-import delegation { Checked, Child, Name, Parent, ParentRecord, Rule }
+import delegation { AddressRecord, Checked, Child, ChildRecord, Name, Parent, ParentRecord, Rule }
 
 type Refresh = inherited | fixed(Int)
-data Entry { domain: Name, ttls: List<Int>? = none, refresh: Refresh = :inherited }
 
-Entry is Checked { ttls as [$1] }
-Refresh is Checked { fixed as [$2] }
+data Entry {
+  domain: Name,
+  hosts: List<Name> = [],
+  dns: (Bool, List<AddressRecord>) = (true, []),
+  ttls: List<Int>? = none,
+  refresh: Refresh = :inherited,
+}
+
+Entry is Checked { ttls as [$field_rules] }
+Refresh is Checked { fixed as [$case_rules] }
 
 Entry is ParentRecord {
-  zone_field = "$3"
-  name_servers_field = "domain"
-  glue_field = "domain"
+  zone_field = "$zone"
+  name_servers_field = "$servers"
+  glue_field = "$glue"
 
-  fn as_parent(self) -> Parent { Parent { zone: @domain, ttl: 0, name_servers: [] } }
+  fn as_parent(self) -> Parent {
+    Parent { zone: @domain, ttl: 0, name_servers: @hosts, glue: @dns.1 }
+  }
+}
+
+Entry is ChildRecord {
+  zone_field = "domain"
+  name_servers_field = "$child_servers"
+  addresses_field = "$addresses"
+
+  fn as_child(self) -> Child {
+    Child { zone: @domain, ttl: 0, name_servers: @hosts, addresses: @dns.1 }
+  }
 }
 
 fn main() {
-  zone = Name("example.com")
-  problems = delegation.check(Entry { domain: zone }, Child { zone, ttl: 0, name_servers: [] })
-  Console.print("{problems.size}")
+  entry = Entry { domain: Name("example.com") }
+  Console.print("{delegation.check(entry, entry).size}")
 }
 END
   stet build "$folder/main.stet" --dev -o "$folder/main" > "$folder/log" 2>&1
+)
+
+# Expects the build to stop with this message when one declaration is replaced.
+refused() {
+  if build "$1" || ! grep -qF "$2" "$folder/log"; then
+    echo "With $1, the build didn't stop with: $2"
+    cat "$folder/log"
+    exit 1
+  fi
 }
 
-build 'Rule.items(max: 2), Rule.number(max: 9)' 'Rule.number(max: 9)' domain
+build || { cat "$folder/log"; exit 1; }
 
-if build 'Rule.bytes(max: 9)' 'Rule.number(max: 9)' domain; then exit 1; fi
-grep -q "Rule.bytes can't be checked on the type of .ttls." "$folder/log"
+refused 'field_rules=Rule.bytes(max: 9)' "Rule.bytes can't be checked on the type of \`ttls\`."
+refused 'case_rules=Rule.items(max: 9)' "Rule.items can't be checked on the type of \`fixed\`."
 
-if build 'Rule.number(max: 9)' 'Rule.items(max: 9)' domain; then exit 1; fi
-grep -q "Rule.items can't be checked on the type of .fixed." "$folder/log"
-
-if build 'Rule.number(max: 9)' 'Rule.number(max: 9)' zone; then exit 1; fi
-grep -q "The parent record has no field .zone." "$folder/log"
+refused zone=zone "The parent record has no field \`zone\`."
+refused servers=hosts.first "The parent record has no field \`hosts.first\`."
+refused zone=dns. "The parent record has no field \`dns.\`."
+refused servers=domain "The parent record's field \`domain\` isn't a list"
+refused glue=dns "The parent record's field \`dns\` isn't a list"
+refused child_servers=refresh "The child record's field \`refresh\` isn't a list"
+refused addresses=dns.0 "The child record's field \`dns.0\` isn't a list"
