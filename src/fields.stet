@@ -96,7 +96,7 @@ every record of Checked is Checked {
 }
 
 // This is worked out as the program is built, which stops if a rule doesn't suit its field. Such a
-// rule would never be checked.
+// rule would never be checked, or would always be broken.
 const field_rules<R: record of Checked>: List<List<Rule>> = suitable_field_rules<R>()
 
 fn suitable_field_rules<R: record of Checked>() -> List<List<Rule>> fails Refused {
@@ -144,6 +144,13 @@ fn suitable_case_rules<V: variant of Checked>() -> List<List<Rule>> fails Refuse
 fn refuse_unsuitable(rules: [Rule], units: [Unit], name: Str, at: type_parts.Place) fails Refused {
   if rules.first_where(rule => not units.has(rule.unit)) is some(rule) {
     fail Refused { message: "Rule.{rule.unit} can't be checked on the type of `{name}`.", at }
+  }
+
+  if rules.first_where(rule => not rule.can_be_kept()) is some(rule) {
+    fail Refused {
+      message: "No value of `{name}` can keep its Rule.{rule.unit}. Check its min and max.",
+      at,
+    }
   }
 }
 

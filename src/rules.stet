@@ -22,6 +22,14 @@ pub fn Rule.allows(self, measure: Int) -> Bool {
   (@min else measure) <= measure <= (@max else measure)
 }
 
+// Whether the rule allows any measure at all. Only a number can be below 0.
+internal fn Rule.can_be_kept(self) -> Bool {
+  claim result == any measure: Int { (@unit == :number or measure >= 0) and @allows(measure) }
+
+  highest = @max else Int.max_value()
+  (@unit == :number or highest >= 0) and @allows(highest)
+}
+
 // Returns the rules for this unit that the measure breaks. One that's declared twice, as by a field
 // and by its type, is still one rule.
 pub fn broken_by(rules: [Rule], unit: Unit, measure: Int) -> List<Rule> {

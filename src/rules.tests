@@ -7,6 +7,9 @@ test "both ends of a rule are allowed" {
 expect Rule.number(min: 0).allows(Int.max_value())
 expect Rule.number(max: 0).allows(Int.min_value())
 
+expect Rule.number(min: 5, max: 5).can_be_kept() and not Rule.number(min: 6, max: 5).can_be_kept()
+expect Rule.number(max: -1).can_be_kept() and not Rule.items(max: -1).can_be_kept()
+
 test "each broken rule is returned once, however often it's declared" {
   short = Rule.bytes(max: 3)
   shorter = Rule.bytes(max: 2)

@@ -68,6 +68,9 @@ build || { cat "$folder/log"; exit 1; }
 
 refused 'field_rules=Rule.bytes(max: 9)' "Rule.bytes can't be checked on the type of \`ttls\`."
 refused 'case_rules=Rule.items(max: 9)' "Rule.items can't be checked on the type of \`fixed\`."
+refused 'field_rules=Rule.number(min: 9, max: 8)' "No value of \`ttls\` can keep its Rule.number."
+refused 'field_rules=Rule.items(max: -1)' "No value of \`ttls\` can keep its Rule.items."
+refused 'case_rules=Rule.number(min: 9, max: 8)' "No value of \`fixed\` can keep its Rule.number."
 
 refused zone=zone "The parent record has no field \`zone\`."
 refused servers=hosts.first "The parent record has no field \`hosts.first\`."
