@@ -61,6 +61,7 @@ Request is ParentRecord {
 
 - `Rule.number` limits an Int, i32, u32, u16 or u8, `Rule.bytes` a Name or a Text, `Rule.characters` a Text, and `Rule.items` a List. On a List, other rules apply to each item. A rule that doesn't suit its field stops the build, and so does one whose `min` is above its `max`, or that limits a size to less than 0.
 - The fields that are named for name servers, glue and addresses have to be lists, which may be optional, or the build stops.
+- Have `as_parent` and `as_child` keep each list's order, since a problem is reported at the same item of your field. If one returns more or fewer items than the field has, that list's problems are reported at the whole field.
 - Records, variants, optionals and lists are checked at any depth. A field may also be a Bool, an Addr, a Moment or a Date. For any other, write `skip field` in the `Checked` line, and add `may read` there if the record has private fields.
 - Only your record's own fields are checked, and not the `Parent` that it returns. So declare your limits on time-to-live, and keep names as `Name`s, which bring their limits with them.
 

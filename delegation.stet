@@ -38,8 +38,8 @@ pub fn check<P: ParentRecord, C: ChildRecord>(parent: P, child: C) -> List<Probl
     + agreement.disagreements(
       parent.as_parent(),
       child.as_child(),
-      parent_layout<P>,
-      child_layout<C>,
+      parent_layout(parent),
+      child_layout(child),
     )
 }
 

@@ -190,3 +190,54 @@ test "so does its own child record" {
   expect check(parent, probe).map(problem => "{problem.place}")
     == ["child.serial", "child.apex", "child.ns[1]", "child.hosts[1]"]
 }
+
+// A registry that keeps each host's addresses with it, so its glue doesn't line up with any list.
+data Order { zone: Name, hosts: List<Host> }
+data Host { name: Name, addresses: List<addr.Addr> }
+
+Order is ParentRecord {
+  name_servers_field = "hosts"
+  glue_field = "hosts"
+
+  fn as_parent(self) -> Parent {
+    glue = @hosts.flat_map(host => {
+      host.addresses.map(address => AddressRecord { name: host.name, ttl: 0, address })
+    })
+
+    Parent { zone: @zone, ttl: 0, name_servers: @hosts.map(host => host.name), glue }
+  }
+}
+
+test "if a converted list isn't as long as its field, its problems are at the whole field" {
+  host = Host { name: Name("a.host.net"), addresses: [addr.Addr.v4(1), addr.Addr.v4(2)] }
+  order = Order { zone: Name("example.com"), hosts: [host] }
+  expect check(order, child_of("")).map(problem => "{problem}") == [
+    "parent.hosts[0]: the child doesn't list a.host.net as a name server",
+    "parent.hosts: the glue for a.host.net is extra, since that's outside the zone",
+    "parent.hosts: the glue for a.host.net is extra, since that's outside the zone",
+  ]
+}
+
+// A child's record whose conversion leaves out blank names, and fills in an address if it has none.
+data Survey { zone: Name, name_servers: List<Text>, addresses: List<AddressRecord>? }
+
+Survey is ChildRecord {
+  fn as_child(self) -> Child {
+    Child {
+      zone: @zone,
+      ttl: 0,
+      name_servers: @name_servers
+        .filter(text => text != "")
+        .map(text => Name.from_labels(text.split('.').map(label => copy label.bytes))),
+      addresses: @addresses else [AddressRecord { name: @zone, ttl: 0, address: addr.Addr.v4(1) }],
+    }
+  }
+}
+
+test "so they are if it's shorter, or its field is absent" {
+  name_servers: List<Text> = ["", "a.host.net", "example.com"]
+  survey = Survey { zone: Name("example.com"), name_servers, addresses: none }
+  problems = check(parent_of("example.com", "example.com=192.0.2.1"), survey)
+  expect problems.map(problem => "{problem.place}")
+    == ["child.name_servers", "parent.glue[0]", "child.addresses"]
+}

@@ -1,7 +1,7 @@
 // The delegation's own logic: whether the parent and the child agree.
 import addr { Addr }
 import ./names { Name }
-import ./places { Place }
+import ./places { ListField }
 import ./problems { Fault, Problem, reports }
 import ./records { AddressRecord, Child, Layout, Parent }
 
@@ -47,7 +47,7 @@ fn name_server_problems(
 
   var problems = List<Problem>()
   if parent.name_servers.is_empty() {
-    problems.push(Problem { place: in_parent.name_servers, fault: :no_name_servers })
+    problems.push(Problem { place: in_parent.name_servers.place, fault: :no_name_servers })
   }
 
   problems += problems_in(parent.name_servers, in_parent.name_servers, server => {
@@ -175,14 +175,16 @@ pub spec fn gives(records: [AddressRecord], name: Name, address: Addr) -> Bool {
 }
 
 // Returns a problem for each item that has a fault, at that item's place in the list.
-fn problems_in<T>(items: [T], list: Place, fault_of: fn(T) -> Fault?) -> List<Problem> {
+fn problems_in<T>(items: [T], list: ListField, fault_of: fn(T) -> Fault?) -> List<Problem> {
   claim every fault: Fault {
     reports(result, fault) == any item in items { fault_of(item) == fault }
   }
 
   var problems = List<Problem>()
   for index, item in items {
-    if fault_of(item) is some(fault) { problems.push(Problem { place: list.item(index), fault }) }
+    if fault_of(item) is some(fault) {
+      problems.push(Problem { place: list.place_of(index, items.size), fault })
+    }
   }
 
   problems

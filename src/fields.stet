@@ -3,7 +3,7 @@ import addr { Addr }
 import time
 import type_parts { Optional, Refused, Unit }
 import ./names { Name }
-import ./places { Place, Step }
+import ./places { ListField, Place, Step }
 import ./rules { Rule, broken_by }
 
 // These two limits are from RFC 1035, and apply to every Name wherever it is.
@@ -29,6 +29,9 @@ pub trait Checked reads {
     if path.is_empty() { copy Self.units } else { none }
   }
 
+  // How many items the list has that these steps lead to. One that's absent has none.
+  internal size_at(self, _path: [Step]) -> Int uses nothing { 0 }
+
   // Checks the value against the rules of the field that holds it, and then checks its parts.
   internal inspect(self, rules: [Rule], edit walk: Walk) uses nothing
 }
@@ -42,25 +45,27 @@ pub fn broken_rules(record: any Checked, root: Str) -> List<BrokenRule> {
   walk.broken
 }
 
-// Returns the place of a field of R, such as "zone" or "dns.zone".
-pub fn field_place<R: Checked>(root: Str, path: Str) -> Place fails Refused {
-  steps = path.split('.').map(name => Step.field(name))
-  if R.units_at(steps) is none {
-    fail Refused {
-      message: "The {root} record has no field `{path}`. Name the right one in its line.",
-    }
+// Returns the steps that lead to a field of R, such as "zone" or "dns.zone".
+pub fn field_path<R: Checked>(root: Str, field: Str) -> List<Step> fails Refused {
+  path = field.split('.').map(name => Step.field(name))
+  if R.units_at(path) is not none { return path }
+  fail Refused {
+    message: "The {root} record has no field `{field}`. Name the right one in its line.",
   }
-
-  Place { steps: [Step.field(root)].list() + steps }
 }
 
 // The same for a field that has to be a list, since problems are reported at its items.
-pub fn list_place<R: Checked>(root: Str, path: Str) -> Place fails Refused {
-  place = field_place<R>(root, path)
-  if R.units_at(place.steps[1..]) is some(units) and units.has(:items) { return place }
+pub fn list_path<R: Checked>(root: Str, field: Str) -> List<Step> fails Refused {
+  path = field_path<R>(root, field)
+  if R.units_at(path) is some(units) and units.has(:items) { return path }
   fail Refused {
-    message: "The {root} record's field `{path}` isn't a list. Name the right one in its line.",
+    message: "The {root} record's field `{field}` isn't a list. Name the right one in its line.",
   }
+}
+
+// Finds the record's list at a path that `list_path` gave.
+pub fn list_field(record: any Checked, root: Str, path: [Step]) -> ListField {
+  ListField { place: Place.at(root, path), size: Checked.size_at(record, path) }
 }
 
 // Holds the path to the value that's being checked, and what has been found so far.
@@ -86,6 +91,15 @@ every record of Checked is Checked {
     }
 
     none
+  }
+
+  fn size_at(self, path: [Step]) -> Int {
+    first = path.first() else return 0
+    for part in Self {
+      if step_to(part.name, part.index) == first { return Checked.size_at(self[part], path[1..]) }
+    }
+
+    0
   }
 
   fn inspect(self, _rules: [Rule], edit walk: Walk) {
@@ -163,6 +177,11 @@ fn step_to(name: Str, index: Int) -> Step {
 every wrapper of Checked is Checked {
   units = units_beneath<Self>()
 
+  fn size_at(self, path: [Step]) -> Int {
+    for part in Self { return Checked.size_at(self[part], path) }
+    0
+  }
+
   fn inspect(self, rules: [Rule], edit walk: Walk) {
     for part in Self { Checked.inspect(self[part], rules, edit walk) }
   }
@@ -178,6 +197,10 @@ fn units_beneath<W: wrapper of Checked>() -> List<Unit> {
 Optional<T: Checked> is Checked {
   units = T.units
 
+  fn size_at(self, path: [Step]) -> Int {
+    if self is some(value) { Checked.size_at(value, path) } else { 0 }
+  }
+
   fn inspect(self, rules: [Rule], edit walk: Walk) {
     if self is some(value) { Checked.inspect(value, rules, edit walk) }
   }
@@ -186,6 +209,8 @@ Optional<T: Checked> is Checked {
 // A list answers for rules about items, and leaves the others to each of its items.
 List<T: Checked> is Checked {
   units = [Unit.items].list() + T.units
+
+  fn size_at(self, _path: [Step]) -> Int { @size }
 
   fn inspect(self, rules: [Rule], edit walk: Walk) {
     walk.measure(rules, :items, @size)

@@ -1,8 +1,8 @@
 // What each side of a delegation says about it.
 import addr { Addr }
-import ./fields { Checked, field_place, list_place }
+import ./fields { Checked, field_path, list_field, list_path }
 import ./names { Name }
-import ./places { Place }
+import ./places { ListField, Place, Step }
 import ./rules { Rule }
 
 // RFC 2181, section 8, allows this many seconds.
@@ -34,7 +34,8 @@ pub trait ParentRecord: Checked {
   const name_servers_field: Str = "name_servers"
   const glue_field: Str = "glue"
 
-  // Returns what's compared with the child. Each list has to be in the same order as its field.
+  // Returns what's compared with the child. A list that's as long as its field has to be in the
+  // same order, since problems are reported at its items. Any other's are at the whole field.
   // Only the record's own rules are checked, and not those of what's returned.
   as_parent(self) -> Parent uses nothing
 }
@@ -57,16 +58,33 @@ pub Child is ChildRecord {
 }
 
 // Where one side's record keeps each thing that's compared.
-pub data Layout { zone: Place, name_servers: Place, addresses: Place }
+pub data Layout { zone: Place, name_servers: ListField, addresses: ListField }
 
-pub const parent_layout<P: ParentRecord>: Layout = Layout {
-  zone: field_place<P>("parent", P.zone_field),
-  name_servers: list_place<P>("parent", P.name_servers_field),
-  addresses: list_place<P>("parent", P.glue_field),
+pub fn parent_layout<P: ParentRecord>(parent: P) -> Layout {
+  layout(parent, "parent", parent_paths<P>)
 }
 
-pub const child_layout<C: ChildRecord>: Layout = Layout {
-  zone: field_place<C>("child", C.zone_field),
-  name_servers: list_place<C>("child", C.name_servers_field),
-  addresses: list_place<C>("child", C.addresses_field),
+pub fn child_layout<C: ChildRecord>(child: C) -> Layout { layout(child, "child", child_paths<C>) }
+
+fn layout(record: any Checked, root: Str, paths: Paths) -> Layout {
+  Layout {
+    zone: Place.at(root, paths.zone),
+    name_servers: list_field(record, root, paths.name_servers),
+    addresses: list_field(record, root, paths.addresses),
+  }
+}
+
+// The part of a layout that's worked out as the program is built.
+data Paths { zone: List<Step>, name_servers: List<Step>, addresses: List<Step> }
+
+const parent_paths<P: ParentRecord>: Paths = Paths {
+  zone: field_path<P>("parent", P.zone_field),
+  name_servers: list_path<P>("parent", P.name_servers_field),
+  addresses: list_path<P>("parent", P.glue_field),
+}
+
+const child_paths<C: ChildRecord>: Paths = Paths {
+  zone: field_path<C>("child", C.zone_field),
+  name_servers: list_path<C>("child", C.name_servers_field),
+  addresses: list_path<C>("child", C.addresses_field),
 }
