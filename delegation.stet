@@ -3,6 +3,7 @@
 pub module
 
 must be proved
+must only panic explicitly
 
 import ./src/agreement
 import ./src/fields

@@ -1,7 +1,30 @@
 // Laws about several calls. This file is only here for its proofs, and users can't import it.
-import ./delegation { Child, Fault, Label, Name, Parent, check }
+import ./delegation { Child, Fault, Label, Name, Parent, Problem, check }
 import ./src/agreement { gives, is_fault }
 import ./src/problems { reports }
+
+// No delegation makes `check` panic or hang, so the laws below leave out none.
+pub fn check_always_returns(parent: Parent, child: Child) -> List<Problem> {
+  claim never panics
+  claim terminates
+
+  check(parent, child)
+}
+
+// Nor does any text that's read as a name, or any problem that's printed.
+pub fn reading_always_ends(text: Str) -> Name {
+  claim never panics
+  claim terminates
+
+  Name(text)
+}
+
+pub fn printing_always_returns(problem: Problem) -> Text {
+  claim never panics
+  claim terminates
+
+  "{problem}"
+}
 
 // However two names are spelled, they're equal exactly when they match label by label.
 pub proof fn names_ignore_ascii_case(a: [Label], b: [Label]) {

@@ -31,7 +31,12 @@ pub fn Name.is_inside(self, zone: Name) -> Bool {
 }
 
 // The name's size in a DNS message, which has a length byte for each label and one for the root.
-pub fn Name.wire_size(self) -> Int { @labels.sum(label => label.size + 1) + 1 }
+pub fn Name.wire_size(self) -> Int {
+  claim result == @labels.sum(label => label.size) + @labels.size + 1
+
+  // A list's size always fits in an Int, so this needs no guard against overflow, as a sum would.
+  @labels.flatten().size + @labels.size + 1
+}
 
 // A backslash is at the end of the text, or before digits that aren't three that make 000 to 255.
 pub data BadEscape { offset: Int }
