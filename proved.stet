@@ -69,6 +69,13 @@ pub proof fn only_a_consistent_delegation_passes(parent: Parent, child: Child) {
   }
 }
 
+// A disagreement is reported once at each entry that has it, and nowhere else.
+pub proof fn each_disagreement_is_reported_once(parent: Parent, child: Child, problem: Problem) {
+  require problem.fault is not :broken_rule(_, _)
+  claim check(parent, child).count_of(problem)
+    == Int(is_fault(parent, child, problem.fault) and points_at_its_subject(parent, child, problem))
+}
+
 proof fn faultless_is_consistent(parent: Parent, child: Child) {
   require every fault: Fault { not is_fault(parent, child, fault) }
   claim is_consistent(parent, child)
@@ -117,6 +124,25 @@ spec fn is_consistent(parent: Parent, child: Child) -> Bool {
 spec fn is_reachable(parent: Parent, child: Child, server: Name) -> Bool {
   (any glue in parent.glue { glue.name == server }) and every record in child.addresses {
     if record.name == server { gives(parent.glue, server, record.address) }
+  }
+}
+
+// Following the problem's place through the records leads to what its fault speaks of.
+spec fn points_at_its_subject(parent: Parent, child: Child, problem: Problem) -> Bool {
+  match problem.place.steps {
+    [:field("child"), :field("zone")] => problem.fault == :different_zone(parent.zone, child.zone)
+    [:field("parent"), :field("name_servers")] => problem.fault == :no_name_servers
+    [:field("parent"), :field("name_servers"), :item(i)] => parent.name_servers.get(i) is some(name)
+      and (problem.fault == :not_listed_by_child(name) or problem.fault == :missing_glue(name))
+    [:field("child"), :field("name_servers"), :item(i)] =>
+      child.name_servers.get(i) is some(name) and problem.fault == :not_listed_by_parent(name)
+    [:field("parent"), :field("glue"), :item(i)] => parent.glue.get(i) is some(glue)
+      and (problem.fault == :extra_glue(glue.name)
+        or problem.fault == :unused_glue(glue.name)
+        or problem.fault == :glue_not_in_child(glue.name, glue.address))
+    [:field("child"), :field("addresses"), :item(i)] => child.addresses.get(i) is some(record)
+      and problem.fault == :address_not_in_glue(record.name, record.address)
+    else => false
   }
 }
 

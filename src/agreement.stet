@@ -1,7 +1,7 @@
 // The delegation's own logic: whether the parent and the child agree.
 import addr { Addr }
 import ./names { Name }
-import ./places { ListField }
+import ./places { ListField, Place }
 import ./problems { Fault, Problem, reports }
 import ./records { AddressRecord, Child, Layout, Parent }
 
@@ -13,6 +13,14 @@ pub fn disagreements(
   in_child: Layout,
 ) -> List<Problem> {
   claim every fault: Fault { reports(result, fault) == is_fault(parent, child, fault) }
+  claim every problem: Problem {
+    result.count_of(problem)
+      == if is_fault(parent, child, problem.fault) {
+        subjects(parent, child, in_parent, in_child, problem)
+      } else {
+        0
+      }
+  }
 
   zone_problems(parent, child, in_child)
     + name_server_problems(parent, child, in_parent, in_child)
@@ -25,6 +33,57 @@ pub spec fn is_fault(parent: Parent, child: Child, fault: Fault) -> Bool {
     or is_name_server_fault(parent, child, fault)
     or is_glue_fault(parent, fault)
     or is_address_fault(parent, child, fault)
+}
+
+// How many things at the problem's place are what its fault speaks of. A fault is reported once for
+// each.
+pub spec fn subjects(
+  parent: Parent,
+  child: Child,
+  in_parent: Layout,
+  in_child: Layout,
+  problem: Problem,
+) -> Int {
+  parent_subjects(parent, in_parent, problem) + child_subjects(child, in_child, problem)
+}
+
+spec fn parent_subjects(parent: Parent, layout: Layout, problem: Problem) -> Int {
+  servers = entries_at(parent.name_servers, layout.name_servers, problem.place)
+  glue = entries_at(parent.glue, layout.addresses, problem.place)
+  match problem.fault {
+    :no_name_servers => Int(problem.place == layout.name_servers.place)
+    :not_listed_by_child(name) | :missing_glue(name) => servers.count(it => it == name)
+    :extra_glue(name) | :unused_glue(name) => glue.count(it => it.name == name)
+    :glue_not_in_child(name, address) => glue.count(it => it.name == name and it.address == address)
+    else => 0
+  }
+}
+
+spec fn child_subjects(child: Child, layout: Layout, problem: Problem) -> Int {
+  servers = entries_at(child.name_servers, layout.name_servers, problem.place)
+  records = entries_at(child.addresses, layout.addresses, problem.place)
+  match problem.fault {
+    :different_zone(_, _) => Int(problem.place == layout.zone)
+    :not_listed_by_parent(name) => servers.count(it => it == name)
+    :address_not_in_glue(name, address) =>
+      records.count(it => it.name == name and it.address == address)
+    else => 0
+  }
+}
+
+// The entries that a place stands for, of those that were made from a record's list.
+spec fn entries_at<T: Exact>(entries: [T], list: ListField, place: Place) -> [T] {
+  if entries.size != list.size {
+    return if place == list.place { entries } else { [] }
+  }
+
+  if place.steps.last() is some(:item(index))
+      and 0 <= index < entries.size
+      and place.steps == list.place.steps + [:item(index)] {
+    [entries[index]]
+  } else {
+    []
+  }
 }
 
 fn zone_problems(parent: Parent, child: Child, in_child: Layout) -> List<Problem> {
@@ -40,6 +99,15 @@ fn name_server_problems(
 ) -> List<Problem> {
   claim every fault: Fault {
     reports(result, fault) == is_name_server_fault(parent, child, fault)
+  }
+
+  claim every problem: Problem {
+    result.count_of(problem)
+      == if is_name_server_fault(parent, child, problem.fault) {
+        subjects(parent, child, in_parent, in_child, problem)
+      } else {
+        0
+      }
   }
 
   parent_servers = Set.of(parent.name_servers)
@@ -73,6 +141,14 @@ spec fn is_name_server_fault(parent: Parent, child: Child, fault: Fault) -> Bool
 
 fn glue_problems(parent: Parent, in_parent: Layout) -> List<Problem> {
   claim every fault: Fault { reports(result, fault) == is_glue_fault(parent, fault) }
+  claim every problem: Problem {
+    result.count_of(problem)
+      == if is_glue_fault(parent, problem.fault) {
+        parent_subjects(parent, in_parent, problem)
+      } else {
+        0
+      }
+  }
 
   servers = Set.of(parent.name_servers)
   glued = Set.of(parent.glue.map(record => record.name))
@@ -121,6 +197,15 @@ fn address_problems(
 ) -> List<Problem> {
   claim every fault: Fault {
     reports(result, fault) == is_address_fault(parent, child, fault)
+  }
+
+  claim every problem: Problem {
+    result.count_of(problem)
+      == if is_address_fault(parent, child, problem.fault) {
+        subjects(parent, child, in_parent, in_child, problem)
+      } else {
+        0
+      }
   }
 
   glued = Set.of(parent.glue.map(record => record.name))
@@ -180,8 +265,31 @@ fn problems_in<T>(items: [T], list: ListField, fault_of: fn(T) -> Fault?) -> Lis
     reports(result, fault) == any item in items { fault_of(item) == fault }
   }
 
+  claim every problem: Problem {
+    result.count_of(problem)
+      == entries_at(items, list, problem.place).count(item => fault_of(item) == problem.fault)
+  }
+
   var problems = List<Problem>()
   for index, item in items {
+    invariant every problem: Problem {
+      problems.count_of(problem)
+        == if items.size != list.size {
+          if problem.place == list.place {
+            items[..index].count(it => fault_of(it) == problem.fault)
+          } else {
+            0
+          }
+        } else {
+          Int(
+            problem.place.steps.last() is some(:item(at))
+              and 0 <= at < index
+              and problem.place.steps == list.place.steps + [:item(at)]
+              and fault_of(items[at]) == problem.fault
+          )
+        }
+    }
+
     if fault_of(item) is some(fault) {
       problems.push(Problem { place: list.place_of(index, items.size), fault })
     }
