@@ -1,7 +1,8 @@
 // Laws about several calls. This file is only here for its proofs, and users can't import it.
-import ./delegation { Child, Fault, Label, Name, Parent, Problem, check }
-import ./src/agreement { gives, is_fault }
+import ./delegation { Child, ChildRecord, Fault, Label, Name, Parent, ParentRecord, Problem, check }
+import ./src/agreement { gives, is_fault, subjects }
 import ./src/problems { reports }
+import ./src/records { child_layout, parent_layout }
 
 // No delegation makes `check` panic or hang, so the laws below leave out none.
 pub fn check_always_returns(parent: Parent, child: Child) -> List<Problem> {
@@ -46,16 +47,12 @@ pub proof fn a_longer_label_is_outside(name: Name, zone: Name) {
 
 // Glue is asked for exactly when one of the parent's name servers is inside the zone and has none.
 pub proof fn glue_is_required_exactly_inside(parent: Parent, child: Child, name: Name) {
-  claim reports(check(parent, child), :missing_glue(name))
-    == (parent.name_servers.has(name)
-      and name.is_inside(parent.zone)
-      and every record in parent.glue { record.name != name })
+  claim reports(check(parent, child), :missing_glue(name)) == lacks_required_glue(parent, name)
 }
 
 // Glue is called extra exactly when its name is outside the zone.
 pub proof fn glue_is_extra_exactly_outside(parent: Parent, child: Child, name: Name) {
-  claim reports(check(parent, child), :extra_glue(name))
-    == (not name.is_inside(parent.zone) and any record in parent.glue { record.name == name })
+  claim reports(check(parent, child), :extra_glue(name)) == has_glue_outside(parent, name)
 }
 
 // Apart from broken field rules, a delegation has no problem exactly when it's consistent. So a
@@ -74,6 +71,57 @@ pub proof fn each_disagreement_is_reported_once(parent: Parent, child: Child, pr
   require problem.fault is not :broken_rule(_, _)
   claim check(parent, child).count_of(problem)
     == Int(is_fault(parent, child, problem.fault) and points_at_its_subject(parent, child, problem))
+}
+
+// The same laws hold for a registry's own records of any type, as their conversions describe them.
+// A conversion may panic, so these are about the calls that return.
+pub proof fn own_records_need_glue_exactly_inside<P: ParentRecord, C: ChildRecord>(
+  parent: P,
+  child: C,
+  name: Name,
+) {
+  claim if check(parent, child) returns problems {
+    reports(problems, :missing_glue(name)) == lacks_required_glue(parent.as_parent(), name)
+      and reports(problems, :extra_glue(name)) == has_glue_outside(parent.as_parent(), name)
+  }
+}
+
+pub proof fn only_consistent_own_records_pass<P: ParentRecord, C: ChildRecord>(
+  parent: P,
+  child: C,
+) {
+  claim if check(parent, child) returns problems {
+    (every problem in problems { problem.fault is :broken_rule(_, _) })
+      == is_consistent(parent.as_parent(), child.as_child())
+  }
+
+  if check(parent, child) returns problems {
+    if every problem in problems { problem.fault is :broken_rule(_, _) } {
+      faultless_is_consistent(parent.as_parent(), child.as_child())
+    }
+  }
+}
+
+pub proof fn own_records_report_each_disagreement_once<P: ParentRecord, C: ChildRecord>(
+  parent: P,
+  child: C,
+  problem: Problem,
+) {
+  require problem.fault is not :broken_rule(_, _)
+  claim if check(parent, child) returns problems {
+    problems.count_of(problem)
+      == if is_fault(parent.as_parent(), child.as_child(), problem.fault) {
+        subjects(
+          parent.as_parent(),
+          child.as_child(),
+          parent_layout(parent),
+          child_layout(child),
+          problem,
+        )
+      } else {
+        0
+      }
+  }
 }
 
 proof fn faultless_is_consistent(parent: Parent, child: Child) {
@@ -104,6 +152,16 @@ proof fn faultless_is_consistent(parent: Parent, child: Child) {
 }
 
 // The definitions below come from SPEC.md's words, and share nothing with the code.
+
+spec fn lacks_required_glue(parent: Parent, name: Name) -> Bool {
+  parent.name_servers.has(name)
+    and name.is_inside(parent.zone)
+    and every record in parent.glue { record.name != name }
+}
+
+spec fn has_glue_outside(parent: Parent, name: Name) -> Bool {
+  not name.is_inside(parent.zone) and any record in parent.glue { record.name == name }
+}
 
 spec fn is_consistent(parent: Parent, child: Child) -> Bool {
   parent.zone == child.zone
