@@ -48,11 +48,25 @@ pub BadEscape is Shown {
 // Reads a name as a zone file spells it (RFC 1035, section 5.1), where `\.` is a dot inside a label
 // and `\065` is the byte 65. The final dot is optional, and "." is the root.
 pub fn Name.new(text: Str) -> Name fails BadEscape {
+  claim succeeds == (spelled_labels(text) is not none)
+  claim if succeeds {
+    spelled_labels(text) is some(spelled)
+      and result.labels.size == spelled.size
+      and every i in 0..spelled.size { result.labels[i] == spelled[i].lower_ascii() }
+  }
+
   if text == "." { return Name.from_labels([]) }
 
   var labels = List<Label>(), label = Label(), offset = 0
   while offset < text.size {
     decreases text.size - offset
+
+    spec whole = pieces([], text)
+    spec rest = pieces(label, text.bytes[offset..])
+
+    invariant 0 <= offset <= text.size
+    invariant (whole is none) == (rest is none)
+    invariant if whole is some(all) and rest is some(later) { all == labels + later }
 
     match text.bytes[offset] {
       '.' => {
@@ -74,6 +88,27 @@ pub fn Name.new(text: Str) -> Name fails BadEscape {
   // An empty text becomes one empty label, so that a blank field isn't taken for the root.
   if not label.is_empty() or labels.is_empty() { labels.push(label) }
   Name.from_labels(labels)
+}
+
+// The labels that a text spells, or none if it has a bad escape.
+pub spec fn spelled_labels(text: [u8]) -> [[u8]]? {
+  if text == "." { return [] }
+  all = try pieces([], text)
+  has_final_dot = all.size > 1 and all[all.size - 1].size == 0
+  if has_final_dot { all[..all.size - 1] } else { all }
+}
+
+// Cuts a text at each dot that isn't escaped. The first piece begins with `start`.
+pub spec fn pieces(start: [u8], text: [u8]) -> [[u8]]? {
+  decreases text.size
+
+  if text.size == 0 { return [start] }
+  if text[0] == '.' { return [start] + try pieces([], text[1..]) }
+  if text[0] != '\\' { return pieces(start + [text[0]], text[1..]) }
+  if text.size >= 2 and not ('0' <= text[1] <= '9') { return pieces(start + [text[1]], text[2..]) }
+  if text.size < 4 or not ('0' <= text[2] <= '9' and '0' <= text[3] <= '9') { return none }
+  byte = 100 * (text[1] - '0') + 10 * (text[2] - '0') + (text[3] - '0')
+  if byte <= 255 { pieces(start + [u8(byte)], text[4..]) } else { none }
 }
 
 // Given what follows a backslash, returns the byte that it stands for and how much of it was used.
