@@ -1,6 +1,10 @@
 // Laws about several calls. This file is only here for its proofs, and users can't import it.
+
+part proofs/text
+
 import ./delegation { Child, ChildRecord, Fault, Label, Name, Parent, ParentRecord, Problem, check }
 import ./src/agreement { gives, is_fault, subjects }
+import ./src/names { pieces, spelled_labels }
 import ./src/problems { reports }
 import ./src/records { child_layout, parent_layout }
 
@@ -35,6 +39,35 @@ pub proof fn names_ignore_ascii_case(a: [Label], b: [Label]) {
 // However they're spelled, a name is inside a zone exactly when its last labels are the zone's.
 pub proof fn inside_goes_by_whole_labels(name: [Label], zone: [Label]) {
   claim Name.from_labels(name).is_inside(Name.from_labels(zone)) == ends_with(name, zone)
+}
+
+// The same goes for names that are read from text, with or without escapes.
+pub proof fn inside_goes_by_the_labels_of_the_text(name: Str, zone: Str) {
+  claim if spelled_labels(name) is some(inner) and spelled_labels(zone) is some(outer) {
+    Name(name).is_inside(Name(zone)) == ends_with(inner, outer)
+  }
+}
+
+// This says it without the rules for reading a name. A text with no backslash is always read, and
+// it's inside a zone exactly when it ends with the zone's text, from the start of a label.
+pub proof fn inside_goes_by_the_text(name: Str, zone: Str) {
+  require not name.has('\\'), not zone.has('\\')
+  claim Name(name).is_inside(Name(zone)) == dotted(name).ends_with(dotted(zone))
+
+  plain_labels(name)
+  plain_labels(zone)
+  if name != "." and zone != "." {
+    suffix_of_parts(without_final_dot(name).lower_ascii(), without_final_dot(zone).lower_ascii())
+  }
+}
+
+// SPEC.md's own example.
+pub proof fn example_com_is_not_in_ample_com() {
+  claim not Name("ns.example.com").is_inside(Name("ample.com"))
+  claim Name("ns.example.com").is_inside(Name("Example.COM."))
+
+  inside_goes_by_the_text("ns.example.com", "ample.com")
+  inside_goes_by_the_text("ns.example.com", "Example.COM.")
 }
 
 // A zone can't capture a neighbor whose label merely ends with its own, as example.com's does with
@@ -202,6 +235,15 @@ spec fn points_at_its_subject(parent: Parent, child: Child, problem: Problem) ->
       and problem.fault == :address_not_in_glue(record.name, record.address)
     else => false
   }
+}
+
+// A name's text in lower case, with a dot before each label and none at the end.
+spec fn dotted(text: [u8]) -> [u8] {
+  if text == "." { "" } else { "." + without_final_dot(text).lower_ascii() }
+}
+
+spec fn without_final_dot(text: [u8]) -> [u8] {
+  if text.ends_with(".") { text[..text.size - 1] } else { text }
 }
 
 spec fn ends_with(name: [Label], zone: [Label]) -> Bool {
