@@ -47,6 +47,16 @@ pub fn check<P: ParentRecord, C: ChildRecord>(parent: P, child: C) -> List<Probl
 // Returns a problem for each field rule that one record breaks. Each place begins with `root`.
 pub fn check_fields(record: any Checked, root: Str) -> List<Problem> {
   claim every problem in result { problem.fault is :broken_rule(_, _) }
+  claim every problem: Problem {
+    result.count_of(problem) == Int(
+      problem.fault is :broken_rule(rule, found)
+        and fields.is_due(record, [], [:field(root)], fields.BrokenRule {
+          place: problem.place,
+          rule,
+          found,
+        })
+    )
+  }
 
   fields.broken_rules(record, root).map(broken => {
     Problem { place: broken.place, fault: :broken_rule(broken.rule, broken.found) }

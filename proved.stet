@@ -2,7 +2,10 @@
 
 part proofs/text
 
-import ./delegation { Child, ChildRecord, Fault, Label, Name, Parent, ParentRecord, Problem, check }
+import ./delegation {
+  AddressRecord, Child, ChildRecord, Fault, Label, Name, Parent, ParentRecord, Place, Problem, Rule,
+  Step, check,
+}
 import ./src/agreement { gives, is_fault, subjects }
 import ./src/names { pieces, spelled_labels }
 import ./src/problems { reports }
@@ -104,6 +107,19 @@ pub proof fn each_disagreement_is_reported_once(parent: Parent, child: Child, pr
   require problem.fault is not :broken_rule(_, _)
   claim check(parent, child).count_of(problem)
     == Int(is_fault(parent, child, problem.fault) and points_at_its_subject(parent, child, problem))
+}
+
+// Each broken field rule is reported once, at its place and with what was found there, and a rule
+// that holds is never reported.
+pub proof fn each_broken_rule_is_reported_once(
+  parent: Parent,
+  child: Child,
+  place: Place,
+  rule: Rule,
+  found: Int,
+) {
+  claim check(parent, child).count_of(Problem { place, fault: :broken_rule(rule, found) })
+    == Int(breaks(parent, child, place.steps, rule, found))
 }
 
 // The same laws hold for a registry's own records of any type, as their conversions describe them.
@@ -235,6 +251,52 @@ spec fn points_at_its_subject(parent: Parent, child: Child, problem: Problem) ->
       and problem.fault == :address_not_in_glue(record.name, record.address)
     else => false
   }
+}
+
+// The rules of the package's own records, with their limits written out.
+spec fn breaks(parent: Parent, child: Child, steps: [Step], rule: Rule, found: Int) -> Bool {
+  match steps {
+    [:field("parent"), :field("zone"), ..] => name_breaks(parent.zone, steps[2..], rule, found)
+    [:field("child"), :field("zone"), ..] => name_breaks(child.zone, steps[2..], rule, found)
+    [:field("parent"), :field("ttl")] => ttl_breaks(parent.ttl, rule, found)
+    [:field("child"), :field("ttl")] => ttl_breaks(child.ttl, rule, found)
+    [:field("parent"), :field("name_servers"), :item(i), ..] =>
+      parent.name_servers.get(i) is some(name) and name_breaks(name, steps[3..], rule, found)
+    [:field("child"), :field("name_servers"), :item(i), ..] =>
+      child.name_servers.get(i) is some(name) and name_breaks(name, steps[3..], rule, found)
+    [:field("parent"), :field("glue"), :item(i), ..] =>
+      parent.glue.get(i) is some(record) and record_breaks(record, steps[3..], rule, found)
+    [:field("child"), :field("addresses"), :item(i), ..] =>
+      child.addresses.get(i) is some(record) and record_breaks(record, steps[3..], rule, found)
+    else => false
+  }
+}
+
+spec fn record_breaks(record: AddressRecord, steps: [Step], rule: Rule, found: Int) -> Bool {
+  match steps {
+    [:field("name"), ..] => name_breaks(record.name, steps[1..], rule, found)
+    [:field("ttl")] => ttl_breaks(record.ttl, rule, found)
+    else => false
+  }
+}
+
+spec fn name_breaks(name: Name, steps: [Step], rule: Rule, found: Int) -> Bool {
+  match steps {
+    [] => rule == Rule { unit: :bytes, min: none, max: 255 }
+      and found == name.labels.sum(label => label.size) + name.labels.size + 1
+      and found > 255
+    [:field("labels"), :item(i)] => rule == Rule { unit: :bytes, min: 1, max: 63 }
+      and name.labels.get(i) is some(label)
+      and found == label.size
+      and (found == 0 or found > 63)
+    else => false
+  }
+}
+
+spec fn ttl_breaks(ttl: Int, rule: Rule, found: Int) -> Bool {
+  rule == Rule { unit: :number, min: 0, max: 2_147_483_647 }
+    and found == ttl
+    and (ttl < 0 or ttl >= 1 << 31)
 }
 
 // A name's text in lower case, with a dot before each label and none at the end.

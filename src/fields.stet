@@ -4,7 +4,7 @@ import time
 import type_parts { Optional, Refused, Unit }
 import ./names { Name }
 import ./places { ListField, Place, Step }
-import ./rules { Rule, broken_by }
+import ./rules { Rule, broken_by, is_beyond }
 
 // These two limits are from RFC 1035, and apply to every Name wherever it is.
 const label_rule = Rule.bytes(min: 1, max: 63)
@@ -32,14 +32,45 @@ pub trait Checked reads {
   // How many items the list has that these steps lead to. One that's absent has none.
   internal size_at(self, _path: [Step]) -> Int uses nothing { 0 }
 
+  // What a rule measures at the end of this path, or none if the rule doesn't apply there. `rules`
+  // are those of the field that holds this value. This follows one path and walks nothing, so it
+  // says which rules are due without regard to how they're found.
+  internal spec measure_at(self, _rules: [Rule], _path: [Step], _rule: Rule) -> Int? { none }
+
   // Checks the value against the rules of the field that holds it, and then checks its parts.
   internal inspect(self, rules: [Rule], edit walk: Walk) uses nothing
+    claim walk.steps == old walk.steps
+    claim every it: BrokenRule {
+      walk.broken.count_of(it)
+        == (old walk.broken).count_of(it) + Int(is_due(self, rules, old walk.steps, it))
+    }
+}
+
+// Whether this is a rule that's broken in the value, which is at the end of `steps`.
+pub spec fn is_due(value: any Checked, rules: [Rule], steps: [Step], it: BrokenRule) -> Bool {
+  steps.is_prefix_of(it.place.steps)
+    and Checked.measure_at(value, rules, it.place.steps[steps.size..], it.rule) == it.found
+    and is_beyond(it.rule, it.found)
+}
+
+// Whether the place's step at this depth goes into an item that a loop hasn't finished yet.
+spec fn is_in_later_item(place: Place, depth: Int, done: Int) -> Bool {
+  place.steps.get(depth) is some(:item(index)) and index >= done
+}
+
+// The measure of a value that has no parts to go into.
+spec fn measure_here(rules: [Rule], path: [Step], rule: Rule, unit: Unit, size: Int) -> Int? {
+  if path.size == 0 and rules.has(rule) and rule.unit == unit { size } else { none }
 }
 
 pub data BrokenRule { place: Place, rule: Rule, found: Int }
 
 // Returns each rule that the record breaks, in the order of its fields. Places begin with `root`.
 pub fn broken_rules(record: any Checked, root: Str) -> List<BrokenRule> {
+  claim every it: BrokenRule {
+    result.count_of(it) == Int(is_due(record, [], [:field(root)], it))
+  }
+
   var walk = Walk { steps: [], broken: [] }
   walk.enter(:field(root), record, [])
   walk.broken
@@ -78,6 +109,18 @@ fn Walk.enter(edit self, take step: Step, value: any Checked, rules: [Rule]) {
 }
 
 fn Walk.measure(edit self, rules: [Rule], unit: Unit, found: Int) {
+  claim @steps == old @steps
+  claim every it: BrokenRule {
+    @broken.count_of(it)
+      == (old @broken).count_of(it) + Int(
+        it.place.steps == @steps
+          and rules.has(it.rule)
+          and it.rule.unit == unit
+          and it.found == found
+          and is_beyond(it.rule, found)
+      )
+  }
+
   for rule in broken_by(rules, unit, found) {
     @broken.push(BrokenRule { place: Place { steps: @steps }, rule, found })
   }
@@ -100,6 +143,17 @@ every record of Checked is Checked {
     }
 
     0
+  }
+
+  spec fn measure_at(self, _rules: [Rule], path: [Step], rule: Rule) -> Int? {
+    first = try path.first()
+    for part in Self {
+      if step_to(part.name, part.index) == first {
+        return Checked.measure_at(self[part], part.note else [], path[1..], rule)
+      }
+    }
+
+    none
   }
 
   fn inspect(self, _rules: [Rule], edit walk: Walk) {
@@ -126,6 +180,21 @@ fn suitable_field_rules<R: record of Checked>() -> List<List<Rule>> fails Refuse
 
 // A rule on a case is for the values that it holds.
 every variant of Checked is Checked {
+  spec fn measure_at(self, _rules: [Rule], path: [Step], rule: Rule) -> Int? {
+    match self {
+      for case(values) => {
+        if path.size < 2 or path[0] != :field(case.name) { return none }
+        for part in case {
+          if step_to(part.name, part.index) == path[1] {
+            return Checked.measure_at(values[part], case.note else [], path[2..], rule)
+          }
+        }
+
+        none
+      }
+    }
+  }
+
   fn inspect(self, _rules: [Rule], edit walk: Walk) {
     match self {
       for case(values) => {
@@ -182,6 +251,11 @@ every wrapper of Checked is Checked {
     0
   }
 
+  spec fn measure_at(self, rules: [Rule], path: [Step], rule: Rule) -> Int? {
+    for part in Self { return Checked.measure_at(self[part], rules, path, rule) }
+    none
+  }
+
   fn inspect(self, rules: [Rule], edit walk: Walk) {
     for part in Self { Checked.inspect(self[part], rules, edit walk) }
   }
@@ -201,6 +275,10 @@ Optional<T: Checked> is Checked {
     if self is some(value) { Checked.size_at(value, path) } else { 0 }
   }
 
+  spec fn measure_at(self, rules: [Rule], path: [Step], rule: Rule) -> Int? {
+    Checked.measure_at(try self, rules, path, rule)
+  }
+
   fn inspect(self, rules: [Rule], edit walk: Walk) {
     if self is some(value) { Checked.inspect(value, rules, edit walk) }
   }
@@ -212,19 +290,58 @@ List<T: Checked> is Checked {
 
   fn size_at(self, _path: [Step]) -> Int { @size }
 
+  spec fn measure_at(self, rules: [Rule], path: [Step], rule: Rule) -> Int? {
+    if path.first() is some(:item(index)) and 0 <= index < @size {
+      Checked.measure_at(self[index], rules.filter(it => it.unit != :items), path[1..], rule)
+    } else {
+      measure_here(rules, path, rule, :items, @size)
+    }
+  }
+
   fn inspect(self, rules: [Rule], edit walk: Walk) {
     walk.measure(rules, :items, @size)
     item_rules = rules.filter(rule => rule.unit != :items)
-    for index, item in self { walk.enter(:item(index), item, item_rules) }
+    for index, item in self {
+      invariant walk.steps == old walk.steps
+      invariant every it: BrokenRule {
+        walk.broken.count_of(it)
+          == (old walk.broken).count_of(it) + Int(
+            is_due(self, rules, walk.steps, it)
+              and not is_in_later_item(it.place, walk.steps.size, index)
+          )
+      }
+
+      walk.enter(:item(index), item, item_rules)
+    }
   }
 }
 
 Name is Checked {
   units = [:bytes]
 
+  spec fn measure_at(self, rules: [Rule], path: [Step], rule: Rule) -> Int? {
+    if path is [:field("labels"), :item(index)] and 0 <= index < @labels.size {
+      if rule == label_rule { @labels[index].size } else { none }
+    } else {
+      size = @labels.sum(label => label.size) + @labels.size + 1
+      measure_here([name_rule] + rules, path, rule, :bytes, size)
+    }
+  }
+
   fn inspect(self, rules: [Rule], edit walk: Walk) {
     walk.measure([name_rule].list() + rules, :bytes, @wire_size())
     for index, label in @labels {
+      invariant walk.steps == old walk.steps
+      invariant every it: BrokenRule {
+        walk.broken.count_of(it)
+          == (old walk.broken).count_of(it) + Int(
+            is_due(self, rules, walk.steps, it)
+              and not is_in_later_item(it.place, walk.steps.size + 1, index)
+          )
+      }
+
+      // Nearly every label is sound, and spelling out its place would take longer than checking it.
+      if label_rule.allows(label.size) { continue }
       walk.steps.extend([:field("labels"), :item(index)])
       walk.measure([label_rule], :bytes, label.size)
       walk.steps.truncate(walk.steps.size - 2)
@@ -235,6 +352,11 @@ Name is Checked {
 Text is Checked {
   units = [:bytes, :characters]
 
+  spec fn measure_at(self, rules: [Rule], path: [Step], rule: Rule) -> Int? {
+    measure_here(rules, path, rule, :bytes, @size)
+      else measure_here(rules, path, rule, :characters, @char_count())
+  }
+
   fn inspect(self, rules: [Rule], edit walk: Walk) {
     walk.measure(rules, :bytes, @size)
     walk.measure(rules, :characters, @char_count())
@@ -244,11 +366,19 @@ Text is Checked {
 Int is Checked {
   units = [:number]
 
+  spec fn measure_at(self, rules: [Rule], path: [Step], rule: Rule) -> Int? {
+    measure_here(rules, path, rule, :number, self)
+  }
+
   fn inspect(self, rules: [Rule], edit walk: Walk) { walk.measure(rules, :number, self) }
 }
 
 i32 is Checked {
   units = [:number]
+
+  spec fn measure_at(self, rules: [Rule], path: [Step], rule: Rule) -> Int? {
+    measure_here(rules, path, rule, :number, self)
+  }
 
   fn inspect(self, rules: [Rule], edit walk: Walk) { walk.measure(rules, :number, self) }
 }
@@ -256,17 +386,29 @@ i32 is Checked {
 u32 is Checked {
   units = [:number]
 
+  spec fn measure_at(self, rules: [Rule], path: [Step], rule: Rule) -> Int? {
+    measure_here(rules, path, rule, :number, self)
+  }
+
   fn inspect(self, rules: [Rule], edit walk: Walk) { walk.measure(rules, :number, self) }
 }
 
 u16 is Checked {
   units = [:number]
 
+  spec fn measure_at(self, rules: [Rule], path: [Step], rule: Rule) -> Int? {
+    measure_here(rules, path, rule, :number, self)
+  }
+
   fn inspect(self, rules: [Rule], edit walk: Walk) { walk.measure(rules, :number, self) }
 }
 
 u8 is Checked {
   units = [:number]
+
+  spec fn measure_at(self, rules: [Rule], path: [Step], rule: Rule) -> Int? {
+    measure_here(rules, path, rule, :number, self)
+  }
 
   fn inspect(self, rules: [Rule], edit walk: Walk) { walk.measure(rules, :number, self) }
 }

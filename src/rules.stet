@@ -46,7 +46,7 @@ pub fn broken_by(rules: [Rule], unit: Unit, measure: Int) -> List<Rule> {
   broken
 }
 
-spec fn is_beyond(rule: Rule, measure: Int) -> Bool {
+pub spec fn is_beyond(rule: Rule, measure: Int) -> Bool {
   (rule.min is some(least) and measure < least) or (rule.max is some(most) and measure > most)
 }
 
