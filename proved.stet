@@ -1,10 +1,12 @@
 // Laws about several calls. This file is only here for its proofs, and users can't import it.
 
-part proofs/text
+part proofs/own_record, proofs/text
 
+import addr { Addr }
+import time
 import ./delegation {
-  AddressRecord, Child, ChildRecord, Fault, Label, Name, Parent, ParentRecord, Place, Problem, Rule,
-  Step, check,
+  AddressRecord, Checked, Child, ChildRecord, Fault, Label, Name, Parent, ParentRecord, Place,
+  Problem, Rule, Step, check, check_fields,
 }
 import ./src/agreement { gives, is_fault, subjects }
 import ./src/names { pieces, spelled_labels }
