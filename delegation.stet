@@ -47,18 +47,21 @@ pub fn check<P: ParentRecord, C: ChildRecord>(parent: P, child: C) -> List<Probl
 // Returns a problem for each field rule that one record breaks. Each place begins with `root`.
 pub fn check_fields(record: any Checked, root: Str) -> List<Problem> {
   claim every problem in result { problem.fault is :broken_rule(_, _) }
-  claim every problem: Problem {
-    result.count_of(problem) == Int(
-      problem.fault is :broken_rule(rule, found)
-        and fields.is_due(record, [], [:field(root)], fields.BrokenRule {
-          place: problem.place,
-          rule,
-          found,
-        })
-    )
+  claim every it: fields.BrokenRule {
+    result.count_of(Problem { place: it.place, fault: :broken_rule(it.rule, it.found) })
+      == fields.broken_rules(record, root).count_of(it)
   }
 
   fields.broken_rules(record, root).map(broken => {
     Problem { place: broken.place, fault: :broken_rule(broken.rule, broken.found) }
   })
+}
+
+// No delegation makes `check` panic or hang, so the laws in proved.stet leave out none. This is
+// here and not there since the walk is proved for the types that this file checks, and needs some.
+fn check_always_returns(parent: Parent, child: Child) -> List<Problem> {
+  claim never panics
+  claim terminates
+
+  check(parent, child)
 }

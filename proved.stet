@@ -9,19 +9,12 @@ import ./delegation {
   Problem, Rule, Step, check, check_fields,
 }
 import ./src/agreement { gives, is_fault, subjects }
+import ./src/fields { BrokenRule, is_due }
 import ./src/names { pieces, spelled_labels }
 import ./src/problems { reports }
 import ./src/records { child_layout, parent_layout }
 
-// No delegation makes `check` panic or hang, so the laws below leave out none.
-pub fn check_always_returns(parent: Parent, child: Child) -> List<Problem> {
-  claim never panics
-  claim terminates
-
-  check(parent, child)
-}
-
-// Nor does any text that's read as a name, or any problem that's printed.
+// No text makes the reading of a name panic or hang, and no problem its printing.
 pub fn reading_always_ends(text: Str) -> Name {
   claim never panics
   claim terminates
@@ -122,6 +115,13 @@ pub proof fn each_broken_rule_is_reported_once(
 ) {
   claim check(parent, child).count_of(Problem { place, fault: :broken_rule(rule, found) })
     == Int(breaks(parent, child, place.steps, rule, found))
+
+  spec it = BrokenRule { place, rule, found }
+  spec problem = Problem { place, fault: :broken_rule(rule, found) }
+  prove check_fields(parent, "parent").count_of(problem)
+    == Int(is_due(parent, [], [:field("parent")], it))
+  prove check_fields(child, "child").count_of(problem)
+    == Int(is_due(child, [], [:field("child")], it))
 }
 
 // The same laws hold for a registry's own records of any type, as their conversions describe them.
@@ -171,6 +171,22 @@ pub proof fn own_records_report_each_disagreement_once<P: ParentRecord, C: Child
         )
       } else {
         0
+      }
+  }
+}
+
+// The broken rules are those of the records themselves. They come first, the parent's before the
+// child's.
+pub proof fn own_records_keep_their_broken_rules<P: ParentRecord, C: ChildRecord>(
+  parent: P,
+  child: C,
+) {
+  claim if check(parent, child) returns problems
+      and check_fields(parent, "parent") returns in_parent
+      and check_fields(child, "child") returns in_child {
+    (in_parent + in_child).is_prefix_of(problems)
+      and every problem in problems[in_parent.size + in_child.size..] {
+        problem.fault is not :broken_rule(_, _)
       }
   }
 }

@@ -32,6 +32,18 @@ Sample is Checked {
   alias as [Rule.bytes(max: 255), Rule.bytes(max: 100)]
 }
 
+// Each rule that's broken anywhere in the record is reported once, and nothing else is.
+pub proof fn every_kind_of_field_is_reported_once(
+  sample: Sample,
+  root: Str,
+  place: Place,
+  rule: Rule,
+  found: Int,
+) {
+  claim check_fields(sample, root).count_of(Problem { place, fault: :broken_rule(rule, found) })
+    == Int(is_due(sample, [], [:field(root)], BrokenRule { place, rule, found }))
+}
+
 // No rule is reported twice at one place, even with different measures, and none that holds is
 // reported at all.
 pub proof fn no_rule_is_repeated_or_made_up(
@@ -54,17 +66,22 @@ pub proof fn no_rule_is_repeated_or_made_up(
 pub proof fn a_deep_rule_is_not_lost(sample: Sample, i: Int, low: i32, high: Seconds) {
   require 0 <= i < sample.below.size
   require sample.below[i].refresh == :between(low, high), Int(high) < 0
-  claim check_fields(sample, "it").count_of(Problem {
-    place: Place {
-      steps: [
-        :field("it"),
-        :field("below"),
-        :item(i),
-        :field("refresh"),
-        :field("between"),
-        :field("high"),
-      ],
-    },
-    fault: :broken_rule(Rule.number(min: 0), Int(high)),
-  }) == 1
+
+  spec place = Place {
+    steps: [
+      :field("it"),
+      :field("below"),
+      :item(i),
+      :field("refresh"),
+      :field("between"),
+      :field("high"),
+    ],
+  }
+
+  spec rule = Rule.number(min: 0)
+
+  claim check_fields(sample, "it").count_of(Problem { place, fault: :broken_rule(rule, Int(high)) })
+    == 1
+
+  every_kind_of_field_is_reported_once(sample, "it", place, rule, Int(high))
 }

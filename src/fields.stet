@@ -38,12 +38,18 @@ pub trait Checked reads {
   internal spec measure_at(self, _rules: [Rule], _path: [Step], _rule: Rule) -> Int? { none }
 
   // Checks the value against the rules of the field that holds it, and then checks its parts.
+  //
+  // What it does is claimed by `Walk.enter`. Don't claim it here: every user's release would then
+  // have to prove it for their own records, and that fails on one with many fields.
   internal inspect(self, rules: [Rule], edit walk: Walk) uses nothing
-    claim walk.steps == old walk.steps
-    claim every it: BrokenRule {
-      walk.broken.count_of(it)
-        == (old walk.broken).count_of(it) + Int(is_due(self, rules, old walk.steps, it))
-    }
+}
+
+// The walk has gained each rule that's broken in the value, once, and is back where it was.
+spec fn adds_what_is_due(value: any Checked, rules: [Rule], before: Walk, after: Walk) -> Bool {
+  after.steps == before.steps and every it: BrokenRule {
+    after.broken.count_of(it)
+      == before.broken.count_of(it) + Int(is_due(value, rules, before.steps, it))
+  }
 }
 
 // Whether this is a rule that's broken in the value, which is at the end of `steps`.
@@ -67,12 +73,10 @@ pub data BrokenRule { place: Place, rule: Rule, found: Int }
 
 // Returns each rule that the record breaks, in the order of its fields. Places begin with `root`.
 pub fn broken_rules(record: any Checked, root: Str) -> List<BrokenRule> {
-  claim every it: BrokenRule {
-    result.count_of(it) == Int(is_due(record, [], [:field(root)], it))
-  }
+  var walk = Walk { steps: [:field(root)], broken: [] }
 
-  var walk = Walk { steps: [], broken: [] }
-  walk.enter(:field(root), record, [])
+  // This doesn't use `enter`, whose claim can't be proved for a type that isn't known.
+  Checked.inspect(record, [], edit walk)
   walk.broken
 }
 
@@ -103,6 +107,12 @@ pub fn list_field(record: any Checked, root: Str, path: [Step]) -> ListField {
 pub type Walk { steps: List<Step>, broken: List<BrokenRule> }
 
 fn Walk.enter(edit self, take step: Step, value: any Checked, rules: [Rule]) {
+  claim @steps == old @steps
+  claim every it: BrokenRule {
+    @broken.count_of(it)
+      == (old @broken).count_of(it) + Int(is_due(value, rules, old @steps + [old step], it))
+  }
+
   @steps.push(step)
   Checked.inspect(value, rules, edit self)
   _ = @steps.pop()
@@ -157,6 +167,8 @@ every record of Checked is Checked {
   }
 
   fn inspect(self, _rules: [Rule], edit walk: Walk) {
+    claim adds_what_is_due(self, [], old walk, walk)
+
     for part in Self {
       walk.enter(step_to(part.name, part.index), self[part], field_rules<Self>[part.index])
     }
@@ -299,6 +311,8 @@ List<T: Checked> is Checked {
   }
 
   fn inspect(self, rules: [Rule], edit walk: Walk) {
+    claim adds_what_is_due(self, rules, old walk, walk)
+
     walk.measure(rules, :items, @size)
     item_rules = rules.filter(rule => rule.unit != :items)
     for index, item in self {
@@ -329,6 +343,8 @@ Name is Checked {
   }
 
   fn inspect(self, rules: [Rule], edit walk: Walk) {
+    claim adds_what_is_due(self, rules, old walk, walk)
+
     walk.measure([name_rule].list() + rules, :bytes, @wire_size())
     for index, label in @labels {
       invariant walk.steps == old walk.steps
