@@ -58,3 +58,18 @@ test "any name reads back from its text" (labels: List<Label>) {
 test "any text is read or refused" (text: Text) {
   if Name.read(text) is some(name) { expect Name("{name}") == name }
 }
+
+test "a name prints as visible ASCII, so it can't forge a line of a report" (labels: List<Label>) {
+  expect "{Name.from_labels(labels)}".bytes.all(byte => '!' <= byte <= '~')
+}
+
+test "every byte in a label reads back" {
+  name = Name.from_labels([[u8(each(0..256)), '1'].list()])
+  expect Name("{name}") == name and "{name}".bytes.all(byte => '!' <= byte <= '~')
+}
+
+test "a format reads a name as Name(text) does" (text: Text) {
+  expect Name.read(text) == (some(Name(text)) catch _ { none })
+}
+
+expect "{BadEscape { offset: 2 }}" == "the name has a bad escape at byte 2"
