@@ -52,6 +52,7 @@ pub proof fn inside_goes_by_the_text(name: Str, zone: Str) {
   require not name.has('\\'), not zone.has('\\')
   claim Name(name).is_inside(Name(zone)) == dotted(name).ends_with(dotted(zone))
 
+  // Each name's labels are the parts between its dots, so this comes down to a fact about `parts`.
   plain_labels(name)
   plain_labels(zone)
   if name != "." and zone != "." {

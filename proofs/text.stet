@@ -16,11 +16,7 @@ proof fn plain_spelling(text: [u8]) {
   claim if text != "." { spelled_labels(text) == without_final_dot(text).parts('.') }
 
   plain_pieces([], text)
-  if text.ends_with(".") {
-    parts_join(without_final_dot(text), '.', [])
-  } else {
-    last_part_is_not_empty(text)
-  }
+  if text.ends_with(".") { parts_join(without_final_dot(text), '.', []) }
 }
 
 proof fn plain_pieces(start: [u8], text: [u8]) {
@@ -28,23 +24,9 @@ proof fn plain_pieces(start: [u8], text: [u8]) {
   decreases text.size
   claim pieces(start, text) == (start + text).parts('.')
 
-  if text.size == 0 {
-    parts_one(start, '.')
-  } else if text[0] == '.' {
-    plain_pieces([], text[1..])
-    parts_join(start, '.', text[1..])
-  } else {
-    plain_pieces(start + [text[0]], text[1..])
+  if text.first() is some(byte) {
+    plain_pieces(if byte == '.' { [] } else { start + [byte] }, text[1..])
   }
-}
-
-proof fn last_part_is_not_empty(text: [u8]) {
-  require not text.ends_with(".")
-  decreases text.size
-  claim text.size == 0 or text.parts('.')[text.parts('.').size - 1].size > 0
-
-  end = text.find_or_end('.')
-  if end < text.size { last_part_is_not_empty(text[end + 1..]) }
 }
 
 proof fn parts_in_lower_case(text: [u8]) {

@@ -316,7 +316,6 @@ List<T: Checked> is Checked {
     walk.measure(rules, :items, @size)
     item_rules = rules.filter(rule => rule.unit != :items)
     for index, item in self {
-      invariant walk.steps == old walk.steps
       invariant every it: BrokenRule {
         walk.broken.count_of(it)
           == (old walk.broken).count_of(it) + Int(
@@ -347,7 +346,6 @@ Name is Checked {
 
     walk.measure([name_rule].list() + rules, :bytes, @wire_size())
     for index, label in @labels {
-      invariant walk.steps == old walk.steps
       invariant every it: BrokenRule {
         walk.broken.count_of(it)
           == (old walk.broken).count_of(it) + Int(

@@ -64,7 +64,6 @@ pub fn Name.new(text: Str) -> Name fails BadEscape {
     spec whole = pieces([], text)
     spec rest = pieces(label, text.bytes[offset..])
 
-    invariant 0 <= offset <= text.size
     invariant (whole is none) == (rest is none)
     invariant if whole is some(all) and rest is some(later) { all == labels + later }
 
