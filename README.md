@@ -68,11 +68,31 @@ Request is ParentRecord {
 demo/main.stet reads such a record from JSON and checks it. Run it with `stet run demo/main.stet`.
 
 ## What's proved
+**Names**
+- `Name(text)` has just the labels that the text spells, in lower case, and fails exactly for a bad escape.
 - A name is inside a zone exactly when its last labels are the zone's, ignoring ASCII case. Two names are equal exactly when all their labels match in that way.
+- For names written without escapes, that's exactly when the name's text ends with the zone's from the start of a label, case and a final dot aside. So ns.example.com isn't inside ample.com.
+
+**The comparison,** for `Parent` and `Child`, and for your own records of any type
 - `check` reports missing glue for a name exactly when it's one of the parent's name servers, is inside the zone and has none. It reports extra glue exactly for the names that have glue and are outside the zone.
 - Broken field rules aside, `check` finds no problem exactly when the zones match, both sides list the same name servers and at least one, each one inside the zone has glue with just the child's addresses, and there's no other glue.
-- Given a value's number or size and its rules, each rule that it breaks is picked out once, and no other is.
+- Each disagreement is reported once for each entry that has it, and nothing else is. For `Parent` and `Child`, its place leads to that very entry.
 
-The proofs about `check` are for `Parent` and `Child`, and for calls that return. Your own records go through the same comparison, once your `as_parent` or `as_child` has converted them.
+**Field rules**
+- For `Parent` and `Child`, each broken rule is reported exactly once, at its place and with the number or size that was found, and a rule that holds never is.
+- So it is for one record that has every kind of field (proofs/own_record.stet).
+- For any records, `check` begins with just what `check_fields` finds in the parent and then in the child, and reports no other broken rule.
 
-These are only tested: reading and printing names, finding and measuring every field of a record (and so that each broken rule is reported exactly once), and each problem's place and wording. Time grows in step with the input, and a delegation with 200,000 name servers takes under a second.
+**No panics.** `check` always returns for a `Parent` and a `Child`, unless memory runs out. Reading a name and printing a problem never panic or hang either.
+
+### Where the proofs stop
+- Your own records are judged as your `as_parent` and `as_child` describe them, and only for calls that return. Nothing checks those conversions. If one reorders a list and keeps its length, problems are put at the wrong items.
+- The walk over fields is proved a type at a time, so it isn't proved for your record, though it's the same code.
+- A record that holds its own type can be nested deeply enough to use up the stack, which panics.
+
+### What's only tested
+- The walk over your own records, and finding the fields that you name, and their lengths, for a disagreement's place.
+- The order of problems, apart from what's said above.
+- How names, places and problems print.
+- That a wrong declaration stops the build.
+- That time grows in step with the input. A delegation with 200,000 name servers takes about a second.
