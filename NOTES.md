@@ -1,11 +1,5 @@
 # Notes
 
-## Open questions
-- **Does a server that only the child lists need glue?** Decided: no. Glue belongs to the parent's name-server records, so that server is reported once, as not listed by the parent. Its glue is asked for when the parent lists it.
-- **What do the 255 bytes of a name count?** Decided: its size in a DNS message (RFC 1035), which adds a byte for each label and one for the root. So the longest plain name has 253 characters.
-- **What are the limits on time-to-live?** SPEC.md gives none. Decided: 0 to 2,147,483,647 seconds (RFC 2181). A registry declares tighter ones on its own record type.
-- **What does a field rule look like?** Decided: a limit on a number or a size, written in the record's `Checked` line. A Stet `where` wouldn't do, since a record that breaks one can't exist to be checked.
-
 ## Rules that must always hold
 1. A name is inside a zone exactly when it is the zone or lies below it, label by label and ignoring ASCII case. So ns.example.com is never inside ample.com.
 2. I'm told that glue is missing exactly when one of the parent's name servers is inside the zone and has none.
@@ -15,6 +9,10 @@
 6. Each problem names the place where I can find it.
 
 ## Other rules
+- A server that only the child lists needs no glue, and is reported once, as not listed by the parent. Its glue is asked for when the parent lists it.
+- The 255 bytes of a name count its size in a DNS message (RFC 1035), which adds a byte for each label and one for the root. So the longest plain name has 253 characters.
+- A time-to-live is 0 to 2,147,483,647 seconds (RFC 2181). A registry declares tighter limits on its own record type.
+- A field rule is a limit on a number or a size, written in the record's `Checked` line. It isn't a Stet `where`, since a record that breaks one can't exist to be checked.
 - The order of a list doesn't matter, and a repeated entry isn't a problem. If it has a problem, each repeat is reported at its own place.
 - Broken field rules come first, the parent's before the child's, and don't stop the comparison. If the zones differ, the parent's decides what's inside.
 - The other problems follow in this order, and within each group in their list's order: different zones, no name servers, servers that only the parent lists, those that only the child lists, missing glue, extra or unused glue, addresses that only the glue has, and those that only the child has.
