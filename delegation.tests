@@ -29,7 +29,7 @@ fn child_of(servers: Str, addresses: Str = "") -> Child {
   }
 }
 
-fn report(parent: Parent, child: Child) -> List<Text> {
+fn report(parent: any ParentRecord, child: any ChildRecord) -> List<Text> {
   check(parent, child).map(problem => "{problem}")
 }
 
@@ -240,4 +240,84 @@ test "so they are if it's shorter, or its field is absent" {
   problems = check(parent_of("example.com", "example.com=192.0.2.1"), survey)
   expect problems.map(problem => "{problem.place}")
     == ["child.name_servers", "parent.glue[0]", "child.addresses"]
+}
+
+Order is ChildRecord {
+  name_servers_field = "hosts"
+  addresses_field = "hosts"
+
+  fn as_child(self) -> Child {
+    parent = @as_parent()
+    Child { zone: @zone, ttl: 0, name_servers: parent.name_servers, addresses: parent.glue }
+  }
+}
+
+// Reads hosts such as "ns.example.com 192.0.2.1 192.0.2.2".
+fn order_of(hosts: [Str]) -> Order {
+  Order {
+    zone: Name("example.com"),
+    hosts: hosts.map(host => {
+      (name, rest) = host.cut(' ')
+      addresses = (rest else "").words().map(word => addr.parse(word) else panic("a bad address"))
+      Host { name: Name(name), addresses }
+    }),
+  }
+}
+
+const both_servers = "ns1.example.com ns.provider.net"
+
+test "a glue problem isn't put at another host" {
+  child = child_of(both_servers, "ns1.example.com=192.0.2.1")
+  order = each(
+    order_of(["ns1.example.com 192.0.2.1 2001:db8::1", "ns.provider.net"]),
+    order_of(["ns.provider.net", "ns1.example.com 2001:db8::1 192.0.2.1"]),
+  )
+
+  expect report(order, child)
+    == ["parent.hosts: the child doesn't give ns1.example.com the address 2001:db8::1"]
+}
+
+test "a glue problem stays at a host that has its name" {
+  order = order_of(["ns1.example.com 192.0.2.1 2001:db8::1", "ns.provider.net"])
+  expect report(order, child_of(both_servers, "ns1.example.com=2001:db8::1"))
+    == ["parent.hosts[0]: the child doesn't give ns1.example.com the address 192.0.2.1"]
+
+  with_extra = order_of(["ns1.example.com 192.0.2.1", "ns.provider.net 192.0.2.2"])
+  expect report(with_extra, child_of(both_servers, "ns1.example.com=192.0.2.1"))
+    == ["parent.hosts[1]: the glue for ns.provider.net is extra, since that's outside the zone"]
+}
+
+test "a child's address isn't put at another host" {
+  order = order_of(["ns1.example.com 192.0.2.1 2001:db8::1", "ns.provider.net"])
+  expect report(parent_of(both_servers, "ns1.example.com=192.0.2.1"), order)
+    == ["child.hosts: the glue for ns1.example.com lacks the address 2001:db8::1"]
+}
+
+data Reversed { zone: Name, name_servers: List<Name>, glue: List<AddressRecord> = [] }
+
+Reversed is ParentRecord {
+  fn as_parent(self) -> Parent {
+    Parent { zone: @zone, ttl: 0, name_servers: @name_servers.reversed(), glue: @glue }
+  }
+}
+
+test "a name server that the conversion moves is put at the whole field" {
+  parent = Reversed { zone: Name("example.com"), name_servers: names_in("ns.b.net ns.a.net") }
+  expect report(parent, child_of("ns.b.net"))
+    == ["parent.name_servers: the child doesn't list ns.a.net as a name server"]
+}
+
+data Form { zone: Name, name_servers: List<Text>, glue: List<AddressRecord> = [] }
+
+Form is ParentRecord {
+  fn as_parent(self) -> Parent {
+    name_servers = @name_servers.map(text => Name(text) catch _ { panic("a bad escape") })
+    Parent { zone: @zone, ttl: 0, name_servers, glue: @glue }
+  }
+}
+
+test "a text holds the name that it reads as" {
+  parent = Form { zone: Name("example.com"), name_servers: ["NS.A.NET.", "ns.b.net"] }
+  expect report(parent, child_of("ns.b.net"))
+    == ["parent.name_servers[0]: the child doesn't list ns.a.net as a name server"]
 }
