@@ -1,6 +1,6 @@
 // Laws about several calls. This file is only here for its proofs, and users can't import it.
 
-part proofs/own_record, proofs/text
+part proofs/own_places, proofs/own_record, proofs/text
 
 import addr { Addr }
 import time

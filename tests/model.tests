@@ -100,23 +100,150 @@ fn checked_as_own(parent: Side, child: Side) -> List<Text> {
   delegation.check(Registration { dns, domain: name_of(parent.zone) }, probe).map(summary)
 }
 
-fn checked(parent: Side, child: Side) -> List<Text> {
-  problems = delegation.check(
-    Parent {
-      zone: name_of(parent.zone),
-      ttl: ttl(parent.has_bad_ttl),
-      name_servers: parent.servers.map(name_of),
-      glue: parent.entries.map(record_of),
-    },
-    Child {
-      zone: name_of(child.zone),
-      ttl: ttl(child.has_bad_ttl),
-      name_servers: child.servers.map(name_of),
-      addresses: child.entries.map(record_of),
-    },
-  )
+// A conversion can return anything, so here a list's items are drawn apart from its entries. Each
+// item mentions some hosts, in any of the ways that a record can.
+type Way = name | text | optional | wrapped | in_list | in_record | skipped | bad_escape
 
-  problems.map(summary)
+data Mention { host: Host, way: Way }
+
+data Drawn {
+  zone: Host,
+  servers: List<(Host, List<Mention>)>,
+  entries: List<(Entry, List<Mention>)>,
+  has_spare_server: Bool,
+  has_spare_entry: Bool,
+}
+
+test "a disagreement is at an item only if that holds its name" (parent: Drawn, child: Drawn) {
+  problems = delegation.check(listing_of(parent), listing_of(child))
+  expect problems.filter(problem => problem.fault is not :broken_rule(_, _)).map(summary)
+    == model_of_listings(parent, child)
+}
+
+test "so it is when the sides differ only in addresses" (parent: Drawn, ips: List<Ip>) {
+  var child = copy parent
+  for i, ip in ips.first_items(child.entries.size) { child.entries[i].0.ip = ip }
+
+  problems = delegation.check(listing_of(parent), listing_of(child))
+  expect problems.filter(problem => problem.fault is not :broken_rule(_, _)).map(summary)
+    == model_of_listings(parent, child)
+}
+
+type Spelling = distinct Text
+
+type Part =
+  | name(Name)
+  | text(Text)
+  | optional(absent: Name?, present: Name?)
+  | wrapped(Int, Box<Spelling>)
+  | in_list(Frozen<List<Part>>)
+  | in_record(Remark)
+
+data Remark { shown: (Bool, Name)?, hidden: Name }
+data Item { parts: List<Part> }
+data Listing { zone: Name, name_servers: List<Item>, records: Frozen<List<Item>>?, side: Side }
+
+Remark is Checked { skip hidden }
+Listing is Checked { skip side }
+
+Listing is ParentRecord {
+  glue_field = "records"
+
+  fn as_parent(self) -> Parent { parent_of(@side) }
+}
+
+Listing is ChildRecord {
+  addresses_field = "records"
+
+  fn as_child(self) -> Child { child_of(@side) }
+}
+
+fn listing_of(drawn: Drawn) -> Listing {
+  var name_servers = drawn.servers.map(((_, mentions)) => Item { parts: mentions.map(part_of) })
+  var records = drawn.entries.map(((_, mentions)) => Item { parts: mentions.map(part_of) })
+  if drawn.has_spare_server { name_servers.push(Item { parts: [] }) }
+  if drawn.has_spare_entry { records.push(Item { parts: [] }) }
+  Listing {
+    zone: name_of(drawn.zone),
+    name_servers,
+    records: Frozen.of(records),
+    side: side_of(drawn),
+  }
+}
+
+fn part_of(mention: Mention) -> Part {
+  name = name_of(mention.host)
+  text = mention.host.text
+  match mention.way {
+    :name => :name(name)
+    :text => :text(text)
+    :optional => :optional(absent: none, present: name)
+    :wrapped => :wrapped(0, Box.of(Spelling(text)))
+    :in_list => :in_list(Frozen.of([Part.text("other.net"), Part.name(name)].list()))
+    :in_record => :in_record(Remark { shown: (true, name), hidden: name })
+    :skipped => :in_record(Remark { shown: none, hidden: name })
+    :bad_escape => :text("{text}\\")
+  }
+}
+
+fn side_of(drawn: Drawn) -> Side {
+  Side {
+    zone: drawn.zone,
+    has_bad_ttl: false,
+    servers: drawn.servers.map(((host, _)) => host),
+    entries: drawn.entries.map(((entry, _)) => entry),
+  }
+}
+
+fn model_of_listings(parent: Drawn, child: Drawn) -> List<Text> {
+  model_comparison(side_of(parent), side_of(child)).map(line => {
+    renamed = line.replace(".glue[", ".records[").replace(".addresses[", ".records[")
+    model_place(model_place(renamed, parent, "parent"), child, "child")
+  })
+}
+
+// Moves a line to the whole field, unless the lengths match and its item holds its entry's name.
+fn model_place(line: Str, drawn: Drawn, root: Str) -> Text {
+  var moved: Text = line
+  for i, (host, mentions) in drawn.servers {
+    if drawn.has_spare_server or not holds(mentions, host) {
+      moved = moved.replace("{root}.name_servers[{i}]", "{root}.name_servers")
+    }
+  }
+
+  for i, (entry, mentions) in drawn.entries {
+    if drawn.has_spare_entry or not holds(mentions, entry.host) {
+      moved = moved.replace("{root}.records[{i}]", "{root}.records")
+    }
+  }
+
+  moved
+}
+
+fn holds(mentions: [Mention], host: Host) -> Bool {
+  mentions.any(it => is_same(it.host, host) and it.way != :skipped and it.way != :bad_escape)
+}
+
+fn checked(parent: Side, child: Side) -> List<Text> {
+  delegation.check(parent_of(parent), child_of(child)).map(summary)
+}
+
+fn parent_of(side: Side) -> Parent {
+  Parent {
+    zone: name_of(side.zone),
+    ttl: ttl(side.has_bad_ttl),
+    name_servers: side.servers.map(name_of),
+    glue: side.entries.map(record_of),
+  }
+}
+
+fn child_of(side: Side) -> Child {
+  Child {
+    zone: name_of(side.zone),
+    ttl: ttl(side.has_bad_ttl),
+    name_servers: side.servers.map(name_of),
+    addresses: side.entries.map(record_of),
+  }
 }
 
 fn name_of(host: Host) -> Name {
