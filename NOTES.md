@@ -7,13 +7,15 @@
 4. A delegation never passes if the parent and the child disagree about the zone, its name servers or their glue addresses.
 5. Each broken field rule is reported exactly once, and a rule that holds is never reported.
 6. Each problem names the place where I can find it.
+7. A disagreement is never put at an item that doesn't hold the name that it speaks of.
+8. Each disagreement is reported once for each entry that has it.
 
 ## Other rules
 - A server that only the child lists needs no glue, and is reported once, as not listed by the parent. Its glue is asked for when the parent lists it.
 - The 255 bytes of a name count its size in a DNS message (RFC 1035), which adds a byte for each label and one for the root. So the longest plain name has 253 characters.
 - A time-to-live is 0 to 2,147,483,647 seconds (RFC 2181). A registry declares tighter limits on its own record type.
 - A field rule is a limit on a number or a size, written in the record's `Checked` line. It isn't a Stet `where`, since a record that breaks one can't exist to be checked.
-- The order of a list doesn't matter, and a repeated entry isn't a problem. If it has a problem, each repeat is reported at its own place.
+- The order of a list doesn't matter, and a repeated entry isn't a problem. If it has a problem, each repeat is reported, even where several are put at the same whole field.
 - Broken field rules come first, the parent's before the child's, and don't stop the comparison. If the zones differ, the parent's decides what's inside.
 - The other problems follow in this order, and within each group in their list's order: different zones, no name servers, servers that only the parent lists, those that only the child lists, missing glue, extra or unused glue, addresses that only the glue has, and those that only the child has.
 - One address, IPv4 or IPv6, is enough for glue to be present. Missing glue is one problem, however many addresses the child has.

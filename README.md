@@ -61,7 +61,7 @@ Request is ParentRecord {
 
 - `Rule.number` limits an Int, i32, u32, u16 or u8, `Rule.bytes` a Name or a Text, `Rule.characters` a Text, and `Rule.items` a List. On a List, other rules apply to each item. A rule that doesn't suit its field stops the build, and so does one whose `min` is above its `max`, or that limits a size to less than 0.
 - The fields that are named for name servers, glue and addresses have to be lists, which may be optional, or the build stops.
-- Have `as_parent` and `as_child` keep each list's order, since a problem is reported at the same item of your field. If one returns more or fewer items than the field has, that list's problems are reported at the whole field.
+- A disagreement about an entry of a converted list is put at the same item of your field only if the two lists are equally long and that item holds the name that the problem speaks of. Otherwise it's put at the whole field. An item holds a name if the item, or any part of it that's checked, is that name, or is a text that reads as that name. The package can't tell which item an entry came from, so two items that hold the same name may still be mistaken for each other.
 - Records, variants, optionals and lists are checked at any depth. A field may also be a Bool, an Addr, a Moment or a Date. For any other, write `skip field` in the `Checked` line, and add `may read` there if the record has private fields.
 - Only your record's own fields are checked, and not the `Parent` that it returns. So declare your limits on time-to-live, and keep names as `Name`s, which bring their limits with them.
 
@@ -77,6 +77,8 @@ demo/main.stet reads such a record from JSON and checks it. Run it with `stet ru
 - `check` reports missing glue for a name exactly when it's one of the parent's name servers, is inside the zone and has none. It reports extra glue exactly for the names that have glue and are outside the zone.
 - Broken field rules aside, `check` finds no problem exactly when the zones match, both sides list the same name servers and at least one, each one inside the zone has glue with just the child's addresses, and there's no other glue.
 - Each disagreement is reported once for each entry that has it, and nothing else is. For `Parent` and `Child`, its place leads to that very entry.
+- In your own records, a disagreement about an entry is at the same item exactly when the lengths match and that item is found to hold its name, and otherwise at the whole field. Finding a name in your items is only tested.
+- For one record that keeps a name, a text and addresses with each host (proofs/own_places.stet), the finding is proved too: whatever its conversions return, a disagreement is never put at a host that doesn't hold its name.
 
 **Field rules**
 - For `Parent` and `Child`, each broken rule is reported exactly once, at its place and with the number or size that was found, and a rule that holds never is.
@@ -86,12 +88,12 @@ demo/main.stet reads such a record from JSON and checks it. Run it with `stet ru
 **No panics.** `check` always returns for a `Parent` and a `Child`, unless memory runs out. Reading a name and printing a problem never panic or hang either.
 
 ### Where the proofs stop
-- Your own records are judged as your `as_parent` and `as_child` describe them, and only for calls that return. Nothing checks those conversions. If one reorders a list and keeps its length, problems are put at the wrong items.
+- Your own records are judged as your `as_parent` and `as_child` describe them, and only for calls that return. Nothing checks those conversions.
 - The walk over fields is proved a type at a time, so it isn't proved for your record, though it's the same code.
 - A record that holds its own type can be nested deeply enough to use up the stack, which panics.
 
 ### What's only tested
-- The walk over your own records, and finding the fields that you name, and their lengths, for a disagreement's place.
+- The walk over your own records, and finding the fields that you name, their lengths and the names that their items hold, for a disagreement's place.
 - The order of problems, apart from what's said above.
 - How names, places and problems print.
 - That a wrong declaration stops the build.

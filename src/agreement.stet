@@ -1,7 +1,7 @@
 // The delegation's own logic: whether the parent and the child agree.
 import addr { Addr }
+import ./fields { Checked, ListField }
 import ./names { Name }
-import ./places { ListField, Place }
 import ./problems { Fault, Problem, reports }
 import ./records { AddressRecord, Child, Layout, Parent }
 
@@ -9,8 +9,8 @@ import ./records { AddressRecord, Child, Layout, Parent }
 pub fn disagreements(
   parent: Parent,
   child: Child,
-  in_parent: Layout,
-  in_child: Layout,
+  in_parent: Layout<any Checked>,
+  in_child: Layout<any Checked>,
 ) -> List<Problem> {
   claim every fault: Fault { reports(result, fault) == is_fault(parent, child, fault) }
   claim every problem: Problem {
@@ -40,53 +40,76 @@ pub spec fn is_fault(parent: Parent, child: Child, fault: Fault) -> Bool {
 pub spec fn subjects(
   parent: Parent,
   child: Child,
-  in_parent: Layout,
-  in_child: Layout,
+  in_parent: Layout<any Checked>,
+  in_child: Layout<any Checked>,
   problem: Problem,
 ) -> Int {
   parent_subjects(parent, in_parent, problem) + child_subjects(child, in_child, problem)
 }
 
-spec fn parent_subjects(parent: Parent, layout: Layout, problem: Problem) -> Int {
-  servers = entries_at(parent.name_servers, layout.name_servers, problem.place)
-  glue = entries_at(parent.glue, layout.addresses, problem.place)
+spec fn parent_subjects(parent: Parent, layout: Layout<any Checked>, problem: Problem) -> Int {
   match problem.fault {
     :no_name_servers => Int(problem.place == layout.name_servers.place)
-    :not_listed_by_child(name) | :missing_glue(name) => servers.count(it => it == name)
-    :extra_glue(name) | :unused_glue(name) => glue.count(it => it.name == name)
-    :glue_not_in_child(name, address) => glue.count(it => it.name == name and it.address == address)
+    :not_listed_by_child(name) | :missing_glue(name) =>
+      count_at(parent.name_servers, layout.name_servers, problem, it => it == name)
+    :extra_glue(name) | :unused_glue(name) =>
+      count_at(parent.glue, layout.addresses, problem, it => it.name == name)
+    :glue_not_in_child(name, address) => count_at(
+      parent.glue,
+      layout.addresses,
+      problem,
+      it => it.name == name and it.address == address,
+    )
     else => 0
   }
 }
 
-spec fn child_subjects(child: Child, layout: Layout, problem: Problem) -> Int {
-  servers = entries_at(child.name_servers, layout.name_servers, problem.place)
-  records = entries_at(child.addresses, layout.addresses, problem.place)
+spec fn child_subjects(child: Child, layout: Layout<any Checked>, problem: Problem) -> Int {
   match problem.fault {
     :different_zone(_, _) => Int(problem.place == layout.zone)
-    :not_listed_by_parent(name) => servers.count(it => it == name)
-    :address_not_in_glue(name, address) =>
-      records.count(it => it.name == name and it.address == address)
+    :not_listed_by_parent(name) =>
+      count_at(child.name_servers, layout.name_servers, problem, it => it == name)
+    :address_not_in_glue(name, address) => count_at(
+      child.addresses,
+      layout.addresses,
+      problem,
+      it => it.name == name and it.address == address,
+    )
     else => 0
   }
 }
 
-// The entries that a place stands for, of those that were made from a record's list.
-spec fn entries_at<T: Exact>(entries: [T], list: ListField, place: Place) -> [T] {
-  if entries.size != list.size {
-    return if place == list.place { entries } else { [] }
+// Counts the subjects that a problem's place stands for, among the entries that were made from a
+// record's list. The whole field stands for each entry that no item does.
+spec fn count_at<T: Exact>(
+  entries: [T],
+  list: ListField<any Checked>,
+  problem: Problem,
+  is_subject: fn(T) -> Bool,
+) -> Int {
+  if problem.place == list.place {
+    return range_list(0, entries.size).count(index => {
+      is_subject(entries[index]) and not has_item(list, index, entries.size, problem.fault)
+    })
   }
 
-  if place.steps.last() is some(:item(index))
+  Int(
+    problem.place.steps.last() is some(:item(index))
       and 0 <= index < entries.size
-      and place.steps == list.place.steps + [:item(index)] {
-    [entries[index]]
-  } else {
-    []
-  }
+      and problem.place.steps == list.place.steps + [:item(index)]
+      and is_subject(entries[index])
+      and has_item(list, index, entries.size, problem.fault)
+  )
 }
 
-fn zone_problems(parent: Parent, child: Child, in_child: Layout) -> List<Problem> {
+// Whether the entry at this index, one of `count`, has an item that its fault belongs at.
+spec fn has_item(list: ListField<any Checked>, index: Int, count: Int, fault: Fault) -> Bool {
+  count == list.size
+    and fault.host() is some(name)
+    and Checked.item_holds(list.record, list.path, index, name)
+}
+
+fn zone_problems(parent: Parent, child: Child, in_child: Layout<any Checked>) -> List<Problem> {
   if parent.zone == child.zone { return [] }
   [Problem { place: in_child.zone, fault: :different_zone(parent.zone, child.zone) }]
 }
@@ -94,8 +117,8 @@ fn zone_problems(parent: Parent, child: Child, in_child: Layout) -> List<Problem
 fn name_server_problems(
   parent: Parent,
   child: Child,
-  in_parent: Layout,
-  in_child: Layout,
+  in_parent: Layout<any Checked>,
+  in_child: Layout<any Checked>,
 ) -> List<Problem> {
   claim every fault: Fault {
     reports(result, fault) == is_name_server_fault(parent, child, fault)
@@ -139,7 +162,7 @@ spec fn is_name_server_fault(parent: Parent, child: Child, fault: Fault) -> Bool
   }
 }
 
-fn glue_problems(parent: Parent, in_parent: Layout) -> List<Problem> {
+fn glue_problems(parent: Parent, in_parent: Layout<any Checked>) -> List<Problem> {
   claim every fault: Fault { reports(result, fault) == is_glue_fault(parent, fault) }
   claim every problem: Problem {
     result.count_of(problem)
@@ -192,8 +215,8 @@ spec fn has_glue(parent: Parent, name: Name) -> Bool {
 fn address_problems(
   parent: Parent,
   child: Child,
-  in_parent: Layout,
-  in_child: Layout,
+  in_parent: Layout<any Checked>,
+  in_child: Layout<any Checked>,
 ) -> List<Problem> {
   claim every fault: Fault {
     reports(result, fault) == is_address_fault(parent, child, fault)
@@ -223,6 +246,15 @@ fn address_problems(
     :glue_not_in_child(record.name, record.address)
   })
 
+  prove every problem: Problem {
+    only_in_parent.count_of(problem)
+      == if is_address_fault(parent, child, problem.fault) {
+        parent_subjects(parent, in_parent, problem)
+      } else {
+        0
+      }
+  }
+
   only_in_child = problems_in(child.addresses, in_child.addresses, record => {
     if not compared.has(record.name) or parent_addresses.has((record.name, record.address)) {
       return none
@@ -230,6 +262,15 @@ fn address_problems(
 
     :address_not_in_glue(record.name, record.address)
   })
+
+  prove every problem: Problem {
+    only_in_child.count_of(problem)
+      == if is_address_fault(parent, child, problem.fault) {
+        child_subjects(child, in_child, problem)
+      } else {
+        0
+      }
+  }
 
   only_in_parent + only_in_child
 }
@@ -259,39 +300,47 @@ pub spec fn gives(records: [AddressRecord], name: Name, address: Addr) -> Bool {
   any record in records { record.name == name and record.address == address }
 }
 
-// Returns a problem for each item that has a fault, at that item's place in the list.
-fn problems_in<T>(items: [T], list: ListField, fault_of: fn(T) -> Fault?) -> List<Problem> {
+// Returns a problem for each item that has a fault, at its place in the list or at the whole list.
+fn problems_in<T>(
+  items: [T],
+  list: ListField<any Checked>,
+  fault_of: fn(T) -> Fault?,
+) -> List<Problem> {
   claim every fault: Fault {
     reports(result, fault) == any item in items { fault_of(item) == fault }
   }
 
   claim every problem: Problem {
     result.count_of(problem)
-      == entries_at(items, list, problem.place).count(item => fault_of(item) == problem.fault)
+      == count_at(items, list, problem, item => fault_of(item) == problem.fault)
   }
 
   var problems = List<Problem>()
   for index, item in items {
     invariant every problem: Problem {
       problems.count_of(problem)
-        == if items.size != list.size {
-          if problem.place == list.place {
-            items[..index].count(it => fault_of(it) == problem.fault)
-          } else {
-            0
-          }
+        == if problem.place == list.place {
+          range_list(0, index).count(at => {
+            fault_of(items[at]) == problem.fault
+              and not has_item(list, at, items.size, problem.fault)
+          })
         } else {
           Int(
             problem.place.steps.last() is some(:item(at))
               and 0 <= at < index
               and problem.place.steps == list.place.steps + [:item(at)]
               and fault_of(items[at]) == problem.fault
+              and has_item(list, at, items.size, problem.fault)
           )
         }
     }
 
     if fault_of(item) is some(fault) {
-      problems.push(Problem { place: list.place_of(index, items.size), fault })
+      is_at_item = fault.host() is some(name) and list.is_at_item(index, items.size, name)
+      problems.push(Problem {
+        place: if is_at_item { list.place.item(index) } else { list.place },
+        fault,
+      })
     }
   }
 

@@ -3,7 +3,7 @@ import addr { Addr }
 import time
 import type_parts { Optional, Refused, Unit }
 import ./names { Name }
-import ./places { ListField, Place, Step }
+import ./places { Place, Step }
 import ./rules { Rule, broken_by, is_beyond }
 
 // These two limits are from RFC 1035, and apply to every Name wherever it is.
@@ -31,6 +31,12 @@ pub trait Checked reads {
 
   // How many items the list has that these steps lead to. One that's absent has none.
   internal size_at(self, _path: [Step]) -> Int uses nothing { 0 }
+
+  // Whether that list has an item at this index which holds the name.
+  internal item_holds(self, _path: [Step], _index: Int, _name: Name) -> Bool uses nothing { false }
+
+  // Whether the value, or any part of it that's checked, is this name or a text that reads as it.
+  internal holds(self, _name: Name) -> Bool uses nothing { false }
 
   // What a rule measures at the end of this path, or none if the rule doesn't apply there. `rules`
   // are those of the field that holds this value. This follows one path and walks nothing, so it
@@ -98,9 +104,19 @@ pub fn list_path<R: Checked>(root: Str, field: Str) -> List<Step> fails Refused 
   }
 }
 
+// A record's field that holds a list, and how many items it has.
+pub data ListField<R: Checked> { record: read R, path: [Step], place: Place, size: Int }
+
 // Finds the record's list at a path that `list_path` gave.
-pub fn list_field(record: any Checked, root: Str, path: [Step]) -> ListField {
-  ListField { place: Place.at(root, path), size: Checked.size_at(record, path) }
+pub fn list_field<R: Checked>(record: R, root: Str, path: [Step]) -> ListField<R> {
+  ListField { record, path, place: Place.at(root, path), size: Checked.size_at(record, path) }
+}
+
+// Whether a problem with this name belongs at the item that has its entry's index, where `count`
+// entries were made from the field. A conversion may drop, add or move entries, so neither the
+// index nor an equal count shows that the entry came from that item.
+pub fn ListField.is_at_item(self, index: Int, count: Int, name: Name) -> Bool {
+  count == @size and Checked.item_holds(@record, @path, index, name)
 }
 
 // Holds the path to the value that's being checked, and what has been found so far.
@@ -155,6 +171,25 @@ every record of Checked is Checked {
     0
   }
 
+  fn item_holds(self, path: [Step], index: Int, name: Name) -> Bool {
+    first = path.first() else return false
+    for part in Self {
+      if step_to(part.name, part.index) == first {
+        return Checked.item_holds(self[part], path[1..], index, name)
+      }
+    }
+
+    false
+  }
+
+  fn holds(self, name: Name) -> Bool {
+    for part in Self {
+      if Checked.holds(self[part], name) { return true }
+    }
+
+    false
+  }
+
   spec fn measure_at(self, _rules: [Rule], path: [Step], rule: Rule) -> Int? {
     first = try path.first()
     for part in Self {
@@ -192,6 +227,18 @@ fn suitable_field_rules<R: record of Checked>() -> List<List<Rule>> fails Refuse
 
 // A rule on a case is for the values that it holds.
 every variant of Checked is Checked {
+  fn holds(self, name: Name) -> Bool {
+    match self {
+      for case(values) => {
+        for part in case {
+          if Checked.holds(values[part], name) { return true }
+        }
+
+        false
+      }
+    }
+  }
+
   spec fn measure_at(self, _rules: [Rule], path: [Step], rule: Rule) -> Int? {
     match self {
       for case(values) => {
@@ -263,6 +310,16 @@ every wrapper of Checked is Checked {
     0
   }
 
+  fn item_holds(self, path: [Step], index: Int, name: Name) -> Bool {
+    for part in Self { return Checked.item_holds(self[part], path, index, name) }
+    false
+  }
+
+  fn holds(self, name: Name) -> Bool {
+    for part in Self { return Checked.holds(self[part], name) }
+    false
+  }
+
   spec fn measure_at(self, rules: [Rule], path: [Step], rule: Rule) -> Int? {
     for part in Self { return Checked.measure_at(self[part], rules, path, rule) }
     none
@@ -287,6 +344,12 @@ Optional<T: Checked> is Checked {
     if self is some(value) { Checked.size_at(value, path) } else { 0 }
   }
 
+  fn item_holds(self, path: [Step], index: Int, name: Name) -> Bool {
+    self is some(value) and Checked.item_holds(value, path, index, name)
+  }
+
+  fn holds(self, name: Name) -> Bool { self is some(value) and Checked.holds(value, name) }
+
   spec fn measure_at(self, rules: [Rule], path: [Step], rule: Rule) -> Int? {
     Checked.measure_at(try self, rules, path, rule)
   }
@@ -301,6 +364,12 @@ List<T: Checked> is Checked {
   units = [Unit.items].list() + T.units
 
   fn size_at(self, _path: [Step]) -> Int { @size }
+
+  fn item_holds(self, _path: [Step], index: Int, name: Name) -> Bool {
+    @get(index) is some(item) and Checked.holds(item, name)
+  }
+
+  fn holds(self, name: Name) -> Bool { @any(item => Checked.holds(item, name)) }
 
   spec fn measure_at(self, rules: [Rule], path: [Step], rule: Rule) -> Int? {
     if path.first() is some(:item(index)) and 0 <= index < @size {
@@ -331,6 +400,8 @@ List<T: Checked> is Checked {
 
 Name is Checked {
   units = [:bytes]
+
+  fn holds(self, name: Name) -> Bool { self == name }
 
   spec fn measure_at(self, rules: [Rule], path: [Step], rule: Rule) -> Int? {
     if path is [:field("labels"), :item(index)] and 0 <= index < @labels.size {
@@ -365,6 +436,8 @@ Name is Checked {
 
 Text is Checked {
   units = [:bytes, :characters]
+
+  fn holds(self, name: Name) -> Bool { Name.read(self) == name }
 
   spec fn measure_at(self, rules: [Rule], path: [Step], rule: Rule) -> Int? {
     measure_here(rules, path, rule, :bytes, @size)

@@ -24,13 +24,3 @@ internal fn Place.at(root: Str, path: [Step]) -> Place {
 }
 
 pub fn Place.item(self, index: Int) -> Place { Place { steps: @steps + [:item(index)] } }
-
-// A record's field that holds a list, and how many items it has.
-pub data ListField { place: Place, size: Int }
-
-// Returns the place for one of `count` items that were made from this field. If there are more or
-// fewer of those than the field has, the index may be another item's or lie past the end, so this
-// gives the whole field.
-pub fn ListField.place_of(self, index: Int, count: Int) -> Place {
-  if count == @size { @place.item(index) } else { @place }
-}

@@ -28,6 +28,16 @@ pub type Fault =
   // The child gives a name server this address, and the parent's glue for it has only others.
   | address_not_in_glue(Name, Addr)
 
+// The name server or glue name that a disagreement about one entry speaks of.
+internal fn Fault.host(self) -> read Name? {
+  match self {
+    :not_listed_by_child(name) | :not_listed_by_parent(name) => name
+    :missing_glue(name) | :extra_glue(name) | :unused_glue(name) => name
+    :glue_not_in_child(name, _) | :address_not_in_glue(name, _) => name
+    :broken_rule(_, _) | :different_zone(_, _) | :no_name_servers => none
+  }
+}
+
 pub Problem is Shown {
   fn text(self) -> Text { "{@place}: {@fault}" }
 }

@@ -1,8 +1,8 @@
 // What each side of a delegation says about it.
 import addr { Addr }
-import ./fields { Checked, field_path, list_field, list_path }
+import ./fields { Checked, ListField, field_path, list_field, list_path }
 import ./names { Name }
-import ./places { ListField, Place, Step }
+import ./places { Place, Step }
 import ./rules { Rule }
 
 // RFC 2181, section 8, allows this many seconds.
@@ -34,9 +34,10 @@ pub trait ParentRecord: Checked {
   const name_servers_field: Str = "name_servers"
   const glue_field: Str = "glue"
 
-  // Returns what's compared with the child. A list that's as long as its field has to be in the
-  // same order, since problems are reported at its items. Any other's are at the whole field.
-  // Only the record's own rules are checked, and not those of what's returned.
+  // Returns what's compared with the child. An entry's problem is reported at the same item of
+  // the field if the two lists are equally long and that item holds the problem's name, and
+  // otherwise at the whole field. Only the record's own rules are checked, and not those of what's
+  // returned.
   as_parent(self) -> Parent uses nothing
 }
 
@@ -58,15 +59,17 @@ pub Child is ChildRecord {
 }
 
 // Where one side's record keeps each thing that's compared.
-pub data Layout { zone: Place, name_servers: ListField, addresses: ListField }
+pub data Layout<R: Checked> { zone: Place, name_servers: ListField<R>, addresses: ListField<R> }
 
-pub fn parent_layout<P: ParentRecord>(parent: P) -> Layout {
+pub fn parent_layout<P: ParentRecord>(parent: P) -> Layout<P> {
   layout(parent, "parent", parent_paths<P>)
 }
 
-pub fn child_layout<C: ChildRecord>(child: C) -> Layout { layout(child, "child", child_paths<C>) }
+pub fn child_layout<C: ChildRecord>(child: C) -> Layout<C> {
+  layout(child, "child", child_paths<C>)
+}
 
-fn layout(record: any Checked, root: Str, paths: Paths) -> Layout {
+fn layout<R: Checked>(record: R, root: Str, paths: Paths) -> Layout<R> {
   Layout {
     zone: Place.at(root, paths.zone),
     name_servers: list_field(record, root, paths.name_servers),

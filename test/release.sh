@@ -12,7 +12,7 @@ stet add "$package" dns/delegation > /dev/null
 rm -f src/main.tests test/*
 
 cat > src/main.stet <<END
-import dns/delegation { Checked, Name, Rule }
+import dns/delegation { Checked, Child, Name, Parent, ParentRecord, Rule }
 
 data Wide {
   names: List<Name> = [],
@@ -21,10 +21,27 @@ $(for n in $(seq 30); do echo "  number$n: Int = 0,"; done)
 
 Wide is Checked { number30 as [Rule.number(min: 1)] }
 
+data Request { zone: Name, hosts: List<Wide> }
+
+Request is ParentRecord {
+  name_servers_field = "hosts"
+  glue_field = "hosts"
+
+  fn as_parent(self) -> Parent {
+    Parent { zone: @zone, ttl: 0, name_servers: @hosts.flat_map(host => host.names) }
+  }
+}
+
 fn main() {
   for problem in delegation.check_fields(Wide {}, "it") { Console.print("{problem}") }
+
+  zone = Name("a.com")
+  request = Request { zone, hosts: [Wide { names: [Name("b.net")], number30: 1 }] }
+  child = Child { zone, ttl: 0, name_servers: [] }
+  for problem in delegation.check(request, child) { Console.print("{problem}") }
 }
 END
 
 stet release
-test "$(out/main)" = "it.number30: is 0, but must be at least 1"
+test "$(out/main)" = "it.number30: is 0, but must be at least 1
+parent.hosts[0]: the child doesn't list b.net as a name server"
