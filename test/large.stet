@@ -1,9 +1,28 @@
 // Checks a far larger delegation than a DNS message could hold, which would take minutes if each
 // name were compared with every other.
 import addr { Addr }
-import delegation { AddressRecord, Child, Name, Parent }
+import delegation { AddressRecord, Child, Name, Parent, ParentRecord }
 
 const count = 200_000
+
+data Host { name: Text, addresses: List<Addr> }
+data Request { zone: Name, hosts: List<Host> }
+
+Request is ParentRecord {
+  name_servers_field = "hosts"
+  glue_field = "hosts"
+
+  fn as_parent(self) -> Parent {
+    var parent = Parent { zone: @zone, ttl: 60, name_servers: [] }
+    for host in @hosts {
+      name = Name(host.name) catch _ { panic("a bad escape") }
+      for address in host.addresses { parent.glue.push(AddressRecord { name, ttl: 60, address }) }
+      parent.name_servers.push(name)
+    }
+
+    parent
+  }
+}
 
 fn main() -> u8 {
   zone = Name("example.com")
@@ -23,5 +42,17 @@ fn main() -> u8 {
   when_sound = delegation.check(parent, child).size
   without_glue = delegation.check(Parent { ..parent, glue: [] }, child).size
   Console.print("{when_sound} problems, and {without_glue} without glue")
-  if when_sound == 0 and without_glue == count { 0 } else { 1 }
+
+  // The first host has every address, so the glue is as long as the hosts without lining up with
+  // them. Each other host lacks glue, and each other address is wrong and has no item of its own.
+  var hosts = name_servers.map(name => Host { name: "{name}", addresses: [] })
+  hosts[0].addresses = records.map(record => record.address)
+  problems = delegation.check(Request { zone, hosts }, child)
+  at_items = problems.count(problem => problem.place.steps.last() is some(:item(_)))
+  at_field = problems.size - at_items
+  Console.print("{at_items} problems at a host, and {at_field} at the whole list")
+
+  is_right =
+    when_sound == 0 and without_glue == count and at_items == count - 1 and at_field == count - 1
+  if is_right { 0 } else { 1 }
 }
