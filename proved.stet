@@ -65,6 +65,7 @@ pub proof fn example_com_is_not_in_ample_com() {
   claim not Name("ns.example.com").is_inside(Name("ample.com"))
   claim Name("ns.example.com").is_inside(Name("Example.COM."))
 
+  // Both follow from the law above.
   inside_goes_by_the_text("ns.example.com", "ample.com")
   inside_goes_by_the_text("ns.example.com", "Example.COM.")
 }
