@@ -78,7 +78,7 @@ demo/main.stet reads such a record from JSON and checks it. Run it with `stet ru
 - Broken field rules aside, `check` finds no problem exactly when the zones match, both sides list the same name servers and at least one, each one inside the zone has glue with just the child's addresses, and there's no other glue.
 - Each disagreement is reported once for each entry that has it, and nothing else is. For `Parent` and `Child`, its place leads to that very entry.
 - In your own records, a disagreement about an entry is at the same item exactly when the lengths match and that item is found to hold its name, and otherwise at the whole field. Finding a name in your items is only tested.
-- For one record that keeps a name, a text and addresses with each host (proofs/own_places.stet), the finding is proved too: whatever its conversions return, a disagreement is never put at a host that doesn't hold its name.
+- For one record that keeps a name, a text and addresses with each host (proofs/own_places.stet), a disagreement is never put at a host that doesn't hold its name, whatever the conversions return.
 
 **Field rules**
 - For `Parent` and `Child`, each broken rule is reported exactly once, at its place and with the number or size that was found, and a rule that holds never is.
