@@ -321,3 +321,49 @@ test "a text holds the name that it reads as" {
   expect report(parent, child_of("ns.b.net"))
     == ["parent.name_servers[0]: the child doesn't list ns.a.net as a name server"]
 }
+
+// A domain may be registered without being delegated.
+data Domain { zone: Name, dns: Hosting? }
+
+Domain is ParentRecord {
+  name_servers_field = "dns.hosts"
+  glue_field = "dns.glue"
+
+  fn as_parent(self) -> Parent {
+    some(dns) = @dns else return Parent { zone: @zone, ttl: 0, name_servers: [] }
+    Parent { zone: @zone, ttl: dns.ttl, name_servers: dns.hosts, glue: dns.glue }
+  }
+}
+
+test "the named fields may be inside an optional" {
+  zone = Name("example.com")
+  glue = records_in("ns.provider.net=192.0.2.1")
+  dns = Hosting { ttl: 300, hosts: names_in(both_servers), glue }
+  expect report(Domain { zone, dns }, child_of(both_servers)) == [
+    "parent.dns.hosts[0]: ns1.example.com is inside the zone, but has no glue",
+    "parent.dns.glue[0]: the glue for ns.provider.net is extra, since that's outside the zone",
+  ]
+
+  expect report(Domain { zone, dns: none }, child_of(""))
+    == ["parent.dns.hosts: has no name server"]
+}
+
+type Pending = distinct Parent
+type Answered = Child where it.name_servers.size > 0
+
+Pending is ParentRecord {
+  fn as_parent(self) -> Parent { @value }
+}
+
+Answered is ChildRecord {
+  fn as_child(self) -> Child { self }
+}
+
+test "a record may be a distinct or refined type" {
+  child: Answered = Child { ..child_of("b.host.net"), zone: Name("ample.com") }
+  expect report(Pending(parent_of("a.host.net")), child) == [
+    "child.zone: is ample.com, but the parent delegates example.com",
+    "parent.name_servers[0]: the child doesn't list a.host.net as a name server",
+    "child.name_servers[0]: the parent doesn't list b.host.net as a name server",
+  ]
+}
