@@ -135,3 +135,70 @@ test "a record may hold its own type" {
   tree = Tree { name: Name("a"), below: [Tree { name: Name("") }] }
   expect report(tree) == ["it.below[0].name.labels[0] has 0 bytes, but must have 1 to 63"]
 }
+
+// Every list that has items breaks this rule, so the walk says where each one is and how long.
+data Shelf { names: List<Name>, spare: Frozen<List<Name>>? }
+
+Shelf is Checked {
+  names as [Rule.items(max: 0)]
+  spare as [Rule.items(max: 0)]
+}
+
+type Sealed = distinct Shelf
+type Short = Shelf where it.names.size < 100
+
+data Nest {
+  plain: Shelf,
+  optional: Shelf?,
+  boxed: Box<Shelf>,
+  frozen: Frozen<Shelf>,
+  sealed: Sealed,
+  short: Short,
+  pair: (Bool, Sealed?),
+  next: Box<Nest>?,
+}
+
+test "a list can be named by the place where the walk finds it" (counts: List<[u8; 7]>) {
+  var nest: Box<Nest>? = none
+  for seven in counts.first_items(3) {
+    shelves = seven.map(count => shelf_of(count % 4))
+    short = Short.of(shelves[5]) else panic("a shelf has at most 3 names")
+    nest = Box.of(Nest {
+      plain: shelves[0],
+      optional: if shelves[1].names.is_empty() { none } else { shelves[1] },
+      boxed: Box.of(shelves[2]),
+      frozen: Frozen.of(shelves[3]),
+      sealed: Sealed(shelves[4]),
+      short,
+      pair: (true, Sealed(shelves[6])),
+      next: nest,
+    })
+  }
+
+  lists = broken_rules(nest, "it")
+  expect lists.size == 2 * counts.first_items(3).sum(seven => seven.count(count => count % 4 > 0))
+  for broken in lists {
+    path = list_path<Box<Nest>?>("it", "{broken.place}".trim_prefix("it."))
+    list = list_field(nest, "it", path)
+    expect list.place == broken.place and list.size == broken.found
+    for index in 0..4 {
+      for number in 0..4 {
+        expect list.is_at_item(index, list.size, numbered(number))
+          == (index == number and index < list.size)
+      }
+    }
+  }
+}
+
+test "what isn't a list can't be named as one, whatever it's inside" {
+  outer = each("plain", "optional", "boxed", "frozen", "sealed", "short", "pair.1", "next.boxed")
+  field = outer + each("", ".value", ".value.names", ".name", ".names.0", ".spare.names")
+  expect list_path<Nest>("it", field) fails Refused { .. }
+}
+
+fn shelf_of(count: Int) -> Shelf {
+  names = List.filled_by(count, numbered)
+  Shelf { names, spare: if count == 0 { none } else { Frozen.of(names) } }
+}
+
+fn numbered(number: Int) -> Name { name_with_labels_of([number + 1]) }
