@@ -22,6 +22,6 @@
 - Required glue that the child gives no address for is a problem. The child's addresses for other hosts are never compared.
 - The two sides' times-to-live needn't match.
 - A rule that a field declares twice, or that its type declares too, is one rule. A name with two long labels breaks the label rule in two places.
-- An optional field that's absent breaks no rule.
+- An optional field that's absent breaks no rule. If a named list is absent, or is inside a part that is, its disagreements are still put at its name.
 - A name's final dot is optional, "." is the root, and "" is a name with one empty label, which is reported. A label may hold any bytes, so host-name syntax isn't checked, and international names aren't converted.
 - Reports print a name in lower case, and escape any byte that isn't visible ASCII. A place counts items from 0.

@@ -60,7 +60,7 @@ Request is ParentRecord {
 ```
 
 - `Rule.number` limits an Int, i32, u32, u16 or u8, `Rule.bytes` a Name or a Text, `Rule.characters` a Text, and `Rule.items` a List. On a List, other rules apply to each item. A rule that doesn't suit its field stops the build, and so does one whose `min` is above its `max`, or that limits a size to less than 0.
-- The fields that are named for name servers, glue and addresses have to be lists, which may be optional, or the build stops.
+- The fields that are named for name servers, glue and addresses have to be lists, which may be optional, or the build stops. A name such as `"dns.hosts"` leads through records, tuples, optionals, a Box or a Frozen, and refined or distinct types, but not into a list or a variant.
 - A disagreement about an entry of a converted list is put at the same item of your field only if the two lists are equally long and that item holds the name that the problem speaks of. Otherwise it's put at the whole field. An item holds a name if the item, or any part of it that's checked, is that name, or is a text that reads as that name. The package can't tell which item an entry came from, so two items that hold the same name may still be mistaken for each other.
 - Records, variants, optionals and lists are checked at any depth. A field may also be a Bool, an Addr, a Moment or a Date. For any other, write `skip field` in the `Checked` line, and add `may read` there if the record has private fields.
 - Only your record's own fields are checked, and not the `Parent` that it returns. So declare your limits on time-to-live, and keep names as `Name`s, which bring their limits with them.

@@ -305,6 +305,11 @@ fn step_to(name: Str, index: Int) -> Step {
 every wrapper of Checked is Checked {
   units = units_beneath<Self>()
 
+  fn units_at(path: [Step]) -> List<Unit>? {
+    for _<F> in Self { return F.units_at(path) }
+    none
+  }
+
   fn size_at(self, path: [Step]) -> Int {
     for part in Self { return Checked.size_at(self[part], path) }
     0
@@ -339,6 +344,8 @@ fn units_beneath<W: wrapper of Checked>() -> List<Unit> {
 // A value that's absent breaks no rule.
 Optional<T: Checked> is Checked {
   units = T.units
+
+  fn units_at(path: [Step]) -> List<Unit>? { T.units_at(path) }
 
   fn size_at(self, path: [Step]) -> Int {
     if self is some(value) { Checked.size_at(value, path) } else { 0 }
