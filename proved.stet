@@ -2,6 +2,8 @@
 
 part proofs/own_places, proofs/own_record, proofs/text
 
+must be proved
+
 import addr { Addr }
 import time
 import ./delegation {
