@@ -85,3 +85,30 @@ pub proof fn a_deep_rule_is_not_lost(sample: Sample, i: Int, low: i32, high: Sec
 
   every_kind_of_field_is_reported_once(sample, "it", place, rule, Int(high))
 }
+
+// The first law takes each Rule from the code that makes it. So this says that a rule has the unit
+// and the limits that it was declared with.
+pub proof fn a_rule_is_as_it_was_declared(min: Int?, max: Int?) {
+  claim Rule.number(min: min, max: max) == Rule { unit: :number, min, max }
+  claim Rule.bytes(min: min, max: max) == Rule { unit: :bytes, min, max }
+  claim Rule.characters(min: min, max: max) == Rule { unit: :characters, min, max }
+  claim Rule.items(min: min, max: max) == Rule { unit: :items, min, max }
+
+  // A limit that's left out is no limit.
+  claim every rule in [Rule.number(), Rule.bytes(), Rule.characters(), Rule.items()] {
+    rule.min is none and rule.max is none
+  }
+}
+
+// It takes the names of places from the code too. A value that has no name goes by its position.
+pub proof fn an_unnamed_value_is_at_its_position(sample: Sample, seconds: u32) {
+  require sample.refresh == :fixed(seconds), seconds > 60
+
+  spec place = Place { steps: [:field("it"), :field("refresh"), :field("fixed"), :field("0")] }
+  spec rule = Rule.number(max: 60)
+
+  claim check_fields(sample, "it").count_of(Problem { place, fault: :broken_rule(rule, seconds) })
+    == 1
+
+  every_kind_of_field_is_reported_once(sample, "it", place, rule, seconds)
+}
