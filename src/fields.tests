@@ -202,3 +202,30 @@ fn shelf_of(count: Int) -> Shelf {
 }
 
 fn numbered(number: Int) -> Name { name_with_labels_of([number + 1]) }
+
+// Otherwise a rule that builds would never be checked, or one that could be would stop the build.
+test "a type accepts just the rules that the walk checks on it" {
+  unit = each(Unit.all)
+  name = numbered(0)
+  names: List<Name> = [name]
+  text: Text = "a"
+  tag: KeyTag? = 1
+  day = time.Date.of(2027, 1, 7) else panic("a bad date")
+
+  expect walk_agrees(name, unit) and walk_agrees(text, unit)
+  expect walk_agrees(Int(1), unit) and walk_agrees(i32(1), unit)
+  expect walk_agrees(u32(1), unit) and walk_agrees(u16(1), unit) and walk_agrees(u8(1), unit)
+  expect walk_agrees(Addr.v4(1), unit) and walk_agrees(true, unit)
+  expect walk_agrees(Moment.epoch(), unit) and walk_agrees(day, unit)
+  expect walk_agrees(names, unit) and walk_agrees([names].list(), unit)
+  expect walk_agrees(tag, unit) and walk_agrees(Seconds(1), unit)
+  expect walk_agrees(Box.of(text), unit) and walk_agrees(Frozen.of(names), unit)
+  expect walk_agrees(Host { name }, unit) and walk_agrees((name, 1), unit)
+  expect walk_agrees(Refresh.fixed(1), unit)
+}
+
+fn walk_agrees<T: Checked>(value: T, unit: Unit) -> Bool {
+  var walk = Walk { steps: [], broken: [] }
+  Checked.inspect(value, [Rule { unit, min: none, max: 0 }], edit walk)
+  T.units.has(unit) == (walk.broken.size > 0)
+}
