@@ -1,5 +1,10 @@
 # Notes
 
+## Open questions
+1. **Should a name that a record keeps as text be held to the 63- and 255-byte limits?** Today only a `Name` is, and no rule can limit a text's labels. So if both records keep their names as texts, the zone "a..com" with a name server that has a 300-byte label passes. So does a time-to-live of -5 that has no declared rule. The alternative is to check what `as_parent` and `as_child` return too, and report what the record's own rules didn't, at the named field.
+2. **Should more kinds of field be checked?** Today a Set, a Map, an array, a Duration, a u64, an i16 or an i8 stops the build unless it's skipped, and then no rule inside it is checked. Name servers can't be kept in a Set, or inside a variant's case. The alternative is to check these too, which needs a way to name a place in a Set or a Map, and to report a number that's too large for an Int.
+3. **Should there be a limit on how deeply a record is nested?** Today there's none. A record that holds its own type is checked at 100,000 levels and panics at 1,000,000, though std's JSON reader refuses one long before that. The alternative is to report a problem at some depth, which the spec doesn't give.
+
 ## Rules that must always hold
 1. A name is inside a zone exactly when it is the zone or lies below it, label by label and ignoring ASCII case. So ns.example.com is never inside ample.com.
 2. I'm told that glue is missing exactly when one of the parent's name servers is inside the zone and has none.
@@ -22,6 +27,8 @@
 - Required glue that the child gives no address for is a problem. The child's addresses for other hosts are never compared.
 - The two sides' times-to-live needn't match.
 - A rule that a field declares twice, or that its type declares too, is one rule. A name with two long labels breaks the label rule in two places.
+- A rule on a variant's case applies to each of that case's values that it suits. In a list of lists, `Rule.items` limits only the outer one.
 - An optional field that's absent breaks no rule. If a named list is absent, or is inside a part that is, its disagreements are still put at its name.
+- No name is relative, so "ns1" and "@" aren't completed with the zone.
 - A name's final dot is optional, "." is the root, and "" is a name with one empty label, which is reported. A label may hold any bytes, so host-name syntax isn't checked, and international names aren't converted.
 - Reports print a name in lower case, and escape any byte that isn't visible ASCII. A place counts items from 0.

@@ -62,8 +62,8 @@ Request is ParentRecord {
 - `Rule.number` limits an Int, i32, u32, u16 or u8, `Rule.bytes` a Name or a Text, `Rule.characters` a Text, and `Rule.items` a List. On a List, other rules apply to each item. A rule that doesn't suit its field stops the build, and so does one whose `min` is above its `max`, or that limits a size to less than 0.
 - The fields that are named for name servers, glue and addresses have to be lists, which may be optional, or the build stops. A name such as `"dns.hosts"` leads through records, tuples, optionals, a Box or a Frozen, and refined or distinct types, but not into a list or a variant.
 - A disagreement about an entry of a converted list is put at the same item of your field only if the two lists are equally long and that item holds the name that the problem speaks of. Otherwise it's put at the whole field. An item holds a name if the item, or any part of it that's checked, is that name, or is a text that reads as that name. The package can't tell which item an entry came from, so two items that hold the same name may still be mistaken for each other.
-- Records, variants, optionals and lists are checked at any depth. A field may also be a Bool, an Addr, a Moment or a Date. For any other, write `skip field` in the `Checked` line, and add `may read` there if the record has private fields.
-- Only your record's own fields are checked, and not the `Parent` that it returns. So declare your limits on time-to-live, and keep names as `Name`s, which bring their limits with them.
+- Records, variants, optionals and lists are checked at any depth. A field may also be a Bool, an Addr, a Moment or a Date. For any other, write `skip field` in the `Checked` line, and nothing in that field is checked. Add `may read` there if the record has private fields.
+- Only your record's own fields are checked, and not the `Parent` that it returns. So declare your limits on time-to-live, and keep names as `Name`s, which bring their limits with them. A name that's kept as a Text passes with an empty or over-long label.
 
 demo/main.stet reads such a record from JSON and checks it. Run it with `stet run demo/main.stet`.
 
@@ -82,7 +82,7 @@ demo/main.stet reads such a record from JSON and checks it. Run it with `stet ru
 
 **Field rules**
 - For `Parent` and `Child`, each broken rule is reported exactly once, at its place and with the number or size that was found, and a rule that holds never is.
-- So it is for one record that has every kind of field (proofs/own_record.stet).
+- So it is for one record that has every kind of field (proofs/own_record.stet), and any rule has the limits that it was declared with. The number that stands for an unnamed value in a place is proved for one case, and otherwise only tested.
 - For any records, `check` begins with just what `check_fields` finds in the parent and then in the child, and reports no other broken rule.
 
 **No panics.** `check` always returns for a `Parent` and a `Child`, unless memory runs out. Reading a name and printing a problem never panic or hang either.
@@ -95,6 +95,6 @@ demo/main.stet reads such a record from JSON and checks it. Run it with `stet ru
 ### What's only tested
 - The walk over your own records, and finding the fields that you name, their lengths and the names that their items hold, for a disagreement's place.
 - The order of problems, apart from what's said above.
-- How names, places and problems print.
+- How names, places and problems print, and that a format such as JSON reads a name as `Name(text)` does.
 - That a wrong declaration stops the build.
-- That time grows in step with the input. A delegation with 200,000 name servers takes about a second.
+- That time grows in step with the input and the problems, whose places are as long as the record is deep. A delegation with 200,000 name servers takes about a second.

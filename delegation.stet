@@ -31,8 +31,8 @@ pub type Fault = problems.Fault
 pub type Place = places.Place
 pub type Step = places.Step
 
-// Returns every problem with a delegation, so an empty list means that it can be published. Broken
-// field rules come first, and don't stop the records from being compared.
+// Returns every problem with a delegation, so an empty list means that the records agree and keep
+// their declared rules. Broken field rules come first, and don't stop the comparison.
 pub fn check<P: ParentRecord, C: ChildRecord>(parent: P, child: C) -> List<Problem> {
   check_fields(parent, "parent")
     + check_fields(child, "child")

@@ -222,7 +222,8 @@ proof fn faultless_is_consistent(parent: Parent, child: Child) {
   }
 }
 
-// The definitions below come from SPEC.md's words, and share nothing with the code.
+// The definitions below come from SPEC.md's words. The only code that they share is `is_inside`,
+// which has its own laws above.
 
 spec fn lacks_required_glue(parent: Parent, name: Name) -> Bool {
   parent.name_servers.has(name)
