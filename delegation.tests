@@ -367,3 +367,9 @@ test "a record may be a distinct or refined type" {
     "child.name_servers[0]: the parent doesn't list b.host.net as a name server",
   ]
 }
+
+test "a blank name doesn't vanish from the report" {
+  parent = Form { zone: Name("example.com"), name_servers: ["ns.b.net", ""] }
+  expect report(parent, child_of("ns.b.net"))
+    == [`parent.name_servers[1]: the child doesn't list "" as a name server`]
+}
