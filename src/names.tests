@@ -48,6 +48,7 @@ test "a bad escape is refused" {
 
 expect "{Name("NS.example.com.")}" == "ns.example.com"
 expect "{Name(".")}" == "."
+expect "{Name("")}" == ""
 expect "{Name("a\\.b\\\\ \né.com")}" == `a\.b\\\032\010\195\169.com`
 
 test "any name reads back from its text" (labels: List<Label>) {

@@ -46,18 +46,27 @@ pub Fault is Shown {
   fn text(self) -> Text {
     match self {
       :broken_rule(rule, found) => rule.complaint(found)
-      :different_zone(parent, child) => "is {child}, but the parent delegates {parent}"
+      :different_zone(parent, child) =>
+        "is {visible(child)}, but the parent delegates {visible(parent)}"
       :no_name_servers => "has no name server"
-      :not_listed_by_child(name) => "the child doesn't list {name} as a name server"
-      :not_listed_by_parent(name) => "the parent doesn't list {name} as a name server"
-      :missing_glue(name) => "{name} is inside the zone, but has no glue"
-      :extra_glue(name) => "the glue for {name} is extra, since that's outside the zone"
+      :not_listed_by_child(name) => "the child doesn't list {visible(name)} as a name server"
+      :not_listed_by_parent(name) => "the parent doesn't list {visible(name)} as a name server"
+      :missing_glue(name) => "{visible(name)} is inside the zone, but has no glue"
+      :extra_glue(name) => "the glue for {visible(name)} is extra, since that's outside the zone"
       :unused_glue(name) =>
-        "the glue for {name} is unused, since the parent doesn't list that server"
-      :glue_not_in_child(name, address) => "the child doesn't give {name} the address {address}"
-      :address_not_in_glue(name, address) => "the glue for {name} lacks the address {address}"
+        "the glue for {visible(name)} is unused, since the parent doesn't list that server"
+      :glue_not_in_child(name, address) =>
+        "the child doesn't give {visible(name)} the address {address}"
+      :address_not_in_glue(name, address) =>
+        "the glue for {visible(name)} lacks the address {address}"
     }
   }
+}
+
+// The blank name prints as nothing, which would leave a gap in a sentence.
+fn visible(name: Name) -> Text {
+  text = "{name}"
+  if text.is_empty() { `""` } else { text }
 }
 
 pub spec fn reports(problems: [Problem], fault: Fault) -> Bool {
