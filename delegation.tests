@@ -373,3 +373,20 @@ test "a blank name doesn't vanish from the report" {
   expect report(parent, child_of("ns.b.net"))
     == [`parent.name_servers[1]: the child doesn't list "" as a name server`]
 }
+
+data Noted { zone: Name, hosts: List<Name>, note: Text }
+
+Noted is Checked { note as [Rule.bytes(max: 1000)] }
+
+Noted is ParentRecord {
+  name_servers_field = "hosts"
+  glue_field = "hosts"
+
+  fn as_parent(self) -> Parent { Parent { zone: @zone, ttl: 3600, name_servers: @hosts } }
+}
+
+test "a size is written without commas, as its limit is" {
+  parent = Noted { zone: Name("example.com"), hosts: names_in("ns.b.net"), note: "x".repeat(2000) }
+  expect report(parent, child_of("ns.b.net"))
+    == ["parent.note: has 2000 bytes, but must have at most 1000"]
+}
