@@ -1,4 +1,5 @@
 import addr
+import type_parts
 
 test "a problem shows each name that it speaks of" (fault: Fault) {
   expect names_of(fault).all(name => has_word(fault, spelling(name)))
@@ -21,6 +22,26 @@ test "so it does when the name has only empty labels, or none" {
   )
 
   expect has_word(fault, spelling(name))
+}
+
+test "a problem writes each of its numbers as plain digits" (fault: Fault) {
+  expect numbers_of(fault).all(number => has_word(fault, "{number}"))
+}
+
+test "so it does for a large measure and large limits, in any unit" {
+  rule = Rule { unit: each(type_parts.Unit.all), min: each(none, 1000), max: each(none, 1_000_000) }
+  fault = Fault.broken_rule(rule, each(999, 1000, Int.max_value()))
+  expect numbers_of(fault).all(number => has_word(fault, "{number}"))
+}
+
+fn numbers_of(fault: Fault) -> List<Int> {
+  match fault {
+    :broken_rule(rule, found) => [some(found), rule.min, rule.max].filter_map(number => number)
+    :different_zone(_, _) | :no_name_servers => []
+    :not_listed_by_child(_) | :not_listed_by_parent(_) => []
+    :missing_glue(_) | :extra_glue(_) | :unused_glue(_) => []
+    :glue_not_in_child(_, _) | :address_not_in_glue(_, _) => []
+  }
 }
 
 fn names_of(fault: Fault) -> List<Name> {
