@@ -33,3 +33,4 @@
 - A name's final dot is optional, "." is the root, and "" is a name with one empty label, which is reported. A label may hold any bytes, so host-name syntax isn't checked, and international names aren't converted.
 - Reports print a name in lower case, and escape any byte that isn't visible ASCII. A place counts items from 0.
 - The blank name prints as `""` in a problem, as does a name that is two quotation marks. By itself it prints as nothing.
+- No number in a problem has commas.

@@ -66,5 +66,6 @@ pub fn Rule.complaint(self, measure: Int) -> Text {
     :items => "item"
   }
 
-  "has {measure.with_noun(noun, "{noun}s")}, but must have {allowed}"
+  ending = if measure == 1 { "" } else { "s" }
+  "has {measure} {noun}{ending}, but must have {allowed}"
 }
