@@ -1,0 +1,169 @@
+// What a conversion returns is held to DNS's own limits, however a record keeps it.
+import addr { Addr }
+import delegation { AddressRecord, Checked, Child, ChildRecord, Name, Parent, ParentRecord, Rule }
+
+const empty_label = "has a label of 0 bytes, but a label must have 1 to 63"
+const address = Addr.v4(0xc000_0201)
+
+fn report(parent: any ParentRecord, child: any ChildRecord) -> List<Text> {
+  delegation.check(parent, child).map(problem => "{problem}")
+}
+
+fn name_of(text: Str) -> Name {
+  Name(text) catch _ { panic("a bad escape") }
+}
+
+fn child_of(server: Str, zone: Str = "example.com") -> Child {
+  Child { zone: name_of(zone), ttl: 3600, name_servers: [name_of(server)] }
+}
+
+// This record has no rule of its own, and its conversions add `suffix` to each host.
+data Texts { zone: Text = "example.com", ttl: Int = 3600, hosts: List<Text>, suffix: Text = "" }
+
+Texts is ParentRecord {
+  name_servers_field = "hosts"
+  glue_field = "hosts"
+
+  fn as_parent(self) -> Parent {
+    name_servers = @hosts.map(host => name_of(host + @suffix))
+    Parent { zone: name_of(@zone), ttl: @ttl, name_servers }
+  }
+}
+
+Texts is ChildRecord {
+  name_servers_field = "hosts"
+  addresses_field = "hosts"
+
+  fn as_child(self) -> Child {
+    parent = @as_parent()
+    Child { zone: parent.zone, ttl: @ttl, name_servers: parent.name_servers }
+  }
+}
+
+test "names that are kept as texts, and a time-to-live with no rule, are held to the limits" {
+  long = "x".repeat(300) + ".net"
+  texts = Texts { zone: "a..com", ttl: -5, hosts: ["ns.b.net", long] }
+  expect report(texts, texts) == ["parent", "child"].flat_map(side => [
+    "{side}.zone: a..com {empty_label}",
+    "{side}: has a time-to-live of -5, but that must be 0 to 2147483647",
+    "{side}.hosts[1]: {long} has 306 bytes, but a name must have at most 255",
+    "{side}.hosts[1]: {long} has a label of 300 bytes, but a label must have 1 to 63",
+  ])
+}
+
+test "each limit is itself allowed" {
+  longest = [63, 63, 63, 61].map(size => "x".repeat(size)).join(".")
+  parent = Texts { ttl: 0, hosts: [longest] }
+  child = Texts { ttl: 2_147_483_647, hosts: [longest] }
+  expect report(parent, child) == []
+  expect report(Texts { ..parent, hosts: ["{longest}x"] }, Texts { ..child, hosts: ["{longest}x"] })
+    == [
+      "parent.hosts[0]: {longest}x has 256 bytes, but a name must have at most 255",
+      "child.hosts[0]: {longest}x has 256 bytes, but a name must have at most 255",
+    ]
+}
+
+test "a name that no item holds is put at the whole field" {
+  expect report(Texts { hosts: ["ns1", ""], suffix: ".b.net" }, child_of("ns1.b.net")) == [
+    "parent.hosts: .b.net {empty_label}",
+    "parent.hosts: the child doesn't list .b.net as a name server",
+  ]
+}
+
+test "a bad name is reported where it first comes, and a disagreement at each entry" {
+  expect report(Texts { hosts: ["ns.b.net", "", ""] }, child_of("ns.b.net")) == [
+    `parent.hosts[1]: "" ` + empty_label,
+    `parent.hosts[1]: the child doesn't list "" as a name server`,
+    `parent.hosts[2]: the child doesn't list "" as a name server`,
+  ]
+}
+
+data Ruled { zone: Name, ttl: Int, hosts: List<Text> }
+
+Ruled is Checked {
+  ttl as [Rule.number(min: 300, max: 172_800)]
+  hosts as [Rule.bytes(max: 20)]
+}
+
+Ruled is ParentRecord {
+  name_servers_field = "hosts"
+  glue_field = "hosts"
+
+  fn as_parent(self) -> Parent {
+    Parent { zone: @zone, ttl: @ttl, name_servers: @hosts.map(host => name_of(host)) }
+  }
+}
+
+test "what a record's own rules have reported isn't reported again" {
+  parent = Ruled { zone: Name("a..com"), ttl: -5, hosts: ["ns.b.net"] }
+  expect report(parent, child_of("ns.b.net", zone: "a..com")) == [
+    "parent.zone.labels[1]: has 0 bytes, but must have 1 to 63",
+    "parent.ttl: is -5, but must be 300 to 172800",
+    "child.zone.labels[1]: has 0 bytes, but must have 1 to 63",
+  ]
+}
+
+test "a rule on a text is another rule, and the child's Name excuses nothing in the parent" {
+  host = "x".repeat(64) + "..net"
+  expect report(Ruled { zone: Name("example.com"), ttl: 3600, hosts: [host] }, child_of(host)) == [
+    "parent.hosts[0]: has 69 bytes, but must have at most 20",
+    "child.name_servers[0].labels[0]: has 64 bytes, but must have 1 to 63",
+    "child.name_servers[0].labels[1]: has 0 bytes, but must have 1 to 63",
+    "parent.hosts[0]: {host} has a label of 64 bytes, but a label must have 1 to 63",
+  ]
+}
+
+data Host { name: Text, ttl: Int = 3600, addresses: List<Addr> }
+data Order { zone: Text = "example.com", hosts: List<Host> }
+
+Order is ParentRecord {
+  name_servers_field = "hosts"
+  glue_field = "hosts"
+
+  fn as_parent(self) -> Parent {
+    glue = @hosts.flat_map(host => {
+      host.addresses.map(it => AddressRecord {
+        name: name_of(host.name),
+        ttl: host.ttl,
+        address: it,
+      })
+    })
+
+    name_servers = @hosts.map(host => name_of(host.name))
+    Parent { zone: name_of(@zone), ttl: 3600, name_servers, glue }
+  }
+}
+
+Order is ChildRecord {
+  name_servers_field = "hosts"
+  addresses_field = "hosts"
+
+  fn as_child(self) -> Child {
+    parent = @as_parent()
+    Child {
+      zone: parent.zone,
+      ttl: 3600,
+      name_servers: parent.name_servers,
+      addresses: parent.glue,
+    }
+  }
+}
+
+test "a name server's name isn't reported again for its addresses" {
+  host = Host { name: "ns..example.com", addresses: [address, Addr.v4(0xc000_0202)] }
+  expect report(Order { hosts: [host] }, Order { hosts: [host] }) == [
+    "parent.hosts[0]: ns..example.com {empty_label}",
+    "child.hosts[0]: ns..example.com {empty_label}",
+  ]
+}
+
+test "the time-to-live of glue is put at its host" {
+  host = Host { name: "ns1.example.com", ttl: 2_147_483_648, addresses: [address] }
+  record = AddressRecord { name: Name(host.name), ttl: 3600, address }
+  expect report(Order { hosts: [host] }, Child { ..child_of(host.name), addresses: [record] })
+    == ["parent.hosts[0]: has a time-to-live of 2147483648, but that must be 0 to 2147483647"]
+}
+
+test "a record's own rules are all that `check_fields` checks" {
+  expect delegation.check_fields(Texts { zone: "a..com", ttl: -5, hosts: [""] }, "it") == []
+}
