@@ -195,6 +195,16 @@ pub proof fn own_records_keep_their_broken_rules<P: ParentRecord, C: ChildRecord
   }
 }
 
+// However the records keep their values, what passes can be put in a DNS message.
+pub proof fn nothing_passes_that_dns_cannot_carry<P: ParentRecord, C: ChildRecord>(
+  parent: P,
+  child: C,
+) {
+  claim if check(parent, child) returns problems and problems.size == 0 {
+    can_be_carried(parent.as_parent(), child.as_child())
+  }
+}
+
 proof fn faultless_is_consistent(parent: Parent, child: Child) {
   require every fault: Fault { not is_fault(parent, child, fault) }
   claim is_consistent(parent, child)
@@ -256,6 +266,25 @@ spec fn is_reachable(parent: Parent, child: Child, server: Name) -> Bool {
     if record.name == server { gives(parent.glue, server, record.address) }
   }
 }
+
+spec fn can_be_carried(parent: Parent, child: Child) -> Bool {
+  side_fits(parent.zone, parent.ttl, parent.name_servers, parent.glue)
+    and side_fits(child.zone, child.ttl, child.name_servers, child.addresses)
+}
+
+spec fn side_fits(zone: Name, ttl: Int, servers: [Name], records: [AddressRecord]) -> Bool {
+  name_fits(zone)
+    and ttl_fits(ttl)
+    and (every server in servers { name_fits(server) })
+    and every record in records { name_fits(record.name) and ttl_fits(record.ttl) }
+}
+
+spec fn name_fits(name: Name) -> Bool {
+  name.labels.sum(label => label.size) + name.labels.size + 1 <= 255
+    and every label in name.labels { 1 <= label.size <= 63 }
+}
+
+spec fn ttl_fits(ttl: Int) -> Bool { 0 <= ttl < 1 << 31 }
 
 // Following the problem's place through the records leads to what its fault speaks of.
 spec fn points_at_its_subject(parent: Parent, child: Child, problem: Problem) -> Bool {
