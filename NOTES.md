@@ -1,9 +1,7 @@
 # Notes
 
 ## Open questions
-1. **Should a name that a record keeps as text be held to the 63- and 255-byte limits?** Today only a `Name` is, and no rule can limit a text's labels. So if both records keep their names as texts, the zone "a..com" with a name server that has a 300-byte label passes. So does a time-to-live of -5 that has no declared rule. The alternative is to check what `as_parent` and `as_child` return too, and report what the record's own rules didn't, at the named field.
-2. **Should more kinds of field be checked?** Today a Set, a Map, an array, a Duration, a u64, an i16 or an i8 stops the build unless it's skipped, and then no rule inside it is checked. Name servers can't be kept in a Set, or inside a variant's case. The alternative is to check these too, which needs a way to name a place in a Set or a Map, and to report a number that's too large for an Int.
-3. **Should there be a limit on how deeply a record is nested?** Today there's none. A record that holds its own type is checked at 100,000 levels and panics at 1,000,000, though std's JSON reader refuses one long before that. The alternative is to report a problem at some depth, which the spec doesn't give.
+None.
 
 ## Rules that must always hold
 1. A name is inside a zone exactly when it is the zone or lies below it, label by label and ignoring ASCII case. So ns.example.com is never inside ample.com.
@@ -14,21 +12,25 @@
 6. Each problem names the place where I can find it.
 7. A disagreement is never put at an item that doesn't hold the name that it speaks of.
 8. Each disagreement is reported once for each entry that has it.
+9. A delegation never passes if either side has a label, a name or a time-to-live beyond DNS's limits, however my records keep it.
+10. A bad name or time-to-live that my record's own rules have reported isn't reported again. README.md says how that's judged.
 
 ## Other rules
 - A server that only the child lists needs no glue, and is reported once, as not listed by the parent. Its glue is asked for when the parent lists it.
 - The 255 bytes of a name count its size in a DNS message (RFC 1035), which adds a byte for each label and one for the root. So the longest plain name has 253 characters.
 - A time-to-live is 0 to 2,147,483,647 seconds (RFC 2181). A registry declares tighter limits on its own record type.
 - A field rule is a limit on a number or a size, written in the record's `Checked` line. It isn't a Stet `where`, since a record that breaks one can't exist to be checked.
-- The order of a list doesn't matter, and a repeated entry isn't a problem. If it has a problem, each repeat is reported, even where several are put at the same whole field.
-- Broken field rules come first, the parent's before the child's, and don't stop the comparison. If the zones differ, the parent's decides what's inside.
-- The other problems follow in this order, and within each group in their list's order: different zones, no name servers, servers that only the parent lists, those that only the child lists, missing glue, extra or unused glue, addresses that only the glue has, and those that only the child has.
+- The order of a list doesn't matter, and a repeated entry isn't a problem. If it has a disagreement, each repeat is reported, even where several are put at the same whole field.
+- Broken field rules come first, the parent's before the child's, and then what's beyond DNS's limits. Neither stops the comparison. If the zones differ, the parent's decides what's inside.
+- The disagreements follow in this order, and within each group in their list's order: different zones, no name servers, servers that only the parent lists, those that only the child lists, missing glue, extra or unused glue, addresses that only the glue has, and those that only the child has.
 - One address, IPv4 or IPv6, is enough for glue to be present. Missing glue is one problem, however many addresses the child has.
 - Required glue that the child gives no address for is a problem. The child's addresses for other hosts are never compared.
 - The two sides' times-to-live needn't match.
 - A rule that a field declares twice, or that its type declares too, is one rule. A name with two long labels breaks the label rule in two places.
 - A rule on a variant's case applies to each of that case's values that it suits. In a list of lists, `Rule.items` limits only the outer one.
 - An optional field that's absent breaks no rule. If a named list is absent, or is inside a part that is, its disagreements are still put at its name.
+- A Set, a Map, an array, a Duration, a u64, an i16 or an i8 stops the build unless it's skipped. Name servers can't be kept in a Set, or inside a variant's case.
+- There's no limit on how deeply a record is nested. One that holds its own type is checked at 100,000 levels, and panics at 1,000,000.
 - No name is relative, so "ns1" and "@" aren't completed with the zone.
 - A name's final dot is optional, "." is the root, and "" is a name with one empty label, which is reported. A label may hold any bytes, so host-name syntax isn't checked, and international names aren't converted.
 - Reports print a name in lower case, and escape any byte that isn't visible ASCII. A place counts items from 0.

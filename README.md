@@ -1,6 +1,6 @@
 # delegation
 
-A Stet package that checks a DNS delegation before a registry publishes it. Give it the parent's record and the child's, and it returns every problem with its place. It checks the rules declared on the records' fields, and then that the two sides agree. It does no I/O, and needs no grants.
+A Stet package that checks a DNS delegation before a registry publishes it. Give it the parent's record and the child's, and it returns every problem with its place. It checks the rules declared on the records' fields, then DNS's own limits, and then that the two sides agree. It does no I/O, and needs no grants.
 
 Add it to your program with `stet add PATH/TO/THIS/FOLDER dns/delegation`.
 
@@ -29,6 +29,7 @@ A `Problem` has a `place` and a `fault`.
 | Fault | Meaning |
 |-|-|
 | `broken_rule` | A field breaks a rule. Each label has to have 1 to 63 bytes, and each name at most 255 in a DNS message. The package's own records allow a time-to-live of 0 to 2^31 - 1. |
+| `beyond_limit` | Your conversion returned a name or a time-to-live that's beyond those limits. It holds a `Breach`, which is `long_name`, `bad_label` or `bad_ttl`. |
 | `different_zone` | The two records are for different zones. |
 | `no_name_servers` | The parent lists no name server. |
 | `not_listed_by_child`, `not_listed_by_parent` | Only one side lists a name server. |
@@ -63,9 +64,26 @@ Request is ParentRecord {
 - The fields that are named for name servers, glue and addresses have to be lists, which may be optional, or the build stops. A name such as `"dns.hosts"` leads through records, tuples, optionals, a Box or a Frozen, and refined or distinct types, but not into a list or a variant.
 - A disagreement about an entry of a converted list is put at the same item of your field only if the two lists are equally long and that item holds the name that the problem speaks of. Otherwise it's put at the whole field. An item holds a name if the item, or any part of it that's checked, is that name, or is a text that reads as that name. The package can't tell which item an entry came from, so two items that hold the same name may still be mistaken for each other.
 - Records, variants, optionals and lists are checked at any depth. A field may also be a Bool, an Addr, a Moment or a Date. For any other, write `skip field` in the `Checked` line, and nothing in that field is checked. Add `may read` there if the record has private fields.
-- Only your record's own fields are checked, and not the `Parent` that it returns. So declare your limits on time-to-live, and keep names as `Name`s, which bring their limits with them. A name that's kept as a Text passes with an empty or over-long label.
 
 demo/main.stet reads such a record from JSON and checks it. Run it with `stet run demo/main.stet`.
+
+### DNS's own limits
+However your record keeps its values, `check` holds what `as_parent` and `as_child` return to 1 to 63 bytes for a label, 255 for a name, and 0 to 2147483647 for a time-to-live. These problems come after both sides' broken field rules and before the disagreements. `check_fields` never has them, and nor do `Parent` and `Child`.
+
+```
+parent.zone: a..com has a label of 0 bytes, but a label must have 1 to 63
+parent: has a time-to-live of -5, but that must be 0 to 2147483647
+```
+
+- The parent comes before the child. In each, the order is the zone, the time-to-live, the name servers, and then each glue or address record's name and time-to-live.
+- Each bad name or number is reported once for that side, where it first comes. A name gets `long_name` if it's too long, and then `bad_label` for its first bad label only.
+- A name is left out if the side's own record has it as a checked `Name`, and a number if one of that record's number rules is reported for it.
+- The zone's problem is put at the field that's named for it, and the name servers' time-to-live at the whole record. An entry's problem goes where a disagreement about that entry would.
+
+The package can't tell which field a converted value came from, so it goes by the value alone. That has its limits:
+- Mending one problem may uncover another with the same value. If two hosts have a time-to-live of -5, only the first is reported, and neither is if a rule on some other field is reported for -5. The delegation still doesn't pass.
+- One mistake may be reported twice. A rule on a Text is another rule, so both are reported. So is a value that the conversion changes, as when it completes a bad `Name` or turns minutes into seconds.
+- A place may be only near the value. A time-to-live that your glue takes from elsewhere in the record is still put at the glue's field or its item.
 
 ## What's proved
 **Names**
@@ -75,8 +93,8 @@ demo/main.stet reads such a record from JSON and checks it. Run it with `stet ru
 
 **The comparison,** for `Parent` and `Child`, and for your own records of any type
 - `check` reports missing glue for a name exactly when it's one of the parent's name servers, is inside the zone and has none. It reports extra glue exactly for the names that have glue and are outside the zone.
-- Broken field rules aside, `check` finds no problem exactly when the zones match, both sides list the same name servers and at least one, each one inside the zone has glue with just the child's addresses, and there's no other glue.
-- Each disagreement is reported once for each entry that has it, and nothing else is. For `Parent` and `Child`, its place leads to that very entry.
+- Broken field rules and DNS's limits aside, `check` finds no problem exactly when the zones match, both sides list the same name servers and at least one, each one inside the zone has glue with just the child's addresses, and there's no other glue.
+- Each disagreement is reported once for each entry that has it, and no other disagreement is. For `Parent` and `Child`, its place leads to that very entry.
 - In your own records, a disagreement about an entry is at the same item exactly when the lengths match and that item is found to hold its name, and otherwise at the whole field. Finding a name in your items is only tested.
 - For one record that keeps a name, a text and addresses with each host (proofs/own_places.stet), a disagreement is never put at a host that doesn't hold its name, whatever the conversions return.
 
@@ -84,6 +102,10 @@ demo/main.stet reads such a record from JSON and checks it. Run it with `stet ru
 - For `Parent` and `Child`, each broken rule is reported exactly once, at its place and with the number or size that was found, and a rule that holds never is.
 - So it is for one record that has every kind of field (proofs/own_record.stet), and any rule has the limits that it was declared with. The number that stands for an unnamed value in a place is proved for one case, and otherwise only tested.
 - For any records, `check` begins with just what `check_fields` finds in the parent and then in the child, and reports no other broken rule.
+
+**DNS's limits**
+- With records of any type, `check` never returns an empty list if either conversion has a label, a name or a time-to-live beyond them.
+- `Parent` and `Child` never get a `beyond_limit` problem.
 
 **No panics.** `check` always returns for a `Parent` and a `Child`, unless memory runs out. Reading a name and printing a problem never panic or hang either.
 

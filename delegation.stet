@@ -6,11 +6,13 @@ must be proved
 must only panic explicitly
 
 import ./src/agreement
+import ./src/conversions { limit_problems }
 import ./src/fields
+import ./src/limits
 import ./src/names
 import ./src/places
 import ./src/problems
-import ./src/records { child_layout, parent_layout }
+import ./src/records { child_layout, child_side, parent_layout, parent_side }
 import ./src/rules
 
 pub type Name = names.Name
@@ -28,20 +30,28 @@ pub type Rule = rules.Rule
 
 pub type Problem = problems.Problem
 pub type Fault = problems.Fault
+pub type Breach = limits.Breach
 pub type Place = places.Place
 pub type Step = places.Step
 
-// Returns every problem with a delegation, so an empty list means that the records agree and keep
-// their declared rules. Broken field rules come first, and don't stop the comparison.
+// Returns every problem with a delegation, so an empty list means that the records agree, and keep
+// their declared rules and DNS's own limits. Broken field rules come first, and then what's beyond
+// those limits. Neither stops the comparison.
 pub fn check<P: ParentRecord, C: ChildRecord>(parent: P, child: C) -> List<Problem> {
-  check_fields(parent, "parent")
-    + check_fields(child, "child")
-    + agreement.disagreements(
-      parent.as_parent(),
-      child.as_child(),
-      parent_layout(parent),
-      child_layout(child),
-    )
+  parent_broken = check_fields(parent, "parent")
+  child_broken = check_fields(child, "child")
+  as_parent = parent.as_parent()
+  as_child = child.as_child()
+  in_parent = parent_layout(parent)
+  in_child = child_layout(child)
+
+  beyond_limits = limit_problems(parent, parent_broken, parent_side(as_parent), in_parent)
+    + limit_problems(child, child_broken, child_side(as_child), in_child)
+
+  parent_broken
+    + child_broken
+    + beyond_limits
+    + agreement.disagreements(as_parent, as_child, in_parent, in_child)
 }
 
 // Returns a problem for each field rule that one record breaks. Each place begins with `root`.

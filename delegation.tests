@@ -370,8 +370,10 @@ test "a record may be a distinct or refined type" {
 
 test "a blank name doesn't vanish from the report" {
   parent = Form { zone: Name("example.com"), name_servers: ["ns.b.net", ""] }
-  expect report(parent, child_of("ns.b.net"))
-    == [`parent.name_servers[1]: the child doesn't list "" as a name server`]
+  expect report(parent, child_of("ns.b.net")) == [
+    `parent.name_servers[1]: "" has a label of 0 bytes, but a label must have 1 to 63`,
+    `parent.name_servers[1]: the child doesn't list "" as a name server`,
+  ]
 }
 
 data Noted { zone: Name, hosts: List<Name>, note: Text }

@@ -1,20 +1,22 @@
 // Laws about several calls. This file is only here for its proofs, and users can't import it.
 
-part proofs/own_places, proofs/own_record, proofs/text
+part proofs/limits, proofs/own_places, proofs/own_record, proofs/text
 
 must be proved
 
 import addr { Addr }
 import time
 import ./delegation {
-  AddressRecord, Checked, Child, ChildRecord, Fault, Label, Name, Parent, ParentRecord, Place,
-  Problem, Rule, Step, check, check_fields,
+  AddressRecord, Breach, Checked, Child, ChildRecord, Fault, Label, Name, Parent, ParentRecord,
+  Place, Problem, Rule, Step, check, check_fields,
 }
 import ./src/agreement { gives, is_fault, subjects }
+import ./src/conversions { already_reported, has_breach, has_name_with }
 import ./src/fields { BrokenRule, is_due }
+import ./src/limits { is_name_breach, is_ttl_breach, label_rule, name_rule, ttl_rule }
 import ./src/names { pieces, spelled_labels }
 import ./src/problems { reports }
-import ./src/records { child_layout, parent_layout }
+import ./src/records { Side, child_layout, child_side, parent_layout, parent_side }
 
 // No text makes the reading of a name panic or hang, and no problem its printing.
 pub fn reading_always_ends(text: Str) -> Name {
@@ -96,6 +98,7 @@ pub proof fn only_a_consistent_delegation_passes(parent: Parent, child: Child) {
   claim (every problem in check(parent, child) { problem.fault is :broken_rule(_, _) })
     == is_consistent(parent, child)
 
+  nothing_is_beyond_a_limit(parent, child)
   if every problem in check(parent, child) { problem.fault is :broken_rule(_, _) } {
     faultless_is_consistent(parent, child)
   }
@@ -106,6 +109,8 @@ pub proof fn each_disagreement_is_reported_once(parent: Parent, child: Child, pr
   require problem.fault is not :broken_rule(_, _)
   claim check(parent, child).count_of(problem)
     == Int(is_fault(parent, child, problem.fault) and points_at_its_subject(parent, child, problem))
+
+  nothing_is_beyond_a_limit(parent, child)
 }
 
 // Each broken field rule is reported once, at its place and with what was found there, and a rule
@@ -146,12 +151,12 @@ pub proof fn only_consistent_own_records_pass<P: ParentRecord, C: ChildRecord>(
   child: C,
 ) {
   claim if check(parent, child) returns problems {
-    (every problem in problems { problem.fault is :broken_rule(_, _) })
+    (every problem in problems { problem.fault is :broken_rule(_, _) | :beyond_limit(_) })
       == is_consistent(parent.as_parent(), child.as_child())
   }
 
   if check(parent, child) returns problems {
-    if every problem in problems { problem.fault is :broken_rule(_, _) } {
+    if every problem in problems { problem.fault is :broken_rule(_, _) | :beyond_limit(_) } {
       faultless_is_consistent(parent.as_parent(), child.as_child())
     }
   }
@@ -162,7 +167,7 @@ pub proof fn own_records_report_each_disagreement_once<P: ParentRecord, C: Child
   child: C,
   problem: Problem,
 ) {
-  require problem.fault is not :broken_rule(_, _)
+  require problem.fault is not :broken_rule(_, _), problem.fault is not :beyond_limit(_)
   claim if check(parent, child) returns problems {
     problems.count_of(problem)
       == if is_fault(parent.as_parent(), child.as_child(), problem.fault) {
@@ -202,6 +207,11 @@ pub proof fn nothing_passes_that_dns_cannot_carry<P: ParentRecord, C: ChildRecor
 ) {
   claim if check(parent, child) returns problems and problems.size == 0 {
     can_be_carried(parent.as_parent(), child.as_child())
+  }
+
+  if check(parent, child) returns problems and problems.size == 0 {
+    side_without_breaches_fits(parent_side(parent.as_parent()))
+    side_without_breaches_fits(child_side(child.as_child()))
   }
 }
 

@@ -5,7 +5,7 @@ import ./names { Name }
 import ./problems { Fault, Problem, reports }
 import ./records { AddressRecord, Child, Layout, Parent }
 
-// Returns all that's wrong with a delegation, apart from its field rules.
+// Returns all that's wrong with a delegation, apart from its field rules and DNS's limits.
 pub fn disagreements(
   parent: Parent,
   child: Child,

@@ -2,13 +2,10 @@
 import addr { Addr }
 import time
 import type_parts { Optional, Refused, Unit }
+import ./limits { Breach, label_rule, name_breaches, name_rule }
 import ./names { Name }
 import ./places { Place, Step }
 import ./rules { Rule, broken_by, is_beyond }
-
-// These two limits are from RFC 1035, and apply to every Name wherever it is.
-const label_rule = Rule.bytes(min: 1, max: 63)
-const name_rule = Rule.bytes(max: 255)
 
 // A type whose rules can be checked. A record declares them in its line for this trait:
 //
@@ -37,6 +34,9 @@ pub trait Checked reads {
 
   // Whether the value, or any part of it that's checked, is this name or a text that reads as it.
   internal holds(self, _name: Name) -> Bool uses nothing { false }
+
+  // The breaches of each Name that's checked in the value. `inspect` reports those as broken rules.
+  internal breaches_in_names(self) -> List<Breach> uses nothing { [] }
 
   // What a rule measures at the end of this path, or none if the rule doesn't apply there. `rules`
   // are those of the field that holds this value. This follows one path and walks nothing, so it
@@ -190,6 +190,12 @@ every record of Checked is Checked {
     false
   }
 
+  fn breaches_in_names(self) -> List<Breach> {
+    var breaches = List<Breach>()
+    for part in Self { breaches += Checked.breaches_in_names(self[part]) }
+    breaches
+  }
+
   spec fn measure_at(self, _rules: [Rule], path: [Step], rule: Rule) -> Int? {
     first = try path.first()
     for part in Self {
@@ -235,6 +241,16 @@ every variant of Checked is Checked {
         }
 
         false
+      }
+    }
+  }
+
+  fn breaches_in_names(self) -> List<Breach> {
+    match self {
+      for case(values) => {
+        var breaches = List<Breach>()
+        for part in case { breaches += Checked.breaches_in_names(values[part]) }
+        breaches
       }
     }
   }
@@ -325,6 +341,11 @@ every wrapper of Checked is Checked {
     false
   }
 
+  fn breaches_in_names(self) -> List<Breach> {
+    for part in Self { return Checked.breaches_in_names(self[part]) }
+    []
+  }
+
   spec fn measure_at(self, rules: [Rule], path: [Step], rule: Rule) -> Int? {
     for part in Self { return Checked.measure_at(self[part], rules, path, rule) }
     none
@@ -357,6 +378,10 @@ Optional<T: Checked> is Checked {
 
   fn holds(self, name: Name) -> Bool { self is some(value) and Checked.holds(value, name) }
 
+  fn breaches_in_names(self) -> List<Breach> {
+    if self is some(value) { Checked.breaches_in_names(value) } else { [] }
+  }
+
   spec fn measure_at(self, rules: [Rule], path: [Step], rule: Rule) -> Int? {
     Checked.measure_at(try self, rules, path, rule)
   }
@@ -377,6 +402,8 @@ List<T: Checked> is Checked {
   }
 
   fn holds(self, name: Name) -> Bool { @any(item => Checked.holds(item, name)) }
+
+  fn breaches_in_names(self) -> List<Breach> { @flat_map(item => Checked.breaches_in_names(item)) }
 
   spec fn measure_at(self, rules: [Rule], path: [Step], rule: Rule) -> Int? {
     if path.first() is some(:item(index)) and 0 <= index < @size {
@@ -405,10 +432,13 @@ List<T: Checked> is Checked {
   }
 }
 
+// DNS's limits on a name and its labels are rules of every Name, wherever it is.
 Name is Checked {
   units = [:bytes]
 
   fn holds(self, name: Name) -> Bool { self == name }
+
+  fn breaches_in_names(self) -> List<Breach> { name_breaches(self) }
 
   spec fn measure_at(self, rules: [Rule], path: [Step], rule: Rule) -> Int? {
     if path is [:field("labels"), :item(index)] and 0 <= index < @labels.size {

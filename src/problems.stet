@@ -1,5 +1,6 @@
 // What a check reports.
 import addr { Addr }
+import ./limits { Breach }
 import ./names { Name }
 import ./places { Place }
 import ./rules { Rule }
@@ -9,6 +10,8 @@ pub data Problem { place: Place, fault: Fault }
 pub type Fault =
   // The field's number, size or count is `found`, which the rule doesn't allow.
   | broken_rule(rule: Rule, found: Int)
+  // A conversion returned a name or a time-to-live that's beyond DNS's own limits.
+  | beyond_limit(Breach)
   // The child's record is for another zone than the one that the parent delegates.
   | different_zone(parent: Name, child: Name)
   // The parent lists no name server.
@@ -34,7 +37,7 @@ internal fn Fault.host(self) -> read Name? {
     :not_listed_by_child(name) | :not_listed_by_parent(name) => name
     :missing_glue(name) | :extra_glue(name) | :unused_glue(name) => name
     :glue_not_in_child(name, _) | :address_not_in_glue(name, _) => name
-    :broken_rule(_, _) | :different_zone(_, _) | :no_name_servers => none
+    :broken_rule(_, _) | :beyond_limit(_) | :different_zone(_, _) | :no_name_servers => none
   }
 }
 
@@ -46,6 +49,12 @@ pub Fault is Shown {
   fn text(self) -> Text {
     match self {
       :broken_rule(rule, found) => rule.complaint(found)
+      :beyond_limit(:long_name(name, size)) =>
+        "{visible(name)} has {size} bytes, but a name must have at most 255"
+      :beyond_limit(:bad_label(name, size)) =>
+        "{visible(name)} has a label of {size} bytes, but a label must have 1 to 63"
+      :beyond_limit(:bad_ttl(ttl)) =>
+        "has a time-to-live of {ttl}, but that must be 0 to 2147483647"
       :different_zone(parent, child) =>
         "is {visible(child)}, but the parent delegates {visible(parent)}"
       :no_name_servers => "has no name server"

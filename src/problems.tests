@@ -10,6 +10,8 @@ test "so it does when the name has only empty labels, or none" {
   other = Name("example.com")
   address = addr.Addr.v4(1)
   fault: Fault = each(
+    :beyond_limit(:long_name(name, 256)),
+    :beyond_limit(:bad_label(name, 0)),
     :different_zone(name, other),
     :different_zone(other, name),
     :not_listed_by_child(name),
@@ -37,6 +39,7 @@ test "so it does for a large measure and large limits, in any unit" {
 fn numbers_of(fault: Fault) -> List<Int> {
   match fault {
     :broken_rule(rule, found) => [some(found), rule.min, rule.max].filter_map(number => number)
+    :beyond_limit(:long_name(_, number) | :bad_label(_, number) | :bad_ttl(number)) => [number]
     :different_zone(_, _) | :no_name_servers => []
     :not_listed_by_child(_) | :not_listed_by_parent(_) => []
     :missing_glue(_) | :extra_glue(_) | :unused_glue(_) => []
@@ -46,11 +49,12 @@ fn numbers_of(fault: Fault) -> List<Int> {
 
 fn names_of(fault: Fault) -> List<Name> {
   match fault {
+    :beyond_limit(:long_name(name, _) | :bad_label(name, _)) => [name]
     :different_zone(parent, child) => [parent, child]
     :not_listed_by_child(name) | :not_listed_by_parent(name) => [name]
     :missing_glue(name) | :extra_glue(name) | :unused_glue(name) => [name]
     :glue_not_in_child(name, _) | :address_not_in_glue(name, _) => [name]
-    :broken_rule(_, _) | :no_name_servers => []
+    :broken_rule(_, _) | :beyond_limit(:bad_ttl(_)) | :no_name_servers => []
   }
 }
 

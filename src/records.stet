@@ -1,12 +1,9 @@
 // What each side of a delegation says about it.
 import addr { Addr }
 import ./fields { Checked, ListField, field_path, list_field, list_path }
+import ./limits { ttl_rule }
 import ./names { Name }
 import ./places { Place, Step }
-import ./rules { Rule }
-
-// RFC 2181, section 8, allows this many seconds.
-const ttl_rule = Rule.number(min: 0, max: 2_147_483_647)
 
 // An A or AAAA record.
 pub data AddressRecord { name: Name, ttl: Int, address: Addr }
@@ -20,6 +17,17 @@ pub data Child {
   ttl: Int,
   name_servers: List<Name>,
   addresses: List<AddressRecord> = [],
+}
+
+// What a Parent and a Child have in common.
+pub data Side { zone: read Name, ttl: Int, name_servers: [Name], addresses: [AddressRecord] }
+
+pub fn parent_side(it: Parent) -> Side {
+  Side { zone: it.zone, ttl: it.ttl, name_servers: it.name_servers, addresses: it.glue }
+}
+
+pub fn child_side(it: Child) -> Side {
+  Side { zone: it.zone, ttl: it.ttl, name_servers: it.name_servers, addresses: it.addresses }
 }
 
 AddressRecord is Checked { ttl as [ttl_rule] }
@@ -36,8 +44,7 @@ pub trait ParentRecord: Checked {
 
   // Returns what's compared with the child. An entry's problem is reported at the same item of
   // the field if the two lists are equally long and that item holds the problem's name, and
-  // otherwise at the whole field. Only the record's own rules are checked, and not those of what's
-  // returned.
+  // otherwise at the whole field. What's returned is held to DNS's own limits too.
   as_parent(self) -> Parent uses nothing
 }
 
@@ -59,7 +66,12 @@ pub Child is ChildRecord {
 }
 
 // Where one side's record keeps each thing that's compared.
-pub data Layout<R: Checked> { zone: Place, name_servers: ListField<R>, addresses: ListField<R> }
+pub data Layout<R: Checked> {
+  whole: Place,
+  zone: Place,
+  name_servers: ListField<R>,
+  addresses: ListField<R>,
+}
 
 pub fn parent_layout<P: ParentRecord>(parent: P) -> Layout<P> {
   layout(parent, "parent", parent_paths<P>)
@@ -71,6 +83,7 @@ pub fn child_layout<C: ChildRecord>(child: C) -> Layout<C> {
 
 fn layout<R: Checked>(record: R, root: Str, paths: Paths) -> Layout<R> {
   Layout {
+    whole: Place.at(root, []),
     zone: Place.at(root, paths.zone),
     name_servers: list_field(record, root, paths.name_servers),
     addresses: list_field(record, root, paths.addresses),

@@ -64,7 +64,7 @@ Registration is ParentRecord {
   glue_field = "dns.records"
 
   fn as_parent(self) -> Parent {
-    // The broken time-to-live here isn't the record's own, so it mustn't be reported.
+    // The bad time-to-live here isn't the record's own, so it breaks no field rule.
     Parent {
       zone: @domain,
       ttl: -1,
@@ -196,10 +196,45 @@ fn side_of(drawn: Drawn) -> Side {
 }
 
 fn model_of_listings(parent: Drawn, child: Drawn) -> List<Text> {
-  model_comparison(side_of(parent), side_of(child)).map(line => {
+  lines = model_limits(parent, "parent")
+    + model_limits(child, "child")
+    + model_comparison(side_of(parent), side_of(child))
+
+  lines.map(line => {
     renamed = line.replace(".glue[", ".records[").replace(".addresses[", ".records[")
     model_place(model_place(renamed, parent, "parent"), child, "child")
   })
+}
+
+// There's one bad name and one bad time-to-live, and a Listing has no rule on a number.
+fn model_limits(drawn: Drawn, root: Str) -> List<Text> {
+  mentions = drawn.servers.flat_map(it => it.1) + drawn.entries.flat_map(it => it.1)
+  var lines = List<Text>(), is_ttl_reported = false
+  var is_name_reported = drawn.zone == :broken
+    or mentions.any(
+      it => it.host == :broken and it.way is :name | :optional | :in_list | :in_record
+    )
+
+  for i, (host, _) in drawn.servers {
+    if host == :broken and not is_name_reported {
+      lines.push("{root}.name_servers[{i}] label {shown(host)} 0")
+      is_name_reported = true
+    }
+  }
+
+  for i, (entry, _) in drawn.entries {
+    if entry.host == :broken and not is_name_reported {
+      lines.push("{root}.records[{i}] label {shown(entry.host)} 0")
+      is_name_reported = true
+    }
+
+    if entry.has_bad_ttl and not is_ttl_reported {
+      lines.push("{root}.records[{i}] ttl -1")
+      is_ttl_reported = true
+    }
+  }
+
+  lines
 }
 
 // Moves a line to the whole field, unless the lengths match and its item holds its entry's name.
@@ -262,6 +297,9 @@ fn record_of(entry: Entry) -> AddressRecord {
 fn summary(problem: Problem) -> Text {
   fault = match problem.fault {
     :broken_rule(rule, found) => breach(rule, found)
+    :beyond_limit(:long_name(name, size)) => "long {name} {size}"
+    :beyond_limit(:bad_label(name, size)) => "label {name} {size}"
+    :beyond_limit(:bad_ttl(seconds)) => "ttl {seconds}"
     :different_zone(parent, child) => "zone {parent} {child}"
     :no_name_servers => "empty"
     :not_listed_by_child(name) => "not in child {name}"
@@ -299,6 +337,13 @@ fn model_of_own(parent: Side, child: Side) -> List<Text> {
   lines += model_entries(child.entries, "child.answers")
   for i, host in child.servers { lines += model_name(host, "child.ns[{i}]") }
   lines += model_name(child.zone, "child.apex")
+
+  // Both conversions give a time-to-live of -1, which a side's own rules may have reported.
+  if not parent.has_bad_ttl and not parent.entries.any(entry => entry.has_bad_ttl) {
+    lines.push("parent ttl -1")
+  }
+
+  if not child.entries.any(entry => entry.has_bad_ttl) { lines.push("child ttl -1") }
 
   lines + model_comparison(parent, child).map(line => {
     line
