@@ -105,6 +105,8 @@ The package can't tell which field a converted value came from, so it goes by th
 
 **DNS's limits**
 - With records of any type, `check` never returns an empty list if either conversion has a label, a name or a time-to-live beyond them.
+- Each breach is reported once for each side that has it, with the size or number that was found, and no other is. It's left out exactly when one of the record's number rules is reported for that number, or when the record breaks a rule and is found to have that `Name`. Finding the `Name`s in your record is only tested.
+- For the record with hosts above, a bad name is never put at a host that doesn't hold it.
 - `Parent` and `Child` never get a `beyond_limit` problem.
 
 **No panics.** `check` always returns for a `Parent` and a `Child`, unless memory runs out. Reading a name and printing a problem never panic or hang either.
@@ -116,6 +118,7 @@ The package can't tell which field a converted value came from, so it goes by th
 
 ### What's only tested
 - The walk over your own records, and finding the fields that you name, their lengths and the names that their items hold, for a disagreement's place.
+- Where a `beyond_limit` problem is put in your records, and that it's put where its value first comes.
 - The order of problems, apart from what's said above.
 - How names, places and problems print, and that a format such as JSON reads a name as `Name(text)` does.
 - That a wrong declaration stops the build.

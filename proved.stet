@@ -10,8 +10,8 @@ import ./delegation {
   AddressRecord, Breach, Checked, Child, ChildRecord, Fault, Label, Name, Parent, ParentRecord,
   Place, Problem, Rule, Step, check, check_fields,
 }
-import ./src/agreement { gives, is_fault, subjects }
-import ./src/conversions { already_reported, has_breach, has_name_with }
+import ./src/agreement { disagreements, gives, is_fault, subjects }
+import ./src/conversions { has_breach, has_name_with, is_at, is_left_out }
 import ./src/fields { BrokenRule, is_due }
 import ./src/limits { is_name_breach, is_ttl_breach, label_rule, name_rule, ttl_rule }
 import ./src/names { pieces, spelled_labels }
@@ -215,6 +215,35 @@ pub proof fn nothing_passes_that_dns_cannot_carry<P: ParentRecord, C: ChildRecor
   }
 }
 
+// A breach is reported once for each side that has it, unless that side's own rules have reported
+// its value. No other is, so a delegation that's within the limits is never held up by them.
+pub proof fn each_breach_is_reported_once<P: ParentRecord, C: ChildRecord>(
+  parent: P,
+  child: C,
+  breach: Breach,
+) {
+  claim if check(parent, child) returns problems
+      and check_fields(parent, "parent") returns in_parent
+      and check_fields(child, "child") returns in_child {
+    problems.count(problem => problem.fault == :beyond_limit(breach))
+      == Int(is_new(parent, in_parent, parent_side(parent.as_parent()), breach))
+        + Int(is_new(child, in_child, child_side(child.as_child()), breach))
+  }
+
+  if check(parent, child) returns _ {
+    prove check_fields(parent, "parent").count(it => it.fault == :beyond_limit(breach)) == 0
+    prove check_fields(child, "child").count(it => it.fault == :beyond_limit(breach)) == 0
+    spec rest = disagreements(
+      parent.as_parent(),
+      child.as_child(),
+      parent_layout(parent),
+      child_layout(child),
+    )
+    prove not reports(rest, :beyond_limit(breach))
+    prove rest.count(it => it.fault == :beyond_limit(breach)) == 0
+  }
+}
+
 proof fn faultless_is_consistent(parent: Parent, child: Child) {
   require every fault: Fault { not is_fault(parent, child, fault) }
   claim is_consistent(parent, child)
@@ -275,6 +304,10 @@ spec fn is_reachable(parent: Parent, child: Child, server: Name) -> Bool {
   (any glue in parent.glue { glue.name == server }) and every record in child.addresses {
     if record.name == server { gives(parent.glue, server, record.address) }
   }
+}
+
+spec fn is_new(record: any Checked, broken: [Problem], side: Side, breach: Breach) -> Bool {
+  has_breach(side, breach) and not is_left_out(record, broken, breach)
 }
 
 spec fn can_be_carried(parent: Parent, child: Child) -> Bool {

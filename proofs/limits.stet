@@ -15,7 +15,7 @@ proof fn nothing_is_beyond_a_limit(parent: Parent, child: Child) {
 
 proof fn parent_reports_its_breach(parent: Parent, breach: Breach) {
   claim if has_breach(parent_side(parent), breach) {
-    already_reported(parent, check_fields(parent, "parent")).has(breach)
+    is_left_out(parent, check_fields(parent, "parent"), breach)
   }
 
   if has_breach(parent_side(parent), breach) {
@@ -30,7 +30,7 @@ proof fn parent_reports_its_breach(parent: Parent, breach: Breach) {
 
 proof fn child_reports_its_breach(child: Child, breach: Breach) {
   claim if has_breach(child_side(child), breach) {
-    already_reported(child, check_fields(child, "child")).has(breach)
+    is_left_out(child, check_fields(child, "child"), breach)
   }
 
   if has_breach(child_side(child), breach) {

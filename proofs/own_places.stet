@@ -41,6 +41,30 @@ pub proof fn nobody_is_sent_to_the_wrong_host(
   }
 }
 
+// Nor is a name that's beyond DNS's limits put at a host that doesn't hold it.
+pub proof fn a_bad_name_is_not_put_at_the_wrong_host(
+  parent: Listing,
+  child: Listing,
+  problem: Problem,
+  name: Name,
+  i: Int,
+) {
+  require problem.fault is :beyond_limit(:long_name(it, _) | :bad_label(it, _)) and it == name
+  require check(parent, child).has(problem)
+  claim if problem.place.steps == [:field("parent"), :field("hosts"), :item(i)] {
+    parent.hosts.get(i) is some(host) and is_called(host, name)
+  }
+
+  claim if problem.place.steps == [:field("child"), :field("hosts"), :item(i)] {
+    child.hosts.get(i) is some(host) and is_called(host, name)
+  }
+
+  if problem.fault is :beyond_limit(breach) {
+    prove is_at(parent_side(parent.parent), parent_layout(parent), problem.place, breach)
+      or is_at(child_side(child.child), child_layout(child), problem.place, breach)
+  }
+}
+
 spec fn is_called(host: Host, name: Name) -> Bool {
   host.name == name
     or (host.alias is some(text)

@@ -2,7 +2,7 @@
 import ./fields { Checked, ListField }
 import ./limits { Breach, is_name_breach, is_ttl_breach, name_breaches, ttl_breaches }
 import ./names { Name }
-import ./places { Place }
+import ./places { Place, Step }
 import ./problems { Problem }
 import ./records { Layout, Side }
 
@@ -20,7 +20,7 @@ pub fn limit_problems(
 
   claim every breach: Breach {
     result.count(problem => problem.fault == :beyond_limit(breach))
-      == Int(has_breach(side, breach) and not already_reported(record, broken).has(breach))
+      == Int(has_breach(side, breach) and not is_left_out(record, broken, breach))
   }
 
   first_of_each(placed_breaches(side, layout), already_reported(record, broken))
@@ -65,26 +65,27 @@ pub spec fn has_breach(side: Side, breach: Breach) -> Bool {
 }
 
 // Whether the place is that of a value which has the breach.
-spec fn is_at(side: Side, layout: Layout<any Checked>, place: Place, breach: Breach) -> Bool {
+pub spec fn is_at(side: Side, layout: Layout<any Checked>, place: Place, breach: Breach) -> Bool {
   (place == layout.zone and is_name_breach(side.zone, breach))
     or (place == layout.whole and is_ttl_breach(side.ttl, breach))
     or (any index, server in side.name_servers {
       is_name_breach(server, breach)
-        and place == entry_place(layout.name_servers, index, side.name_servers.size, server)
+        and place.steps == entry_steps(layout.name_servers, index, side.name_servers.size, server)
     })
     or any index, it in side.addresses {
       (is_name_breach(it.name, breach) or is_ttl_breach(it.ttl, breach))
-        and place == entry_place(layout.addresses, index, side.addresses.size, it.name)
+        and place.steps == entry_steps(layout.addresses, index, side.addresses.size, it.name)
     }
 }
 
+spec fn entry_steps(list: ListField<any Checked>, index: Int, count: Int, name: Name) -> [Step] {
+  has_item = count == list.size and Checked.item_holds(list.record, list.path, index, name)
+  if has_item { list.place.steps + [:item(index)] } else { list.place.steps }
+}
+
 // Nothing says which field a converted value came from, so this goes by the value alone.
-pub fn already_reported(record: any Checked, broken: [Problem]) -> List<Breach> {
-  claim every breach: Breach {
-    result.has(breach)
-      == (broken.size > 0 and has_name_with(record, breach)
-        or breach is :bad_ttl(ttl) and is_ttl_breach(ttl, breach) and reports_number(broken, ttl))
-  }
+fn already_reported(record: any Checked, broken: [Problem]) -> List<Breach> {
+  claim every breach: Breach { result.has(breach) == is_left_out(record, broken, breach) }
 
   // This saves searching a sound record. It also lets a proof see, for a record of any type, that a
   // breach is never left out of a report that would then be empty.
@@ -98,11 +99,16 @@ pub fn already_reported(record: any Checked, broken: [Problem]) -> List<Breach> 
   })
 }
 
+pub spec fn is_left_out(record: any Checked, broken: [Problem], breach: Breach) -> Bool {
+  (broken.size > 0 and has_name_with(record, breach))
+    or (breach is :bad_ttl(ttl) and is_ttl_breach(ttl, breach) and reports_number(broken, ttl))
+}
+
 pub spec fn has_name_with(record: any Checked, breach: Breach) -> Bool {
   Checked.breaches_in_names(record).has(breach)
 }
 
-pub spec fn reports_number(problems: [Problem], number: Int) -> Bool {
+spec fn reports_number(problems: [Problem], number: Int) -> Bool {
   any problem in problems {
     problem.fault is :broken_rule(rule, found) and rule.unit == :number and found == number
   }
