@@ -167,3 +167,154 @@ test "the time-to-live of glue is put at its host" {
 test "a record's own rules are all that `check_fields` checks" {
   expect delegation.check_fields(Texts { zone: "a..com", ttl: -5, hosts: [""] }, "it") == []
 }
+
+// With so few values, the same one often comes twice. Each says for itself what's wrong with it.
+table Spelling | text: Str         | size: Int? | label: Int? {
+  sound        | "ns.example.com"  | none       | none
+  empty        | "a..example.com"  | none       | 0
+  shouted      | "A..Example.COM." | none       | 0
+  trailing     | "x.X.."           | none       | 0
+  wide         | wide_text         | none       | 64
+  long         | long_text         | 257        | none
+  worst        | worst_text        | 304        | 300
+}
+
+const wide_text = "x".repeat(64) + "..net"
+const long_text = "x.".repeat(128)
+const worst_text = "x".repeat(300) + "..."
+
+table Seconds | count: Int    | is_bad: Bool {
+  zero        | 0             | false
+  most        | 2_147_483_647 | false
+  below       | -1            | true
+  above       | 2_147_483_648 | true
+}
+
+data Drawn {
+  zone: Spelling,
+  ttl: Seconds,
+  servers: List<Spelling>,
+  records: List<(Spelling, Seconds)>,
+  checked_name: Spelling?,
+  skipped_name: Spelling,
+  ruled_number: Seconds,
+  free_number: Seconds,
+}
+
+data Kept {
+  domain: Text,
+  ttl: Int,
+  servers: List<Text>,
+  records: List<(Text, Int)>,
+  checked_name: Name?,
+  skipped_name: Name,
+  ruled_number: Int,
+  free_number: Int,
+}
+
+Kept is Checked {
+  servers as [Rule.bytes(max: 20)]
+  ruled_number as [Rule.number(max: 9)]
+  skip skipped_name
+}
+
+Kept is ParentRecord {
+  zone_field = "domain"
+  name_servers_field = "servers"
+  glue_field = "records"
+
+  fn as_parent(self) -> Parent {
+    glue = @records.map(((text, ttl)) => AddressRecord { name: name_of(text), ttl, address })
+    Parent {
+      zone: name_of(@domain),
+      ttl: @ttl,
+      name_servers: @servers.map(it => name_of(it)),
+      glue,
+    }
+  }
+}
+
+Kept is ChildRecord {
+  zone_field = "domain"
+  name_servers_field = "servers"
+  addresses_field = "records"
+
+  fn as_child(self) -> Child {
+    parent = @as_parent()
+    Child {
+      zone: parent.zone,
+      ttl: @ttl,
+      name_servers: parent.name_servers,
+      addresses: parent.glue,
+    }
+  }
+}
+
+test "what's beyond the limits is what a check by hand finds" (parent: Drawn, child: Drawn) {
+  problems = delegation.check(kept(parent), kept(child))
+  expect problems.filter(it => it.fault is :beyond_limit(_)).map(it => "{it}")
+    == by_hand(parent, "parent") + by_hand(child, "child")
+
+  groups = problems.map(it => match it.fault {
+    :broken_rule(_, _) => 0
+    :beyond_limit(_) => 1
+    else => 2
+  })
+
+  expect groups.is_sorted()
+}
+
+fn kept(drawn: Drawn) -> Kept {
+  Kept {
+    domain: drawn.zone.text,
+    ttl: drawn.ttl.count,
+    servers: drawn.servers.map(it => copy it.text),
+    records: drawn.records.map(((name, ttl)) => (copy name.text, ttl.count)),
+    checked_name: drawn.checked_name.map(it => name_of(it.text)),
+    skipped_name: name_of(drawn.skipped_name.text),
+    ruled_number: drawn.ruled_number.count,
+    free_number: drawn.free_number.count,
+  }
+}
+
+fn by_hand(drawn: Drawn, root: Str) -> List<Text> {
+  var names = List<Name>(), numbers = List<Seconds>()
+  if drawn.checked_name is some(name) { names.push(name_of(name.text)) }
+  if drawn.ruled_number.count > 9 { numbers.push(drawn.ruled_number) }
+
+  var lines = name_by_hand("{root}.domain", drawn.zone, edit names)
+  lines += ttl_by_hand(root, drawn.ttl, edit numbers)
+  for i, name in drawn.servers {
+    lines += name_by_hand("{root}.servers[{i}]", name, edit names)
+  }
+
+  for i, (name, ttl) in drawn.records {
+    lines += name_by_hand("{root}.records[{i}]", name, edit names)
+    lines += ttl_by_hand("{root}.records[{i}]", ttl, edit numbers)
+  }
+
+  lines
+}
+
+fn name_by_hand(place: Str, spelling: Spelling, edit seen: List<Name>) -> List<Text> {
+  name = name_of(spelling.text)
+  if seen.has(name) { return [] }
+  seen.push(name)
+
+  var lines = List<Text>()
+  if spelling.size is some(size) {
+    lines.push("{place}: {name} has {size} bytes, but a name must have at most 255")
+  }
+
+  if spelling.label is some(size) {
+    lines.push("{place}: {name} has a label of {size} bytes, but a label must have 1 to 63")
+  }
+
+  lines
+}
+
+fn ttl_by_hand(place: Str, ttl: Seconds, edit seen: List<Seconds>) -> List<Text> {
+  if not ttl.is_bad or seen.has(ttl) { return [] }
+  seen.push(ttl)
+  ["{place}: has a time-to-live of {ttl.count}, but that must be 0 to 2147483647"]
+}
