@@ -36,6 +36,7 @@ pub trait Checked reads {
   internal holds(self, _name: Name) -> Bool uses nothing { false }
 
   // The breaches of each Name that's checked in the value. `inspect` reports those as broken rules.
+  // Join these lists with `append`, since `+=` would copy each name at every level of the record.
   internal breaches_in_names(self) -> List<Breach> uses nothing { [] }
 
   // What a rule measures at the end of this path, or none if the rule doesn't apply there. `rules`
@@ -192,7 +193,7 @@ every record of Checked is Checked {
 
   fn breaches_in_names(self) -> List<Breach> {
     var breaches = List<Breach>()
-    for part in Self { breaches += Checked.breaches_in_names(self[part]) }
+    for part in Self { breaches.append(Checked.breaches_in_names(self[part])) }
     breaches
   }
 
@@ -249,7 +250,7 @@ every variant of Checked is Checked {
     match self {
       for case(values) => {
         var breaches = List<Breach>()
-        for part in case { breaches += Checked.breaches_in_names(values[part]) }
+        for part in case { breaches.append(Checked.breaches_in_names(values[part])) }
         breaches
       }
     }

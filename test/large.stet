@@ -6,7 +6,9 @@ import delegation { AddressRecord, Child, Name, Parent, ParentRecord }
 const count = 200_000
 
 data Host { name: Text, addresses: List<Addr> }
-data Request { zone: Name, hosts: List<Host> }
+data Request { zone: Name, hosts: List<Host>, aliases: List<Alias> = [] }
+type Alias = name(Name) | group(Group)
+data Group { aliases: List<Alias> }
 
 Request is ParentRecord {
   name_servers_field = "hosts"
@@ -52,7 +54,25 @@ fn main() -> u8 {
   at_field = problems.size - at_items
   Console.print("{at_items} problems at a host, and {at_field} at the whole list")
 
-  is_right =
-    when_sound == 0 and without_glue == count and at_items == count - 1 and at_field == count - 1
+  // Each host has a bad name of its own, and the record has every other one as a Name too.
+  bad_hosts = List.filled_by(count, n => Host { name: "ns{n}..net", addresses: [] })
+  aliases = List.filled_by(count / 2, n => Alias.name(Name("ns{2 * n}..net")))
+  beyond_limits = delegation.check(Request { zone, hosts: bad_hosts, aliases }, child)
+    .count(problem => problem.fault is :beyond_limit(_))
+  Console.print("{beyond_limits} names that only the conversion has beyond the limits")
+
+  // A very long name lies 100,000 levels down, so it mustn't be copied at each of them.
+  var alias = Alias.name(Name("a.".repeat(count)))
+  for _ in 0..50_000 { alias = :group(Group { aliases: [alias] }) }
+  when_deep = delegation.check(Request { zone, hosts: [], aliases: [alias] }, child)
+    .count(problem => problem.fault is :broken_rule(_, _) | :beyond_limit(_))
+  Console.print("{when_deep} problem with a name that's deep in the record")
+
+  is_right = when_sound == 0
+    and without_glue == count
+    and at_items == count - 1
+    and at_field == count - 1
+    and beyond_limits == count / 2
+    and when_deep == 1
   if is_right { 0 } else { 1 }
 }
