@@ -124,14 +124,28 @@ fn placed_breaches(side: Side, layout: Layout<any Checked>) -> List<(Place, Brea
   var placed = name_breaches(side.zone).map(breach => (layout.zone, breach))
   placed += ttl_breaches(side.ttl).map(breach => (layout.whole, breach))
   for index, server in side.name_servers {
+    // What's been placed is the breaches of the side as far as here.
+    invariant every breach: Breach {
+      (any it in placed { it.1 == breach }) == has_breach(
+        Side { ..side, name_servers: side.name_servers[..index], addresses: [] },
+        breach,
+      )
+    }
+
     placed += name_breaches(server).map(breach => {
       (entry_place(layout.name_servers, index, side.name_servers.size, server), breach)
     })
   }
 
-  for index, it in side.addresses {
-    placed += (name_breaches(it.name) + ttl_breaches(it.ttl)).map(breach => {
-      (entry_place(layout.addresses, index, side.addresses.size, it.name), breach)
+  for index, record in side.addresses {
+    // So it is here.
+    invariant every breach: Breach {
+      (any it in placed { it.1 == breach })
+        == has_breach(Side { ..side, addresses: side.addresses[..index] }, breach)
+    }
+
+    placed += (name_breaches(record.name) + ttl_breaches(record.ttl)).map(breach => {
+      (entry_place(layout.addresses, index, side.addresses.size, record.name), breach)
     })
   }
 
