@@ -105,14 +105,14 @@ The package can't tell which field a converted value came from, so it goes by th
 
 **DNS's limits**
 - With records of any type, `check` never returns an empty list if either conversion has a label, a name or a time-to-live beyond them.
-- Each breach is reported once for each side that has it, with the size or number that was found, and no other is. It's left out exactly when one of the record's number rules is reported for that number, or when the record breaks a rule and is found to have that `Name`. Finding the `Name`s in your record is only tested.
+- Each breach is reported once for each side that has it, with the size or number that was found, and no other is. The exceptions are exactly a number for which one of that record's number rules is reported, and a name that's found as a `Name` in a record that breaks a rule. Finding the `Name`s in your record, and that its own rules report each of those, is only tested.
 - For the record with hosts above, a bad name is never put at a host that doesn't hold it.
 - `Parent` and `Child` never get a `beyond_limit` problem.
 
 **No panics.** `check` always returns for a `Parent` and a `Child`, unless memory runs out. Reading a name and printing a problem never panic or hang either.
 
 ### Where the proofs stop
-- Your own records are judged as your `as_parent` and `as_child` describe them, and only for calls that return. Nothing checks those conversions.
+- Your own records are judged as your `as_parent` and `as_child` describe them, and only for calls that return. Nothing checks that those conversions are true to the record.
 - The walk over fields is proved a type at a time, so it isn't proved for your record, though it's the same code.
 - A record that holds its own type can be nested deeply enough to use up the stack, which panics.
 

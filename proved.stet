@@ -244,6 +244,11 @@ pub proof fn each_breach_is_reported_once<P: ParentRecord, C: ChildRecord>(
   }
 }
 
+// This takes the search for a record's Names from the code.
+spec fn is_new(record: any Checked, broken: [Problem], side: Side, breach: Breach) -> Bool {
+  has_breach(side, breach) and not is_left_out(record, broken, breach)
+}
+
 proof fn faultless_is_consistent(parent: Parent, child: Child) {
   require every fault: Fault { not is_fault(parent, child, fault) }
   claim is_consistent(parent, child)
@@ -271,7 +276,7 @@ proof fn faultless_is_consistent(parent: Parent, child: Child) {
   }
 }
 
-// The definitions below come from SPEC.md's words. The only code that they share is `is_inside`,
+// The definitions below come from the owner's words. The only code that they share is `is_inside`,
 // which has its own laws above.
 
 spec fn lacks_required_glue(parent: Parent, name: Name) -> Bool {
@@ -304,10 +309,6 @@ spec fn is_reachable(parent: Parent, child: Child, server: Name) -> Bool {
   (any glue in parent.glue { glue.name == server }) and every record in child.addresses {
     if record.name == server { gives(parent.glue, server, record.address) }
   }
-}
-
-spec fn is_new(record: any Checked, broken: [Problem], side: Side, breach: Breach) -> Bool {
-  has_breach(side, breach) and not is_left_out(record, broken, breach)
 }
 
 spec fn can_be_carried(parent: Parent, child: Child) -> Bool {
