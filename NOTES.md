@@ -10,10 +10,12 @@ None.
 4. A delegation never passes if the parent and the child disagree about the zone, its name servers or their glue addresses.
 5. Each broken field rule is reported exactly once, and a rule that holds is never reported.
 6. Each problem names the place where I can find it.
-7. A disagreement is never put at an item that doesn't hold the name that it speaks of.
+7. A disagreement is never put at an item that doesn't hold the name or the DS that it speaks of.
 8. Each disagreement is reported once for each entry that has it.
 9. A delegation never passes if either side has a label, a name or a time-to-live beyond DNS's limits, however my records keep it.
 10. A bad name or time-to-live that my record's own rules have reported isn't reported again. README.md says how that's judged.
+11. A delegation never passes unless each algorithm in its DS records has a DS that matches a usable key of the child.
+12. A DS that matches a usable key of the child is never reported.
 
 ## Other rules
 - A server that only the child lists needs no glue, and is reported once, as not listed by the parent. Its glue is asked for when the parent lists it.
@@ -22,7 +24,7 @@ None.
 - A field rule is a limit on a number or a size, written in the record's `Checked` line. It isn't a Stet `where`, since a record that breaks one can't exist to be checked.
 - The order of a list doesn't matter, and a repeated entry isn't a problem. If it has a disagreement, each repeat is reported, even where several are put at the same whole field.
 - Broken field rules come first, the parent's before the child's, and then what's beyond DNS's limits. Neither stops the comparison. If the zones differ, the parent's decides what's inside.
-- The disagreements follow in this order, and within each group in their list's order: different zones, no name servers, servers that only the parent lists, those that only the child lists, missing glue, extra or unused glue, addresses that only the glue has, and those that only the child has.
+- The disagreements follow in this order, and within each group in their list's order: different zones, no name servers, servers that only the parent lists, those that only the child lists, missing glue, extra or unused glue, addresses that only the glue has, those that only the child has, and DS records.
 - One address, IPv4 or IPv6, is enough for glue to be present. Missing glue is one problem, however many addresses the child has.
 - Required glue that the child gives no address for is a problem. The child's addresses for other hosts are never compared.
 - The two sides' times-to-live needn't match.
@@ -36,3 +38,9 @@ None.
 - Reports print a name in lower case, and escape any byte that isn't visible ASCII. A place counts items from 0.
 - The blank name prints as `""` in a problem, as does a name that is two quotation marks. By itself it prints as nothing.
 - No number in a problem has commas.
+- In the text of a DS or a key, white space is a space, a tab, a line feed, a carriage return or a form feed. A number may have leading zeros, but no sign. Base64 has the standard alphabet, and its unused last bits have to be 0.
+- A DS with an empty digest, or a key with an empty public key, can be built and checked, but its text is refused.
+- A DS can be made from any key, even one that isn't usable.
+- If the parent's zone is beyond DNS's limits, no DS matches, so even one for a key that the child has is reported as having the wrong digest.
+- A key whose protocol isn't 3 is reported in the same words as a revoked one.
+- No field rule applies to a DS or a key, though `Rule.items` limits a list of them.
