@@ -39,7 +39,7 @@ None.
 - The blank name prints as `""` in a problem, as does a name that is two quotation marks. By itself it prints as nothing.
 - No number in a problem has commas.
 - In the text of a DS or a key, white space is a space, a tab, a line feed, a carriage return or a form feed. A number may have leading zeros, but no sign. Base64 has the standard alphabet, and its unused last bits have to be 0.
-- A DS with an empty digest, or a key with an empty public key, can be built and checked, but its text is refused.
+- A DS with an empty digest, or a key with an empty public key, can be built, checked and saved as bytes, but its text is refused, in JSON too.
 - A DS can be made from any key, even one that isn't usable.
 - If the parent's zone is beyond DNS's limits, no DS matches, so even one for a key that the child has is reported as having the wrong digest.
 - A key whose protocol isn't 3 is reported in the same words as a revoked one.

@@ -7,6 +7,7 @@ must only panic explicitly
 
 import ./src/agreement
 import ./src/conversions { limit_problems }
+import ./src/dnssec
 import ./src/fields
 import ./src/limits
 import ./src/names
@@ -22,6 +23,8 @@ pub type BadEscape = names.BadEscape
 pub type Parent = records.Parent
 pub type Child = records.Child
 pub type AddressRecord = records.AddressRecord
+pub type Ds = dnssec.Ds
+pub type DnsKey = dnssec.DnsKey
 
 pub trait Checked = fields.Checked
 pub trait ParentRecord = records.ParentRecord

@@ -1,0 +1,63 @@
+// The records that link a signed child zone to its parent (RFC 4034).
+import codec
+
+// The parent's record of one of the child's keys. Its digest may have any length, since a record
+// has to hold a bad one for that to be reported.
+pub data Ds { key_tag: u16, algorithm: u8, digest_type: u8, digest: List<u8> }
+
+// A DNSKEY record.
+pub data DnsKey { flags: u16, protocol: u8, algorithm: u8, public_key: List<u8> }
+
+pub Ds is Shown {
+  fn text(self) -> Text {
+    "{@key_tag} {@algorithm} {@digest_type} {codec.hex(@digest).upper_ascii()}"
+  }
+}
+
+pub DnsKey is Shown {
+  fn text(self) -> Text {
+    "{@flags} {@protocol} {@algorithm} {codec.base64(@public_key)}"
+  }
+}
+
+pub Ds is FromText {
+  misfit = "must be a DS record"
+
+  fn read(text: Str) -> Ds? {
+    ds = try Ds.read_saved(text)
+    if ds.digest.is_empty() { none } else { ds }
+  }
+
+  // Saved data has to read back, even if its digest is empty.
+  fn read_saved(text: Str) -> Ds? {
+    (key_tag, algorithm, digest_type, hex) = try four_fields(text)
+    Ds { key_tag, algorithm, digest_type, digest: try codec.from_hex(hex) }
+  }
+}
+
+pub DnsKey is FromText {
+  misfit = "must be a DNSKEY record"
+
+  fn read(text: Str) -> DnsKey? {
+    key = try DnsKey.read_saved(text)
+    if key.public_key.is_empty() { none } else { key }
+  }
+
+  fn read_saved(text: Str) -> DnsKey? {
+    (flags, protocol, algorithm, base64) = try four_fields(text)
+    public_key = try codec.from_base64_exact(base64, codec.base64_standard)
+    DnsKey { flags, protocol, algorithm, public_key }
+  }
+}
+
+// Both kinds of record are written as three numbers, and then bytes that white space may break up.
+fn four_fields(text: Str) -> (u16, u8, u8, Text)? {
+  words = text.words().list()
+  if words.size < 3 { return none }
+  (
+    try u16.of(try words[0].parse_digits(10)),
+    try u8.of(try words[1].parse_digits(10)),
+    try u8.of(try words[2].parse_digits(10)),
+    words[3..].join(""),
+  )
+}

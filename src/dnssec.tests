@@ -1,0 +1,98 @@
+import bytes
+import json
+
+const key_text = "257 3 15 l02Woi0iS8Aa25FQkUd9RMzZHJpBoRQwAQEX1SxZJA4="
+const good_text = "3613 15 2 3AA5AB37EFCE57F737FC1627013FEE07BDF241BD10F3B1964AB55C78E79A304B"
+
+fn ds_of(text: Str) -> Ds { Ds.read(text) else panic("a bad DS") }
+fn key_of(text: Str) -> DnsKey { DnsKey.read(text) else panic("a bad key") }
+
+expect ds_of("1 2 3 0aFf") == Ds { key_tag: 1, algorithm: 2, digest_type: 3, digest: [10, 255] }
+
+expect key_of("1 2 3 +/8=")
+  == DnsKey { flags: 1, protocol: 2, algorithm: 3, public_key: [251, 255] }
+
+test "a DS reads the same in lower case, and with any white space" {
+  text = each(
+    "3613\t15 2 3aa5ab37efce57f737fc1627013fee07 bdf241bd10f3b1964ab55c78e79a304b",
+    " \n03613  15\r\n2 3 AA5AB37EFCE57F737FC1627013FEE07BDF241BD10F3B1964AB55C78E79A304\tB\n",
+  )
+
+  expect "{ds_of(text)}" == good_text
+}
+
+test "white space may come anywhere in a key's base64" {
+  text = "\t257 3  15\nl 02Woi0iS8Aa25FQkUd9RMzZ\r\nHJpBoRQwAQEX1SxZJA4 = "
+  expect "{key_of(text)}" == key_text
+}
+
+test "each number may be as large as its field holds, and has no commas" {
+  expect "{ds_of("65535 255 255 00")}" == "65535 255 255 00"
+  expect "{key_of("65535 255 255 AA==")}" == "65535 255 255 AA=="
+}
+
+test "anything but three decimal numbers that fit is refused" {
+  numbers = each(
+    "",
+    "3613 15",
+    "65536 15 2",
+    "3613 256 2",
+    "3613 15 256",
+    "18446744073709551617 15 2",
+    "3613 ED25519 2",
+    "+3613 15 2",
+    "3613 -0 2",
+    "3_613 15 2",
+    "0x10 15 2",
+    "3613 15 2.0",
+    "3613,15,2",
+  )
+
+  expect Ds.read("{numbers} 00") is none
+  expect DnsKey.read("{numbers} AA==") is none
+}
+
+test "a digest has to be whole bytes in hex" {
+  expect Ds.read("3613 15 2" + each("", " ", " ABC", " 0G", " 0x00", " (00)", " 00 ; a")) is none
+}
+
+test "a public key has to be padded base64" {
+  rest = each("", " ", " l02", " AA", " AA=", " AA===", " ====", " AA==AA==", " -_8=", " AB==")
+  expect DnsKey.read("257 3 15" + rest) is none
+}
+
+test "a DS reads back from its text, unless its digest is empty" (ds: Ds) {
+  expect Ds.read("{ds}") == if ds.digest.is_empty() { none } else { some(ds) }
+}
+
+test "so does a key" (key: DnsKey) {
+  expect DnsKey.read("{key}") == if key.public_key.is_empty() { none } else { some(key) }
+}
+
+test "any text is read or refused" (start: Bool, rest: Text) {
+  text = if start { "1 2 3 {rest}" } else { rest }
+  if Ds.read(text) is some(ds) { expect Ds.read("{ds}") == ds }
+  if DnsKey.read(text) is some(key) { expect DnsKey.read("{key}") == key }
+}
+
+data Signing { ds: List<Ds>, keys: List<DnsKey> }
+
+Signing is json.Json, bytes.Bytes
+
+test "JSON has each as its text" {
+  text = `{"ds":["` + good_text + `"],"keys":["` + key_text + `"]}`
+  signing = Signing { ds: [ds_of(good_text)], keys: [key_of(key_text)] }
+  expect json.decode<Signing>(text) == signing
+  expect json.encode(signing) == text
+  expect json.decode<Signing>(text.replace("3613", "65536")) fails json.Error { path: "ds[0]", .. }
+  expect json.decode<Signing>(text.replace("=", "")) fails json.Error { path: "keys[0]", .. }
+}
+
+test "whatever is saved as bytes reads back" (drawn: Signing) {
+  signing = Signing {
+    ds: drawn.ds + [Ds { ..ds_of(good_text), digest: [] }],
+    keys: drawn.keys + [DnsKey { ..key_of(key_text), public_key: [] }],
+  }
+
+  expect bytes.try_decode<Signing>(bytes.encode(signing)) == signing
+}
