@@ -1,5 +1,8 @@
 // The records that link a signed child zone to its parent (RFC 4034).
 import codec
+import sha256 { sha256 }
+import ./limits { is_within_limits }
+import ./names { Name }
 
 // The parent's record of one of the child's keys. Its digest may have any length, since a record
 // has to hold a bad one for that to be reported.
@@ -7,6 +10,47 @@ pub data Ds { key_tag: u16, algorithm: u8, digest_type: u8, digest: List<u8> }
 
 // A DNSKEY record.
 pub data DnsKey { flags: u16, protocol: u8, algorithm: u8, public_key: List<u8> }
+
+// The only kind of digest that's made or checked is SHA-256 (RFC 4509).
+pub const sha256_type: u8 = 2
+pub const sha256_size = 32
+
+// Returns the DS that a parent would publish for this zone's key, or none if the zone is beyond
+// DNS's limits.
+pub fn Ds.from_key(zone: Name, key: DnsKey) -> Ds? {
+  if not is_within_limits(zone) { return none }
+
+  var message = List<u8>()
+  for label in zone.labels {
+    message.push(u8(label.size))
+    message.extend(label)
+  }
+
+  message.push(0)
+  message.extend(key.wire_form())
+  Ds {
+    key_tag: key.tag(),
+    algorithm: key.algorithm,
+    digest_type: sha256_type,
+    digest: sha256(message).list(),
+  }
+}
+
+// The checksum of RFC 4034, appendix B, for every algorithm. Several keys may share one.
+internal fn DnsKey.tag(self) -> u16 {
+  var sum = u32(0)
+  for index, byte in @wire_form() {
+    sum = sum +% if index % 2 == 0 { u32(byte) * 256 } else { u32(byte) }
+  }
+
+  // The carry is added just once, so this isn't quite the Internet checksum.
+  u16.wrap(sum +% (sum >> 16))
+}
+
+// The key's data as a DNS message has it.
+fn DnsKey.wire_form(self) -> List<u8> {
+  [u8(@flags / 256), u8(@flags % 256), @protocol, @algorithm].list() + @public_key
+}
 
 pub Ds is Shown {
   fn text(self) -> Text {

@@ -96,3 +96,43 @@ test "whatever is saved as bytes reads back" (drawn: Signing) {
 
   expect bytes.try_decode<Signing>(bytes.encode(signing)) == signing
 }
+
+fn made(zone: Str, key: DnsKey) -> Text? { Ds.from_key(Name(zone), key).map(ds => "{ds}") }
+
+test "the DS of a key depends on its zone, but not on how that's spelled" {
+  expect made("Example.COM.", key_of(key_text)) == good_text
+  expect made("example.net", key_of(key_text))
+    == "3613 15 2 38ADFD7FC9629F5FB8F2FAEF76F59F43DC054A99AB7FCEF683D0C94C78C7CFB1"
+}
+
+test "the example of RFC 4509 gets its DS" {
+  key = key_of("""
+    256 3 5 AQOeiiR0GOMYkDshWoSKz9XzfwJr1AYtsmx3TGkJaNXVbfi/2pHm822aJ5iI9BMzNXxeYCmZDRD99WYw
+    YqUSdjMmmAphXdvxegXd/M5+X7OrzKBaMbCVdFLUUh6DhweJBjEVv5f2wwjM9XzcnOf+EPbtG9DMBmADjFDc2w/r
+    ljwvFw==
+    """)
+
+  expect made("dskey.example.com", key)
+    == "60485 5 2 D4B7D520E7BB5F0F67674A0CCEB1E3E0614B93C4F9E99B8383F6A1E4469DA50A"
+}
+
+// These answers were worked out in Python, with its own SHA-256.
+test "the root, odd labels, algorithm 1 and keys of any length get their DS" {
+  expect made(".", key_of("257 3 1 AQID"))
+    == "2052 1 2 3C2884D2E72D1F726C48BF3AA202ACBDFD226FA4A72AB398BCF9B132245547CA"
+  expect made(`a\.b.É`, DnsKey { flags: 0, protocol: 0, algorithm: 0, public_key: [] })
+    == "0 0 2 7B40CFA1C4CE5C5FAB3E4B90781BAAF818FD62B7D89C47AABAA2F70EDBA4738D"
+
+  // This key's sum doesn't fit in 32 bits.
+  expect made("com", DnsKey { ..key_of("257 3 8 AA=="), public_key: List.filled(200_001, u8(254)) })
+    == "55776 8 2 313192F8598CCD49FE82C04EF890FD44230B00511277F8F3B008E36D78A991AF"
+}
+
+test "a tag's carry is added only once" { expect key_of("65535 255 255 AAE=").tag() == 0 }
+
+test "a zone has a DS just if it's within DNS's limits" {
+  key = key_of(key_text)
+  longest = [63, 63, 63, 61].map(size => "x".repeat(size)).join(".")
+  expect made(longest, key) is not none
+  expect made(each("a..com", "", "{longest}x", "x".repeat(64), "x".repeat(256)), key) is none
+}

@@ -17,6 +17,10 @@ pub type Breach =
   // A time-to-live is below 0 or too large.
   | bad_ttl(Int)
 
+pub fn is_within_limits(name: Name) -> Bool {
+  name_rule.allows(name.wire_size()) and name.labels.all(label => label_rule.allows(label.size))
+}
+
 pub fn name_breaches(name: Name) -> List<Breach> {
   claim every breach: Breach { result.has(breach) == is_name_breach(name, breach) }
 
