@@ -105,8 +105,8 @@ spec fn count_at<T: Exact>(
 // Whether the entry at this index, one of `count`, has an item that its fault belongs at.
 spec fn has_item(list: ListField<any Checked>, index: Int, count: Int, fault: Fault) -> Bool {
   count == list.size
-    and fault.host() is some(name)
-    and Checked.item_holds(list.record, list.path, index, name)
+    and fault.subject() is some(subject)
+    and Checked.item_holds(list.record, list.path, index, subject)
 }
 
 fn zone_problems(parent: Parent, child: Child, in_child: Layout<any Checked>) -> List<Problem> {
@@ -336,7 +336,7 @@ fn problems_in<T>(
     }
 
     if fault_of(item) is some(fault) {
-      is_at_item = fault.host() is some(name) and list.is_at_item(index, items.size, name)
+      is_at_item = fault.subject() is some(subject) and list.is_at_item(index, items.size, subject)
       problems.push(Problem {
         place: if is_at_item { list.place.item(index) } else { list.place },
         fault,

@@ -79,7 +79,7 @@ pub spec fn is_at(side: Side, layout: Layout<any Checked>, place: Place, breach:
 }
 
 spec fn entry_steps(list: ListField<any Checked>, index: Int, count: Int, name: Name) -> [Step] {
-  has_item = count == list.size and Checked.item_holds(list.record, list.path, index, name)
+  has_item = count == list.size and Checked.item_holds(list.record, list.path, index, :name(name))
   if has_item { list.place.steps + [:item(index)] } else { list.place.steps }
 }
 
@@ -154,5 +154,5 @@ fn placed_breaches(side: Side, layout: Layout<any Checked>) -> List<(Place, Brea
 
 // Where a disagreement about this entry, which is one of `count`, would be put.
 fn entry_place(list: ListField<any Checked>, index: Int, count: Int, name: Name) -> Place {
-  if list.is_at_item(index, count, name) { list.place.item(index) } else { list.place }
+  if list.is_at_item(index, count, :name(name)) { list.place.item(index) } else { list.place }
 }

@@ -2,6 +2,7 @@
 import addr { Addr }
 import time
 import type_parts { Optional, Refused, Unit }
+import ./dnssec { DnsKey, Ds }
 import ./limits { Breach, label_rule, name_breaches, name_rule }
 import ./names { Name }
 import ./places { Place, Step }
@@ -29,11 +30,13 @@ pub trait Checked reads {
   // How many items the list has that these steps lead to. One that's absent has none.
   internal size_at(self, _path: [Step]) -> Int uses nothing { 0 }
 
-  // Whether that list has an item at this index which holds the name.
-  internal item_holds(self, _path: [Step], _index: Int, _name: Name) -> Bool uses nothing { false }
+  // Whether that list has an item at this index which holds the subject.
+  internal item_holds(self, _path: [Step], _index: Int, _subject: Subject) -> Bool uses nothing {
+    false
+  }
 
-  // Whether the value, or any part of it that's checked, is this name or a text that reads as it.
-  internal holds(self, _name: Name) -> Bool uses nothing { false }
+  // Whether the value, or any part of it that's checked, is the subject or a text that reads as it.
+  internal holds(self, _subject: Subject) -> Bool uses nothing { false }
 
   // The breaches of each Name that's checked in the value. `inspect` reports those as broken rules.
   // Join these lists with `append`, since `+=` would copy each name at every level of the record.
@@ -50,6 +53,9 @@ pub trait Checked reads {
   // have to prove it for their own records, and that fails on one with many fields.
   internal inspect(self, rules: [Rule], edit walk: Walk) uses nothing
 }
+
+// What a problem with one entry of a list speaks of.
+pub type Subject = name(read Name) | ds(read Ds)
 
 // The walk has gained each rule that's broken in the value, once, and is back where it was.
 spec fn adds_what_is_due(value: any Checked, rules: [Rule], before: Walk, after: Walk) -> Bool {
@@ -113,11 +119,11 @@ pub fn list_field<R: Checked>(record: R, root: Str, path: [Step]) -> ListField<R
   ListField { record, path, place: Place.at(root, path), size: Checked.size_at(record, path) }
 }
 
-// Whether a problem with this name belongs at the item that has its entry's index, where `count`
+// Whether a problem with this subject belongs at the item that has its entry's index, where `count`
 // entries were made from the field. A conversion may drop, add or move entries, so neither the
 // index nor an equal count shows that the entry came from that item.
-pub fn ListField.is_at_item(self, index: Int, count: Int, name: Name) -> Bool {
-  count == @size and Checked.item_holds(@record, @path, index, name)
+pub fn ListField.is_at_item(self, index: Int, count: Int, subject: Subject) -> Bool {
+  count == @size and Checked.item_holds(@record, @path, index, subject)
 }
 
 // Holds the path to the value that's being checked, and what has been found so far.
@@ -172,20 +178,20 @@ every record of Checked is Checked {
     0
   }
 
-  fn item_holds(self, path: [Step], index: Int, name: Name) -> Bool {
+  fn item_holds(self, path: [Step], index: Int, subject: Subject) -> Bool {
     first = path.first() else return false
     for part in Self {
       if step_to(part.name, part.index) == first {
-        return Checked.item_holds(self[part], path[1..], index, name)
+        return Checked.item_holds(self[part], path[1..], index, subject)
       }
     }
 
     false
   }
 
-  fn holds(self, name: Name) -> Bool {
+  fn holds(self, subject: Subject) -> Bool {
     for part in Self {
-      if Checked.holds(self[part], name) { return true }
+      if Checked.holds(self[part], subject) { return true }
     }
 
     false
@@ -234,11 +240,11 @@ fn suitable_field_rules<R: record of Checked>() -> List<List<Rule>> fails Refuse
 
 // A rule on a case is for the values that it holds.
 every variant of Checked is Checked {
-  fn holds(self, name: Name) -> Bool {
+  fn holds(self, subject: Subject) -> Bool {
     match self {
       for case(values) => {
         for part in case {
-          if Checked.holds(values[part], name) { return true }
+          if Checked.holds(values[part], subject) { return true }
         }
 
         false
@@ -332,13 +338,13 @@ every wrapper of Checked is Checked {
     0
   }
 
-  fn item_holds(self, path: [Step], index: Int, name: Name) -> Bool {
-    for part in Self { return Checked.item_holds(self[part], path, index, name) }
+  fn item_holds(self, path: [Step], index: Int, subject: Subject) -> Bool {
+    for part in Self { return Checked.item_holds(self[part], path, index, subject) }
     false
   }
 
-  fn holds(self, name: Name) -> Bool {
-    for part in Self { return Checked.holds(self[part], name) }
+  fn holds(self, subject: Subject) -> Bool {
+    for part in Self { return Checked.holds(self[part], subject) }
     false
   }
 
@@ -373,11 +379,11 @@ Optional<T: Checked> is Checked {
     if self is some(value) { Checked.size_at(value, path) } else { 0 }
   }
 
-  fn item_holds(self, path: [Step], index: Int, name: Name) -> Bool {
-    self is some(value) and Checked.item_holds(value, path, index, name)
+  fn item_holds(self, path: [Step], index: Int, subject: Subject) -> Bool {
+    self is some(value) and Checked.item_holds(value, path, index, subject)
   }
 
-  fn holds(self, name: Name) -> Bool { self is some(value) and Checked.holds(value, name) }
+  fn holds(self, subject: Subject) -> Bool { self is some(value) and Checked.holds(value, subject) }
 
   fn breaches_in_names(self) -> List<Breach> {
     if self is some(value) { Checked.breaches_in_names(value) } else { [] }
@@ -398,11 +404,11 @@ List<T: Checked> is Checked {
 
   fn size_at(self, _path: [Step]) -> Int { @size }
 
-  fn item_holds(self, _path: [Step], index: Int, name: Name) -> Bool {
-    @get(index) is some(item) and Checked.holds(item, name)
+  fn item_holds(self, _path: [Step], index: Int, subject: Subject) -> Bool {
+    @get(index) is some(item) and Checked.holds(item, subject)
   }
 
-  fn holds(self, name: Name) -> Bool { @any(item => Checked.holds(item, name)) }
+  fn holds(self, subject: Subject) -> Bool { @any(item => Checked.holds(item, subject)) }
 
   fn breaches_in_names(self) -> List<Breach> { @flat_map(item => Checked.breaches_in_names(item)) }
 
@@ -437,7 +443,7 @@ List<T: Checked> is Checked {
 Name is Checked {
   units = [:bytes]
 
-  fn holds(self, name: Name) -> Bool { self == name }
+  fn holds(self, subject: Subject) -> Bool { subject is :name(name) and self == name }
 
   fn breaches_in_names(self) -> List<Breach> { name_breaches(self) }
 
@@ -475,7 +481,12 @@ Name is Checked {
 Text is Checked {
   units = [:bytes, :characters]
 
-  fn holds(self, name: Name) -> Bool { Name.read(self) == name }
+  fn holds(self, subject: Subject) -> Bool {
+    match subject {
+      :name(name) => Name.read(self) == name
+      :ds(ds) => Ds.read(self) == ds
+    }
+  }
 
   spec fn measure_at(self, rules: [Rule], path: [Step], rule: Rule) -> Int? {
     measure_here(rules, path, rule, :bytes, @size)
@@ -539,6 +550,16 @@ u8 is Checked {
 }
 
 // No rule applies to these, but a record may hold them.
+Ds is Checked {
+  fn holds(self, subject: Subject) -> Bool { subject is :ds(ds) and self == ds }
+
+  fn inspect(self, _rules: [Rule], edit _walk: Walk) {}
+}
+
+DnsKey is Checked {
+  fn inspect(self, _rules: [Rule], edit _walk: Walk) {}
+}
+
 Addr is Checked {
   fn inspect(self, _rules: [Rule], edit _walk: Walk) {}
 }

@@ -183,7 +183,7 @@ test "a list can be named by the place where the walk finds it" (counts: List<[u
     expect list.place == broken.place and list.size == broken.found
     for index in 0..4 {
       for number in 0..4 {
-        expect list.is_at_item(index, list.size, numbered(number))
+        expect list.is_at_item(index, list.size, :name(numbered(number)))
           == (index == number and index < list.size)
       }
     }
@@ -222,10 +222,24 @@ test "a type accepts just the rules that the walk checks on it" {
   expect walk_agrees(Box.of(text), unit) and walk_agrees(Frozen.of(names), unit)
   expect walk_agrees(Host { name }, unit) and walk_agrees((name, 1), unit)
   expect walk_agrees(Refresh.fixed(1), unit)
+  expect walk_agrees(Ds { key_tag: 1, algorithm: 1, digest_type: 1, digest: [1] }, unit)
+  expect walk_agrees(DnsKey { flags: 1, protocol: 1, algorithm: 1, public_key: [1] }, unit)
 }
 
 fn walk_agrees<T: Checked>(value: T, unit: Unit) -> Bool {
   var walk = Walk { steps: [], broken: [] }
   Checked.inspect(value, [Rule { unit, min: none, max: 0 }], edit walk)
   T.units.has(unit) == (walk.broken.size > 0)
+}
+
+test "a value holds a DS if a part of it is that DS, or a text that reads as it" {
+  ds = Ds { key_tag: 1, algorithm: 2, digest_type: 3, digest: [0xab] }
+  other = Ds { ..ds, digest: [0xac] }
+  text: Text = " 1 2 3 a B"
+  texts: List<Text?> = [none, "1 2 3", text]
+
+  expect Checked.holds(ds, :ds(ds)) and not Checked.holds(ds, :ds(other))
+  expect Checked.holds(text, :ds(ds)) and not Checked.holds(text, :ds(other))
+  expect Checked.holds((true, Box.of(ds)), :ds(ds)) and Checked.holds(texts, :ds(ds))
+  expect not Checked.holds(Name(text), :ds(ds)) and not Checked.holds(ds, :name(Name("{ds}")))
 }

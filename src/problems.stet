@@ -1,5 +1,6 @@
 // What a check reports.
 import addr { Addr }
+import ./fields { Subject }
 import ./limits { Breach }
 import ./names { Name }
 import ./places { Place }
@@ -31,12 +32,12 @@ pub type Fault =
   // The child gives a name server this address, and the parent's glue for it has only others.
   | address_not_in_glue(Name, Addr)
 
-// The name server or glue name that a disagreement about one entry speaks of.
-internal fn Fault.host(self) -> read Name? {
+// What a disagreement about one entry speaks of.
+internal fn Fault.subject(self) -> Subject? {
   match self {
-    :not_listed_by_child(name) | :not_listed_by_parent(name) => name
-    :missing_glue(name) | :extra_glue(name) | :unused_glue(name) => name
-    :glue_not_in_child(name, _) | :address_not_in_glue(name, _) => name
+    :not_listed_by_child(name) | :not_listed_by_parent(name) => :name(name)
+    :missing_glue(name) | :extra_glue(name) | :unused_glue(name) => :name(name)
+    :glue_not_in_child(name, _) | :address_not_in_glue(name, _) => :name(name)
     :broken_rule(_, _) | :beyond_limit(_) | :different_zone(_, _) | :no_name_servers => none
   }
 }
