@@ -15,6 +15,7 @@ import ./src/places
 import ./src/problems
 import ./src/records { child_layout, child_side, parent_layout, parent_side }
 import ./src/rules
+import ./src/signing
 
 pub type Name = names.Name
 pub type Label = names.Label
@@ -34,6 +35,7 @@ pub type Rule = rules.Rule
 pub type Problem = problems.Problem
 pub type Fault = problems.Fault
 pub type Breach = limits.Breach
+pub type DsFlaw = signing.DsFlaw
 pub type Place = places.Place
 pub type Step = places.Step
 

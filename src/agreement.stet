@@ -4,6 +4,7 @@ import ./fields { Checked, ListField }
 import ./names { Name }
 import ./problems { Fault, Problem, reports }
 import ./records { AddressRecord, Child, Layout, Parent }
+import ./signing { Signing }
 
 // Returns all that's wrong with a delegation, apart from its field rules and DNS's limits.
 pub fn disagreements(
@@ -26,6 +27,7 @@ pub fn disagreements(
     + name_server_problems(parent, child, in_parent, in_child)
     + glue_problems(parent, in_parent)
     + address_problems(parent, child, in_parent, in_child)
+    + ds_problems(parent, child, in_parent)
 }
 
 pub spec fn is_fault(parent: Parent, child: Child, fault: Fault) -> Bool {
@@ -298,6 +300,16 @@ spec fn is_address_fault(parent: Parent, child: Child, fault: Fault) -> Bool {
 
 pub spec fn gives(records: [AddressRecord], name: Name, address: Addr) -> Bool {
   any record in records { record.name == name and record.address == address }
+}
+
+fn ds_problems(parent: Parent, child: Child, in_parent: Layout<any Checked>) -> List<Problem> {
+  // This saves hashing the keys.
+  if parent.ds.is_empty() { return [] }
+
+  signing = Signing(parent.zone, parent.ds, child.keys)
+  problems_in(parent.ds, in_parent.ds, ds => {
+    if signing.flaw(ds) is some(flaw) { :bad_ds(ds, flaw) } else { none }
+  })
 }
 
 // Returns a problem for each item that has a fault, at its place in the list or at the whole list.

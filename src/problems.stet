@@ -1,10 +1,12 @@
 // What a check reports.
 import addr { Addr }
+import ./dnssec { Ds }
 import ./fields { Subject }
 import ./limits { Breach }
 import ./names { Name }
 import ./places { Place }
 import ./rules { Rule }
+import ./signing { DsFlaw }
 
 pub data Problem { place: Place, fault: Fault }
 
@@ -31,6 +33,8 @@ pub type Fault =
   | glue_not_in_child(Name, Addr)
   // The child gives a name server this address, and the parent's glue for it has only others.
   | address_not_in_glue(Name, Addr)
+  // The parent has this DS, which matches no usable key of the child.
+  | bad_ds(Ds, DsFlaw)
 
 // What a disagreement about one entry speaks of.
 internal fn Fault.subject(self) -> Subject? {
@@ -38,6 +42,7 @@ internal fn Fault.subject(self) -> Subject? {
     :not_listed_by_child(name) | :not_listed_by_parent(name) => :name(name)
     :missing_glue(name) | :extra_glue(name) | :unused_glue(name) => :name(name)
     :glue_not_in_child(name, _) | :address_not_in_glue(name, _) => :name(name)
+    :bad_ds(ds, _) => :ds(ds)
     :broken_rule(_, _) | :beyond_limit(_) | :different_zone(_, _) | :no_name_servers => none
   }
 }
@@ -69,7 +74,21 @@ pub Fault is Shown {
         "the child doesn't give {visible(name)} the address {address}"
       :address_not_in_glue(name, address) =>
         "the glue for {visible(name)} lacks the address {address}"
+      :bad_ds(ds, flaw) => ds_complaint(ds, flaw)
     }
+  }
+}
+
+fn ds_complaint(ds: Ds, flaw: DsFlaw) -> Text {
+  tag = ds.key_tag
+  match flaw {
+    :unknown_digest_type =>
+      "the DS for key {tag} has digest type {ds.digest_type}, but only type 2 can be checked"
+    :wrong_digest_size =>
+      "the DS for key {tag} has a digest length of {ds.digest.size}, but that must be 32 bytes"
+    :unusable_key => "the child's key {tag} is revoked or isn't a zone key"
+    :wrong_digest => "the DS for key {tag} has the wrong digest"
+    :missing_key => "the child has no key {tag} with algorithm {ds.algorithm}"
   }
 }
 

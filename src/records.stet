@@ -1,5 +1,6 @@
 // What each side of a delegation says about it.
 import addr { Addr }
+import ./dnssec { DnsKey, Ds }
 import ./fields { Checked, ListField, field_path, list_field, list_path }
 import ./limits { ttl_rule }
 import ./names { Name }
@@ -9,7 +10,13 @@ import ./places { Place, Step }
 pub data AddressRecord { name: Name, ttl: Int, address: Addr }
 
 // What the parent zone would publish. `ttl` is that of the name-server records, in seconds.
-pub data Parent { zone: Name, ttl: Int, name_servers: List<Name>, glue: List<AddressRecord> = [] }
+pub data Parent {
+  zone: Name,
+  ttl: Int,
+  name_servers: List<Name>,
+  glue: List<AddressRecord> = [],
+  ds: List<Ds> = [],
+}
 
 // What the child zone says about itself. `addresses` may have other hosts than its name servers.
 pub data Child {
@@ -17,6 +24,7 @@ pub data Child {
   ttl: Int,
   name_servers: List<Name>,
   addresses: List<AddressRecord> = [],
+  keys: List<DnsKey> = [],
 }
 
 // What a Parent and a Child have in common.
@@ -42,9 +50,13 @@ pub trait ParentRecord: Checked {
   const name_servers_field: Str = "name_servers"
   const glue_field: Str = "glue"
 
+  // The list that the DS records come from. If none is named, their problems are reported at the
+  // whole record.
+  const ds_field: Str? = none
+
   // Returns what's compared with the child. An entry's problem is reported at the same item of
-  // the field if the two lists are equally long and that item holds the problem's name, and
-  // otherwise at the whole field. What's returned is held to DNS's own limits too.
+  // the field if the two lists are equally long and that item holds the problem's name or DS,
+  // and otherwise at the whole field. What's returned is held to DNS's own limits too.
   as_parent(self) -> Parent uses nothing
 }
 
@@ -58,6 +70,8 @@ pub trait ChildRecord: Checked {
 }
 
 pub Parent is ParentRecord {
+  ds_field = "ds"
+
   fn as_parent(self) -> Parent { self }
 }
 
@@ -71,6 +85,7 @@ pub data Layout<R: Checked> {
   zone: Place,
   name_servers: ListField<R>,
   addresses: ListField<R>,
+  ds: ListField<R>,
 }
 
 pub fn parent_layout<P: ParentRecord>(parent: P) -> Layout<P> {
@@ -87,16 +102,24 @@ fn layout<R: Checked>(record: R, root: Str, paths: Paths) -> Layout<R> {
     zone: Place.at(root, paths.zone),
     name_servers: list_field(record, root, paths.name_servers),
     addresses: list_field(record, root, paths.addresses),
+    ds: list_field(record, root, paths.ds),
   }
 }
 
-// The part of a layout that's worked out as the program is built.
-data Paths { zone: List<Step>, name_servers: List<Step>, addresses: List<Step> }
+// The part of a layout that's worked out as the program is built. If a record names no list
+// for DS records, that path is empty, so it leads to the whole record, which has no items.
+data Paths {
+  zone: List<Step>,
+  name_servers: List<Step>,
+  addresses: List<Step>,
+  ds: List<Step> = [],
+}
 
 const parent_paths<P: ParentRecord>: Paths = Paths {
   zone: field_path<P>("parent", P.zone_field),
   name_servers: list_path<P>("parent", P.name_servers_field),
   addresses: list_path<P>("parent", P.glue_field),
+  ds: if P.ds_field is some(field) { list_path<P>("parent", field) } else { [] },
 }
 
 const child_paths<C: ChildRecord>: Paths = Paths {

@@ -8,7 +8,7 @@ trap 'rm -r "$folder"' EXIT
 # Builds a program whose declarations are sound, apart from any that the arguments replace.
 build() (
   field_rules='Rule.items(max: 2), Rule.number(max: 9)' case_rules='Rule.number(max: 9)'
-  zone=domain servers=hosts glue=dns.1 child_servers=hosts addresses=dns.1
+  zone=domain servers=hosts glue=dns.1 ds=ttls child_servers=hosts addresses=dns.1
   for setting; do export "$setting"; done
 
   cat > "$folder/main.stet" <<END
@@ -31,6 +31,7 @@ Entry is ParentRecord {
   zone_field = "$zone"
   name_servers_field = "$servers"
   glue_field = "$glue"
+  ds_field = "$ds"
 
   fn as_parent(self) -> Parent {
     Parent { zone: @domain, ttl: 0, name_servers: @hosts, glue: @dns.1 }
@@ -77,5 +78,8 @@ refused servers=hosts.first "The parent record has no field \`hosts.first\`."
 refused zone=dns. "The parent record has no field \`dns.\`."
 refused servers=domain "The parent record's field \`domain\` isn't a list"
 refused glue=dns "The parent record's field \`dns\` isn't a list"
+refused ds=signers "The parent record has no field \`signers\`."
+refused ds= "The parent record has no field \`\`."
+refused ds=domain "The parent record's field \`domain\` isn't a list"
 refused child_servers=refresh "The child record's field \`refresh\` isn't a list"
 refused addresses=dns.0 "The child record's field \`dns.0\` isn't a list"

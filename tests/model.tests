@@ -309,6 +309,7 @@ fn summary(problem: Problem) -> Text {
     :unused_glue(name) => "unused {name}"
     :glue_not_in_child(name, address) => "not in child {name} {address}"
     :address_not_in_glue(name, address) => "not in glue {name} {address}"
+    :bad_ds(ds, flaw) => "{flaw} {ds}"
   }
 
   "{problem.place} {fault}"

@@ -1,0 +1,199 @@
+// The parent's DS records are checked against the child's keys.
+import delegation {
+  Checked, Child, ChildRecord, DnsKey, Ds, DsFlaw, Name, Parent, ParentRecord, Rule,
+}
+import json { Json }
+
+const key = "257 3 15 l02Woi0iS8Aa25FQkUd9RMzZHJpBoRQwAQEX1SxZJA4="
+const revoked = "385 3 15 l02Woi0iS8Aa25FQkUd9RMzZHJpBoRQwAQEX1SxZJA4="
+const twin = "257 3 15 lqKXTS0iS8Aa25FQkUd9RMzZHJpBoRQwAQEX1SxZJA4="
+
+const good = "3613 15 2 3AA5AB37EFCE57F737FC1627013FEE07BDF241BD10F3B1964AB55C78E79A304B"
+const wrong = "3613 15 2 38ADFD7FC9629F5FB8F2FAEF76F59F43DC054A99AB7FCEF683D0C94C78C7CFB1"
+const next = "35217 15 2 401781B934E392DE492EC77AE2E15D70F6575A1C0BC59C5275C04EBE80C6614C"
+const other = "55648 13 2 5CF0895FFC0F5544C1260E1F35ED9B80A648D87B8AA335312B552EC003D1D830"
+const of_revoked = "3741 15 2 46642280D5286055932CA86B5ADFB891E49A4C3E1B0AF67F44745637A42E9F35"
+
+const wrong_digest = "the DS for key 3613 has the wrong digest"
+
+fn ds_of(text: Str) -> Ds { Ds.read(text) else panic("a bad DS") }
+fn key_of(text: Str) -> DnsKey { DnsKey.read(text) else panic("a bad key") }
+fn name_of(text: Str) -> Name { Name.read(text) else panic("a bad escape") }
+
+fn parent_of(ds: [Str]) -> Parent {
+  name_servers: List<Name> = [name_of("ns.b.net")]
+  Parent { zone: name_of("example.com"), ttl: 3600, name_servers, ds: ds.map(ds_of) }
+}
+
+fn child_of(keys: [Str]) -> Child {
+  name_servers: List<Name> = [name_of("ns.b.net")]
+  Child { zone: name_of("example.com"), ttl: 3600, name_servers, keys: keys.map(key_of) }
+}
+
+fn report(parent: any ParentRecord, child: any ChildRecord) -> List<Text> {
+  delegation.check(parent, child).map(problem => "{problem}")
+}
+
+test "a key needs no DS, and a DS that matches has no problem" {
+  expect report(parent_of([]), child_of([key])) == []
+  expect report(parent_of([good]), child_of([key, revoked])) == []
+}
+
+test "the next key's DS is let off only if another with its algorithm matches" {
+  expect report(parent_of([next, good]), child_of([key])) == []
+  expect report(parent_of([next, good, other, other]), child_of([key])) == [
+    "parent.ds[2]: the child has no key 55648 with algorithm 13",
+    "parent.ds[3]: the child has no key 55648 with algorithm 13",
+  ]
+
+  expect report(parent_of([wrong, next]), child_of([key])) == [
+    "parent.ds[0]: {wrong_digest}",
+    "parent.ds[1]: the child has no key 35217 with algorithm 15",
+  ]
+}
+
+test "a DS doesn't pass when the child has no keys" {
+  expect report(parent_of([good]), child_of([]))
+    == ["parent.ds[0]: the child has no key 3613 with algorithm 15"]
+}
+
+test "a digest has to be of type 2, and then of 32 bytes" {
+  expect report(parent_of([good, "3613 15 4 00", good[..good.size - 2]]), child_of([key])) == [
+    "parent.ds[1]: the DS for key 3613 has digest type 4, but only type 2 can be checked",
+    "parent.ds[2]: the DS for key 3613 has a digest length of 31, but that must be 32 bytes",
+  ]
+}
+
+test "a revoked key's DS is reported, and lets no other off" {
+  expect report(parent_of([of_revoked, good]), child_of([revoked])) == [
+    "parent.ds[0]: the child's key 3741 is revoked or isn't a zone key",
+    "parent.ds[1]: the child has no key 3613 with algorithm 15",
+  ]
+}
+
+test "keys may share a tag" {
+  expect report(parent_of([good]), child_of([twin, key])) == []
+  expect report(parent_of([good]), child_of([key, twin])) == []
+  expect report(parent_of([good]), child_of([twin])) == ["parent.ds[0]: {wrong_digest}"]
+}
+
+test "DS problems come last, and go by the parent's zone" {
+  parent = Parent { ..parent_of([good, wrong]), ttl: -1 }
+  expect report(parent, Child { ..child_of([key]), zone: Name("example.net") }) == [
+    "parent.ttl: is -1, but must be 0 to 2147483647",
+    "child.zone: is example.net, but the parent delegates example.com",
+    "parent.ds[1]: {wrong_digest}",
+  ]
+}
+
+test "no DS matches for a zone that's beyond the limits" {
+  zone = Name("a..com")
+  expect report(Parent { ..parent_of([good, next]), zone }, Child { ..child_of([key]), zone }) == [
+    "parent.zone.labels[1]: has 0 bytes, but must have 1 to 63",
+    "child.zone.labels[1]: has 0 bytes, but must have 1 to 63",
+    "parent.ds[0]: {wrong_digest}",
+    "parent.ds[1]: the child has no key 35217 with algorithm 15",
+  ]
+}
+
+test "a program can tell the five problems apart" {
+  parent = parent_of(["1 1 1 00", "1 1 2 00", of_revoked, wrong, other])
+  expect delegation.check(parent, child_of([key, revoked])).map(problem => problem.fault) == [
+    :bad_ds(parent.ds[0], :unknown_digest_type),
+    :bad_ds(parent.ds[1], :wrong_digest_size),
+    :bad_ds(parent.ds[2], :unusable_key),
+    :bad_ds(parent.ds[3], :wrong_digest),
+    :bad_ds(parent.ds[4], :missing_key),
+  ]
+}
+
+type Conversion = in_order | reversed | longer
+
+data Named {
+  zone: Name,
+  hosts: List<Name> = [],
+  signers: List<Text>,
+  conversion: Conversion = :in_order,
+}
+
+Named is ParentRecord {
+  name_servers_field = "hosts"
+  glue_field = "hosts"
+  ds_field = "signers"
+
+  fn as_parent(self) -> Parent {
+    var parent = parent_of(@signers.map(text => text[..]))
+    match @conversion {
+      :in_order => {}
+      :reversed => parent.ds.reverse()
+      :longer => parent.ds.push(ds_of(good))
+    }
+
+    parent
+  }
+}
+
+test "a problem is at the item that holds its DS as a text, or else at the whole field" {
+  named = Named { zone: Name("example.com"), signers: [good, each(wrong, wrong.lower_ascii())] }
+  expect report(named, child_of([key])) == ["parent.signers[1]: {wrong_digest}"]
+  expect report(Named { ..named, conversion: each(:reversed, :longer) }, child_of([key]))
+    == ["parent.signers: {wrong_digest}"]
+}
+
+data Unnamed { zone: Name, hosts: List<Name> = [], ds: List<Text> }
+
+Unnamed is ParentRecord {
+  name_servers_field = "hosts"
+  glue_field = "hosts"
+
+  fn as_parent(self) -> Parent { parent_of(@ds.map(text => text[..])) }
+}
+
+test "if no list is named, it's at the whole record, whatever the fields are called" {
+  expect report(Unnamed { zone: Name("example.com"), ds: [good, wrong] }, child_of([key]))
+    == ["parent: {wrong_digest}"]
+}
+
+// Its conversion fills in a DS if it has none.
+data Request { zone: Name, hosts: List<Name>, dnssec: Dnssec? }
+data Dnssec { entries: List<Entry>, keys: List<DnsKey> }
+data Entry { note: Text = "", ds: Ds }
+
+Request is Json
+Dnssec is Checked { entries as [Rule.items(max: 1)] }
+
+Request is ParentRecord {
+  name_servers_field = "hosts"
+  glue_field = "hosts"
+  ds_field = "dnssec.entries"
+
+  fn as_parent(self) -> Parent {
+    some(dnssec) = @dnssec else return parent_of([wrong])
+    Parent { ..parent_of([]), ds: dnssec.entries.map(entry => entry.ds) }
+  }
+}
+
+Request is ChildRecord {
+  name_servers_field = "hosts"
+  addresses_field = "hosts"
+
+  fn as_child(self) -> Child { Child { ..child_of([]), keys: @dnssec?.keys else [] } }
+}
+
+test "a record may keep both kinds, and name a list inside an optional" {
+  request = json.decode<Request>(
+    `{"zone":"example.com","hosts":[],"dnssec":{"entries":[{"ds":"GOOD"},{"ds":"WRONG"}],"keys":["KEY"]}}`
+      .replace("GOOD", good)
+      .replace("WRONG", wrong)
+      .replace("KEY", key)
+  )
+
+  expect report(request, request) == [
+    "parent.dnssec.entries: has 2 items, but must have at most 1",
+    "child.dnssec.entries: has 2 items, but must have at most 1",
+    "parent.dnssec.entries[1]: {wrong_digest}",
+  ]
+
+  expect report(Request { ..request, dnssec: none }, child_of([key]))
+    == ["parent.dnssec.entries: {wrong_digest}"]
+}
