@@ -1,7 +1,7 @@
 // The records that link a signed child zone to its parent (RFC 4034).
 import codec
-import sha256 { sha256 }
-import ./limits { is_within_limits }
+import sha256 { sha256, sha256_of }
+import ./limits { is_sound_name, is_within_limits }
 import ./names { Name }
 
 // The parent's record of one of the child's keys. Its digest may have any length, since a record
@@ -18,6 +18,9 @@ pub const sha256_size = 32
 // Returns the DS that a parent would publish for this zone's key, or none if the zone is beyond
 // DNS's limits.
 pub fn Ds.from_key(zone: Name, key: DnsKey) -> Ds? {
+  claim (result is not none) == is_sound_name(zone)
+  claim every ds: Ds { (result == ds) == is_made_from(ds, zone, key) }
+
   if not is_within_limits(zone) { return none }
 
   var message = List<u8>()
@@ -36,10 +39,42 @@ pub fn Ds.from_key(zone: Name, key: DnsKey) -> Ds? {
   }
 }
 
+// Whether the DS matches the key, in this zone.
+pub spec fn is_made_from(ds: Ds, zone: Name, key: DnsKey) -> Bool {
+  owner = zone.labels.flat_map(label => [u8.wrap(label.size)] + label) + [0]
+  is_sound_name(zone)
+    and ds.key_tag == tag_of(key)
+    and ds.algorithm == key.algorithm
+    and ds.digest_type == 2
+    and ds.digest == sha256_of(owner + data_of(key))
+}
+
+pub spec fn tag_of(key: DnsKey) -> Int {
+  sum = sum_of_pairs(data_of(key))
+  (sum + sum / 65_536 % 65_536) % 65_536
+}
+
+// Adds up the bytes as 16-bit numbers, each with its high byte first.
+spec fn sum_of_pairs(bytes: [u8]) -> Int {
+  claim result >= 0
+
+  last = bytes.last() else return 0
+  sum_of_pairs(bytes[..bytes.size - 1]) + if bytes.size % 2 == 1 { 256 * last } else { last }
+}
+
+spec fn data_of(key: DnsKey) -> [u8] {
+  [u8.wrap(key.flags >> 8), u8.wrap(key.flags), key.protocol, key.algorithm] + key.public_key
+}
+
 // The checksum of RFC 4034, appendix B, for every algorithm. Several keys may share one.
 internal fn DnsKey.tag(self) -> u16 {
+  claim result == tag_of(self)
+
+  bytes = @wire_form()
   var sum = u32(0)
-  for index, byte in @wire_form() {
+  for index, byte in bytes {
+    invariant sum == sum_of_pairs(bytes[..index]) % (1 << 32)
+
     sum = sum +% if index % 2 == 0 { u32(byte) * 256 } else { u32(byte) }
   }
 
@@ -49,6 +84,8 @@ internal fn DnsKey.tag(self) -> u16 {
 
 // The key's data as a DNS message has it.
 fn DnsKey.wire_form(self) -> List<u8> {
+  claim result == data_of(self)
+
   [u8(@flags / 256), u8(@flags % 256), @protocol, @algorithm].list() + @public_key
 }
 

@@ -18,7 +18,14 @@ pub type Breach =
   | bad_ttl(Int)
 
 pub fn is_within_limits(name: Name) -> Bool {
+  claim result == is_sound_name(name)
+
   name_rule.allows(name.wire_size()) and name.labels.all(label => label_rule.allows(label.size))
+}
+
+pub spec fn is_sound_name(name: Name) -> Bool {
+  name.labels.sum(label => label.size) + name.labels.size + 1 <= 255
+    and every label in name.labels { 1 <= label.size <= 63 }
 }
 
 pub fn name_breaches(name: Name) -> List<Breach> {
