@@ -7,8 +7,8 @@ must be proved
 import addr { Addr }
 import time
 import ./delegation {
-  AddressRecord, Breach, Checked, Child, ChildRecord, Fault, Label, Name, Parent, ParentRecord,
-  Place, Problem, Rule, Step, check, check_fields,
+  AddressRecord, Breach, Checked, Child, ChildRecord, DnsKey, Ds, DsFlaw, Fault, Label, Name,
+  Parent, ParentRecord, Place, Problem, Rule, Step, check, check_fields,
 }
 import ./src/agreement { disagreements, gives, is_fault, subjects }
 import ./src/conversions { has_breach, has_name_with, is_at, is_left_out }
@@ -17,13 +17,21 @@ import ./src/limits { is_name_breach, is_ttl_breach, label_rule, name_rule, ttl_
 import ./src/names { pieces, spelled_labels }
 import ./src/problems { reports }
 import ./src/records { Side, child_layout, child_side, parent_layout, parent_side }
+import ./src/signing { flaw_of, has_key_for, has_match, matches_usable_key }
 
-// No text makes the reading of a name panic or hang, and no problem its printing.
+// No text makes the reading of a name, a DS or a key panic or hang, and no problem its printing.
 pub fn reading_always_ends(text: Str) -> Name {
   claim never panics
   claim terminates
 
   Name(text)
+}
+
+pub fn reading_a_ds_or_a_key_always_ends(text: Str) -> (Ds?, DnsKey?) {
+  claim never panics
+  claim terminates
+
+  (Ds.read(text), DnsKey.read(text))
 }
 
 pub fn printing_always_returns(problem: Problem) -> Text {
@@ -244,6 +252,37 @@ pub proof fn each_breach_is_reported_once<P: ParentRecord, C: ChildRecord>(
   }
 }
 
+// A signed delegation that passes can be validated with each of its algorithms.
+pub proof fn each_algorithm_that_passes_has_a_match<P: ParentRecord, C: ChildRecord>(
+  parent: P,
+  child: C,
+  ds: Ds,
+) {
+  claim if check(parent, child) returns problems
+      and problems.size == 0
+      and parent.as_parent().ds.has(ds) {
+    any it in parent.as_parent().ds {
+      it.algorithm == ds.algorithm
+        and matches_usable_key(it, parent.as_parent().zone, child.as_child().keys)
+    }
+  }
+
+  if check(parent, child) returns _ { only_consistent_own_records_pass(parent, child) }
+}
+
+// Nobody is told to change a DS that works.
+pub proof fn a_matching_ds_is_never_reported<P: ParentRecord, C: ChildRecord>(
+  parent: P,
+  child: C,
+  ds: Ds,
+  flaw: DsFlaw,
+) {
+  claim if check(parent, child) returns problems
+      and matches_usable_key(ds, parent.as_parent().zone, child.as_child().keys) {
+    not reports(problems, :bad_ds(ds, flaw))
+  }
+}
+
 // This takes the search for a record's Names from the code.
 spec fn is_new(record: any Checked, broken: [Problem], side: Side, breach: Breach) -> Bool {
   has_breach(side, breach) and not is_left_out(record, broken, breach)
@@ -274,6 +313,12 @@ proof fn faultless_is_consistent(parent: Parent, child: Child) {
   prove every record in child.addresses {
     not is_fault(parent, child, :address_not_in_glue(record.name, record.address))
   }
+
+  prove every ds in parent.ds {
+    if flaw_of(ds, parent.zone, parent.ds, child.keys) is some(flaw) {
+      not is_fault(parent, child, :bad_ds(ds, flaw))
+    }
+  }
 }
 
 // The definitions below come from the owner's words. The only code that they share is `is_inside`,
@@ -299,9 +344,20 @@ spec fn is_consistent(parent: Parent, child: Child) -> Bool {
         and glue.name.is_inside(parent.zone)
         and gives(child.addresses, glue.name, glue.address)
     })
+    and (every ds in parent.ds {
+      matches_usable_key(ds, parent.zone, child.keys) or is_for_the_next_key(parent, child, ds)
+    })
     and every server in parent.name_servers {
       if server.is_inside(parent.zone) { is_reachable(parent, child, server) }
     }
+}
+
+// The DS is well formed, the child doesn't have its key yet, and its algorithm works without it.
+spec fn is_for_the_next_key(parent: Parent, child: Child, ds: Ds) -> Bool {
+  ds.digest_type == 2
+    and ds.digest.size == 32
+    and not has_key_for(ds, child.keys)
+    and has_match(ds.algorithm, parent.zone, parent.ds, child.keys)
 }
 
 // The server has glue, with every address that the child gives it.
@@ -345,6 +401,8 @@ spec fn points_at_its_subject(parent: Parent, child: Child, problem: Problem) ->
         or problem.fault == :glue_not_in_child(glue.name, glue.address))
     [:field("child"), :field("addresses"), :item(i)] => child.addresses.get(i) is some(record)
       and problem.fault == :address_not_in_glue(record.name, record.address)
+    [:field("parent"), :field("ds"), :item(i)] =>
+      problem.fault is :bad_ds(ds, _) and parent.ds.get(i) == ds
     else => false
   }
 }

@@ -4,7 +4,7 @@ import ./fields { Checked, ListField }
 import ./names { Name }
 import ./problems { Fault, Problem, reports }
 import ./records { AddressRecord, Child, Layout, Parent }
-import ./signing { Signing }
+import ./signing { Signing, flaw_of }
 
 // Returns all that's wrong with a delegation, apart from its field rules and DNS's limits.
 pub fn disagreements(
@@ -35,6 +35,7 @@ pub spec fn is_fault(parent: Parent, child: Child, fault: Fault) -> Bool {
     or is_name_server_fault(parent, child, fault)
     or is_glue_fault(parent, fault)
     or is_address_fault(parent, child, fault)
+    or is_ds_fault(parent, child, fault)
 }
 
 // How many things at the problem's place are what its fault speaks of. A fault is reported once for
@@ -62,6 +63,7 @@ spec fn parent_subjects(parent: Parent, layout: Layout<any Checked>, problem: Pr
       problem,
       it => it.name == name and it.address == address,
     )
+    :bad_ds(ds, _) => count_at(parent.ds, layout.ds, problem, it => it == ds)
     else => 0
   }
 }
@@ -303,6 +305,16 @@ pub spec fn gives(records: [AddressRecord], name: Name, address: Addr) -> Bool {
 }
 
 fn ds_problems(parent: Parent, child: Child, in_parent: Layout<any Checked>) -> List<Problem> {
+  claim every fault: Fault { reports(result, fault) == is_ds_fault(parent, child, fault) }
+  claim every problem: Problem {
+    result.count_of(problem)
+      == if is_ds_fault(parent, child, problem.fault) {
+        parent_subjects(parent, in_parent, problem)
+      } else {
+        0
+      }
+  }
+
   // This saves hashing the keys.
   if parent.ds.is_empty() { return [] }
 
@@ -310,6 +322,12 @@ fn ds_problems(parent: Parent, child: Child, in_parent: Layout<any Checked>) -> 
   problems_in(parent.ds, in_parent.ds, ds => {
     if signing.flaw(ds) is some(flaw) { :bad_ds(ds, flaw) } else { none }
   })
+}
+
+spec fn is_ds_fault(parent: Parent, child: Child, fault: Fault) -> Bool {
+  fault is :bad_ds(ds, flaw)
+    and parent.ds.has(ds)
+    and flaw_of(ds, parent.zone, parent.ds, child.keys) == flaw
 }
 
 // Returns a problem for each item that has a fault, at its place in the list or at the whole list.

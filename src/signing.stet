@@ -1,5 +1,5 @@
 // Judges the parent's DS records against the child's keys.
-import ./dnssec { DnsKey, Ds, sha256_size, sha256_type }
+import ./dnssec { DnsKey, Ds, is_made_from, sha256_size, sha256_type, tag_of }
 import ./limits { is_within_limits }
 import ./names { Name }
 
@@ -16,6 +16,34 @@ pub type DsFlaw =
   // The child has no such key, and no other DS with its algorithm matches a usable one.
   | missing_key
 
+// The flaw that's reported for a DS, if it's one of the parent's `records`.
+pub spec fn flaw_of(ds: Ds, zone: Name, records: [Ds], keys: [DnsKey]) -> DsFlaw? {
+  if matches_usable_key(ds, zone, keys) { return none }
+  if ds.digest_type != 2 { return :unknown_digest_type }
+  if ds.digest.size != 32 { return :wrong_digest_size }
+  if any key in keys { is_made_from(ds, zone, key) } { return :unusable_key }
+  if has_key_for(ds, keys) { return :wrong_digest }
+  if has_match(ds.algorithm, zone, records, keys) { none } else { :missing_key }
+}
+
+pub spec fn matches_usable_key(ds: Ds, zone: Name, keys: [DnsKey]) -> Bool {
+  any key in keys { can_be_used(key) and is_made_from(ds, zone, key) }
+}
+
+spec fn can_be_used(key: DnsKey) -> Bool {
+  key.protocol == 3 and key.flags / 256 % 2 == 1 and key.flags / 128 % 2 == 0
+}
+
+pub spec fn has_key_for(ds: Ds, keys: [DnsKey]) -> Bool {
+  any key in keys { tag_of(key) == ds.key_tag and key.algorithm == ds.algorithm }
+}
+
+pub spec fn has_match(algorithm: u8, zone: Name, records: [Ds], keys: [DnsKey]) -> Bool {
+  any ds in records {
+    ds.algorithm == algorithm and matches_usable_key(ds, zone, keys)
+  }
+}
+
 // What a DS is looked up in. It's never compared with each key that has its tag, since all may.
 pub type Signing {
   of_usable_keys: Set<Ds>,
@@ -25,14 +53,29 @@ pub type Signing {
 }
 
 pub fn Signing.new(zone: Name, records: [Ds], keys: [DnsKey]) -> Signing {
+  claim every ds: Ds { result.flaw(ds) == flaw_of(ds, zone, records, keys) }
+
   of_usable_keys = made_from(zone, keys.filter(is_usable))
   matched = records.filter(ds => of_usable_keys.has(ds))
-  Signing {
-    of_usable_keys,
-    of_other_keys: made_from(zone, keys.filter(key => not is_usable(key))),
-    tags_and_algorithms: Set.of(keys.map(key => (key.tag(), key.algorithm))),
-    matched_algorithms: Set.of(matched.map(ds => ds.algorithm)),
+  of_other_keys = made_from(zone, keys.filter(key => not is_usable(key)))
+  tags_and_algorithms = Set.of(keys.map(key => (key.tag(), key.algorithm)))
+  matched_algorithms = Set.of(matched.map(ds => ds.algorithm))
+
+  prove every ds: Ds { of_usable_keys.has(ds) == matches_usable_key(ds, zone, keys) }
+  prove every ds: Ds {
+    (of_usable_keys.has(ds) or of_other_keys.has(ds))
+      == any key in keys { is_made_from(ds, zone, key) }
   }
+
+  prove every ds: Ds {
+    tags_and_algorithms.has((ds.key_tag, ds.algorithm)) == has_key_for(ds, keys)
+  }
+
+  prove every algorithm: u8 {
+    matched_algorithms.has(algorithm) == has_match(algorithm, zone, records, keys)
+  }
+
+  Signing { of_usable_keys, of_other_keys, tags_and_algorithms, matched_algorithms }
 }
 
 pub fn Signing.flaw(self, ds: Ds) -> DsFlaw? {
@@ -47,6 +90,10 @@ pub fn Signing.flaw(self, ds: Ds) -> DsFlaw? {
 }
 
 fn made_from(zone: Name, keys: [DnsKey]) -> Set<Ds> {
+  claim every ds: Ds {
+    result.has(ds) == any key in keys { is_made_from(ds, zone, key) }
+  }
+
   // Such a zone may be huge, so it mustn't be measured again for each key.
   if not is_within_limits(zone) { return Set() }
   Set.of(keys.filter_map(key => Ds.from_key(zone, key)))
@@ -56,5 +103,7 @@ const zone_flag: u16 = 256
 const revoke_flag: u16 = 128
 
 fn is_usable(key: DnsKey) -> Bool {
+  claim result == can_be_used(key)
+
   key.protocol == 3 and (key.flags & zone_flag) != 0 and (key.flags & revoke_flag) == 0
 }
