@@ -119,6 +119,13 @@ pub proof fn each_disagreement_is_reported_once(parent: Parent, child: Child, pr
     == Int(is_fault(parent, child, problem.fault) and points_at_its_subject(parent, child, problem))
 
   nothing_is_beyond_a_limit(parent, child)
+  prove check(parent, child).count_of(problem)
+    == disagreements(parent, child, parent_layout(parent), child_layout(child)).count_of(problem)
+  prove subjects(parent, child, parent_layout(parent), child_layout(child), problem)
+        == Int(points_at_its_subject(parent, child, problem))
+      or not is_fault(parent, child, problem.fault) by {
+    cases problem.fault
+  }
 }
 
 // Each broken field rule is reported once, at its place and with what was found there, and a rule

@@ -65,6 +65,47 @@ pub proof fn a_bad_name_is_not_put_at_the_wrong_host(
   }
 }
 
+// A Listing names no list for its DS records.
+pub proof fn a_ds_without_a_list_is_at_the_whole_record(
+  parent: Listing,
+  child: Child,
+  problem: Problem,
+) {
+  require problem.fault is :bad_ds(_, _)
+  claim if check(parent, child).has(problem) { problem.place.steps == [:field("parent")] }
+}
+
+pub data Signer { ds: Ds?, text: Text }
+pub data Signed { zone: Name, hosts: List<Name>, signers: List<Signer>, parent: Parent }
+
+Signed is Checked { skip parent }
+
+Signed is ParentRecord {
+  name_servers_field = "hosts"
+  glue_field = "hosts"
+  ds_field = "signers"
+
+  fn as_parent(self) -> Parent { @parent }
+}
+
+// Whoever follows a problem's place to a signer finds there the DS that it speaks of.
+pub proof fn nobody_is_sent_to_the_wrong_ds(
+  parent: Signed,
+  child: Child,
+  problem: Problem,
+  ds: Ds,
+) {
+  require problem.fault is :bad_ds(it, _) and it == ds
+  claim if check(parent, child).has(problem) {
+    match problem.place.steps {
+      [:field("parent"), :field("signers"), :item(i)] =>
+        parent.signers.get(i) is some(signer) and (signer.ds == ds or Ds.read(signer.text) == ds)
+      [:field("parent"), :field("signers")] => true
+      else => false
+    }
+  }
+}
+
 spec fn is_called(host: Host, name: Name) -> Bool {
   host.name == name
     or (host.alias is some(text)
