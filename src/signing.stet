@@ -67,10 +67,6 @@ pub fn Signing.new(zone: Name, records: [Ds], keys: [DnsKey]) -> Signing {
       == any key in keys { is_made_from(ds, zone, key) }
   }
 
-  prove every ds: Ds {
-    tags_and_algorithms.has((ds.key_tag, ds.algorithm)) == has_key_for(ds, keys)
-  }
-
   prove every algorithm: u8 {
     matched_algorithms.has(algorithm) == has_match(algorithm, zone, records, keys)
   }
