@@ -12,7 +12,7 @@ stet add "$package" dns/delegation > /dev/null
 rm -f src/main.tests test/*
 
 cat > src/main.stet <<END
-import dns/delegation { Checked, Child, Name, Parent, ParentRecord, Rule }
+import dns/delegation { Checked, Child, DnsKey, Ds, Name, Parent, ParentRecord, Rule }
 
 data Wide {
   names: List<Name> = [],
@@ -21,14 +21,15 @@ $(for n in $(seq 30); do echo "  number$n: Int = 0,"; done)
 
 Wide is Checked { number30 as [Rule.number(min: 1)] }
 
-data Request { zone: Name, hosts: List<Wide> }
+data Request { zone: Name, hosts: List<Wide>, signers: List<Ds> }
 
 Request is ParentRecord {
   name_servers_field = "hosts"
   glue_field = "hosts"
+  ds_field = "signers"
 
   fn as_parent(self) -> Parent {
-    Parent { zone: @zone, ttl: 0, name_servers: @hosts.flat_map(host => host.names) }
+    Parent { zone: @zone, ttl: 0, name_servers: @hosts.flat_map(host => host.names), ds: @signers }
   }
 }
 
@@ -36,7 +37,9 @@ fn main() {
   for problem in delegation.check_fields(Wide {}, "it") { Console.print("{problem}") }
 
   zone = Name("a.com")
-  request = Request { zone, hosts: [Wide { names: [Name("b.net")], number30: 1 }] }
+  key = DnsKey.read("257 3 15 AAE=") else panic("a bad key")
+  ds = Ds.from_key(zone, key) else panic("a bad zone")
+  request = Request { zone, hosts: [Wide { names: [Name("b.net")], number30: 1 }], signers: [ds] }
   child = Child { zone, ttl: 0, name_servers: [] }
   for problem in delegation.check(request, child) { Console.print("{problem}") }
 }
@@ -44,4 +47,5 @@ END
 
 stet release
 test "$(out/main)" = "it.number30: is 0, but must be at least 1
-parent.hosts[0]: the child doesn't list b.net as a name server"
+parent.hosts[0]: the child doesn't list b.net as a name server
+parent.signers[0]: the child has no key 1041 with algorithm 15"
