@@ -42,5 +42,5 @@ None.
 - A DS with an empty digest, or a key with an empty public key, can be built, checked and saved as bytes, but its text is refused, in JSON too.
 - A DS can be made from any key, even one that isn't usable.
 - If the parent's zone is beyond DNS's limits, no DS matches, so even one for a key that the child has is reported as having the wrong digest.
-- A key whose protocol isn't 3 is reported in the same words as a revoked one.
+- The DS of a key whose protocol isn't 3 is reported in the same words as a revoked key's.
 - No field rule applies to a DS or a key, though `Rule.items` limits a list of them.

@@ -1,6 +1,6 @@
 # delegation
 
-A Stet package that checks a DNS delegation before a registry publishes it. Give it the parent's record and the child's, and it returns every problem with its place. It checks the rules declared on the records' fields, then DNS's own limits, and then that the two sides agree. It does no I/O, and needs no grants.
+A Stet package that checks a DNS delegation before a registry publishes it. Give it the parent's record and the child's, and it returns every problem with its place. It checks the rules declared on the records' fields, then DNS's own limits, and then that the two sides agree, including the parent's DS records and the child's keys. It does no I/O, and needs no grants.
 
 Add it to your program with `stet add PATH/TO/THIS/FOLDER dns/delegation`.
 
@@ -37,6 +37,38 @@ A `Problem` has a `place` and a `fault`.
 | `extra_glue` | There's glue for a name outside the zone. |
 | `unused_glue` | There's glue for a name in the zone that isn't one of the parent's name servers. |
 | `glue_not_in_child`, `address_not_in_glue` | A name server's required glue has other addresses than the child gives it. |
+| `bad_ds` | A DS matches no usable key of the child. It holds the `Ds`, and a `DsFlaw` that says why. |
+
+## Signed delegations
+`Parent.ds` is a list of `Ds { key_tag, algorithm, digest_type, digest }`, and `Child.keys` a list of `DnsKey { flags, protocol, algorithm, public_key }`. Both are empty unless given.
+
+```stet
+key = DnsKey.read("257 3 15 l02Woi0iS8Aa25FQkUd9RMzZHJpBoRQwAQEX1SxZJA4=") else panic("a bad key")
+if Ds.from_key(Name("example.com"), key) is some(ds) { Console.print("{ds}") }
+```
+```
+3613 15 2 3AA5AB37EFCE57F737FC1627013FEE07BDF241BD10F3B1964AB55C78E79A304B
+```
+
+- `Ds.read` and `DnsKey.read` take three decimal numbers, and then the digest in hex of either case, or the key in padded base64. White space separates these, and may come at either end or inside the last. They return none for anything else, or too large a number. JSON has each as that text.
+- `Ds.from_key` gives the key's tag (RFC 4034, appendix B, with no exception for algorithm 1), its algorithm, digest type 2 and the SHA-256 digest of RFC 4509. It returns none for a zone that's beyond DNS's limits.
+
+A DS *matches* a key if it's the one made from that key and the parent's zone. A key is *usable* if its protocol is 3, its zone flag (256) is set and its revoke flag (128) isn't. A DS that matches a usable key of the child has no problem, and any other gets the first of these that applies.
+
+| DsFlaw | Meaning |
+|-|-|
+| `unknown_digest_type` | Its digest type isn't 2. |
+| `wrong_digest_size` | Its digest isn't 32 bytes. |
+| `unusable_key` | It matches a key of the child's that isn't usable. |
+| `wrong_digest` | The child has a key with its tag and algorithm. |
+| `missing_key` | The child has no such key. To allow for a rollover, this is left out if another DS with that algorithm matches a usable key. |
+
+These come after all other problems, in the list's order, and each repeat of a DS is reported. A key without a DS is never a problem.
+
+The check has these limits:
+- No other digest type is checked, so such a DS is reported even if it's right.
+- No signature is checked, so a key that passes may not be signing the zone.
+- No public key's form is checked, so any bytes pass for a key of any algorithm.
 
 ## Your own records and rules
 Declare rules on any record's fields. To pass it to `check`, also make it a `ParentRecord`, or a `ChildRecord` with `as_child`. `check_fields(record, "root")` checks just one record's rules.
@@ -61,9 +93,10 @@ Request is ParentRecord {
 ```
 
 - `Rule.number` limits an Int, i32, u32, u16 or u8, `Rule.bytes` a Name or a Text, `Rule.characters` a Text, and `Rule.items` a List. On a List, other rules apply to each item. A rule that doesn't suit its field stops the build, and so does one whose `min` is above its `max`, or that limits a size to less than 0.
-- The fields that are named for name servers, glue and addresses have to be lists, which may be optional, or the build stops. A name such as `"dns.hosts"` leads through records, tuples, optionals, a Box or a Frozen, and refined or distinct types, but not into a list or a variant.
-- A disagreement about an entry of a converted list is put at the same item of your field only if the two lists are equally long and that item holds the name that the problem speaks of. Otherwise it's put at the whole field. An item holds a name if the item, or any part of it that's checked, is that name, or is a text that reads as that name. The package can't tell which item an entry came from, so two items that hold the same name may still be mistaken for each other.
-- Records, variants, optionals and lists are checked at any depth. A field may also be a Bool, an Addr, a Moment or a Date. For any other, write `skip field` in the `Checked` line, and nothing in that field is checked. Add `may read` there if the record has private fields.
+- To name the list that your DS records come from, add a line such as `ds_field = "signers"` for `ParentRecord`. Without one, their problems are put at the whole record, even if it has a field called `ds`.
+- The fields that are named for name servers, glue, addresses and DS records have to be lists, which may be optional, or the build stops. A name such as `"dns.hosts"` leads through records, tuples, optionals, a Box or a Frozen, and refined or distinct types, but not into a list or a variant.
+- A disagreement about an entry of a converted list is put at the same item of your field only if the two lists are equally long and that item holds the name or the DS that the problem speaks of. Otherwise it's put at the whole field. An item holds a name if the item, or any part of it that's checked, is that name, or is a text that reads as that name, and the same goes for a DS. The package can't tell which item an entry came from, so two items that hold the same name may still be mistaken for each other.
+- Records, variants, optionals and lists are checked at any depth. A field may also be a Ds, a DnsKey, a Bool, an Addr, a Moment or a Date. For any other, write `skip field` in the `Checked` line, and nothing in that field is checked. Add `may read` there if the record has private fields.
 
 demo/main.stet reads such a record from JSON and checks it. Run it with `stet run demo/main.stet`.
 
@@ -93,10 +126,16 @@ The package can't tell which field a converted value came from, so it goes by th
 
 **The comparison,** for `Parent` and `Child`, and for your own records of any type
 - `check` reports missing glue for a name exactly when it's one of the parent's name servers, is inside the zone and has none. It reports extra glue exactly for the names that have glue and are outside the zone.
-- Broken field rules and DNS's limits aside, `check` finds no problem exactly when the zones match, both sides list the same name servers and at least one, each one inside the zone has glue with just the child's addresses, and there's no other glue.
-- Each disagreement is reported once for each entry that has it, and no other disagreement is. For `Parent` and `Child`, its place leads to that very entry.
-- In your own records, a disagreement about an entry is at the same item exactly when the lengths match and that item is found to hold its name, and otherwise at the whole field. Finding a name in your items is only tested.
+- Broken field rules and DNS's limits aside, `check` finds no problem exactly when the zones match, both sides list the same name servers and at least one, each one inside the zone has glue with just the child's addresses, there's no other glue, and each DS matches a usable key or is let off for a rollover.
+- Each disagreement is reported once for each entry that has it, and no other disagreement is. A DS with a flaw counts as one. For `Parent` and `Child`, its place leads to that very entry.
+- In your own records, a disagreement about an entry is at the same item exactly when the lengths match and that item is found to hold its name or DS, and otherwise at the whole field. Finding those in your items is only tested.
 - For one record that keeps a name, a text and addresses with each host (proofs/own_places.stet), a disagreement is never put at a host that doesn't hold its name, whatever the conversions return.
+
+**DS records**
+- `Ds.from_key` returns the DS that's described above, and none exactly for a zone beyond DNS's limits. This goes by std's definition of SHA-256.
+- With records of any type, `check` never returns an empty list unless each algorithm in the DS records has a DS that matches a usable key of the child.
+- A DS that matches a usable key of the child is never reported. Any other gets just the first flaw that applies, unless it's let off for a rollover.
+- For one record that keeps a DS and a text with each signer (proofs/own_places.stet), a problem is never put at a signer that doesn't hold its DS. For one that names no list, it's always at the whole record.
 
 **Field rules**
 - For `Parent` and `Child`, each broken rule is reported exactly once, at its place and with the number or size that was found, and a rule that holds never is.
@@ -109,7 +148,7 @@ The package can't tell which field a converted value came from, so it goes by th
 - For the record with hosts above, a bad name is never put at a host that doesn't hold it.
 - `Parent` and `Child` never get a `beyond_limit` problem.
 
-**No panics.** `check` always returns for a `Parent` and a `Child`, unless memory runs out. Reading a name and printing a problem never panic or hang either.
+**No panics.** `check` always returns for a `Parent` and a `Child`, unless memory runs out. Reading a name, a DS or a key and printing a problem never panic or hang either.
 
 ### Where the proofs stop
 - Your own records are judged as your `as_parent` and `as_child` describe them, and only for calls that return. Nothing checks that those conversions are true to the record.
@@ -117,9 +156,10 @@ The package can't tell which field a converted value came from, so it goes by th
 - A record that holds its own type can be nested deeply enough to use up the stack, which panics.
 
 ### What's only tested
-- The walk over your own records, and finding the fields that you name, their lengths and the names that their items hold, for a disagreement's place.
+- The walk over your own records, and finding the fields that you name, their lengths and the names and DS records that their items hold, for a disagreement's place.
 - Where a `beyond_limit` problem is put in your records, and that it's put where its value first comes.
 - The order of problems, apart from what's said above.
 - How names, places and problems print, and that a format such as JSON reads a name as `Name(text)` does.
+- How a DS and a key are read from text or JSON, and how they print.
 - That a wrong declaration stops the build.
-- That time grows in step with the input and the problems, whose places are as long as the record is deep. A delegation with 200,000 name servers takes about a second.
+- That time grows in step with the input and the problems, whose places are as long as the record is deep. A delegation with 200,000 name servers takes about a second, and one with 200,000 DS records and as many keys that share a tag takes less.

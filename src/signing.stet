@@ -44,7 +44,8 @@ pub spec fn has_match(algorithm: u8, zone: Name, records: [Ds], keys: [DnsKey]) 
   }
 }
 
-// What a DS is looked up in. It's never compared with each key that has its tag, since all may.
+// A DS is looked up whole in these sets. Comparing it with each key that has its tag would take
+// quadratic time, since all the keys may share one.
 pub type Signing {
   of_usable_keys: Set<Ds>,
   of_other_keys: Set<Ds>,
