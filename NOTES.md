@@ -1,7 +1,7 @@
 # Notes
 
 ## Open questions
-None.
+- Should a delegation pass if an algorithm has only SHA-1 DS records? The ticket "Let a SHA-1 DS through" passes over every one of 20 bytes, but then such a delegation would pass with no DS that's known to match, even if the child has no keys. That breaks rule 11, which the ticket doesn't name, so the rule is kept. If all of an algorithm's DS records are SHA-1 ones of 20 bytes, each is still reported as `has digest type 1, but only type 2 can be checked`. To let those through as well, rule 11 has to be weakened.
 
 ## Rules that must always hold
 1. A name is inside a zone exactly when it is the zone or lies below it, label by label and ignoring ASCII case. So ns.example.com is never inside ample.com.
@@ -16,6 +16,8 @@ None.
 10. A bad name or time-to-live that my record's own rules have reported isn't reported again. README.md says how that's judged.
 11. A delegation never passes unless each algorithm in its DS records has a DS that matches a usable key of the child.
 12. A DS that matches a usable key of the child is never reported.
+13. A SHA-1 DS whose digest isn't 20 bytes is always reported.
+14. A SHA-1 DS never changes which DS records of other types are reported, or why.
 
 ## Other rules
 - A server that only the child lists needs no glue, and is reported once, as not listed by the parent. Its glue is asked for when the parent lists it.
@@ -40,7 +42,8 @@ None.
 - No number in a problem has commas.
 - In the text of a DS or a key, white space is a space, a tab, a line feed, a carriage return or a form feed. A number may have leading zeros, but no sign. Base64 has the standard alphabet, and its unused last bits have to be 0.
 - A DS with an empty digest, or a key with an empty public key, can be built, checked and saved as bytes, but its text is refused, in JSON too.
+- A SHA-1 DS of 20 bytes is passed over if its algorithm has a DS of another type or length, even one that's reported. Problems elsewhere in the delegation have no bearing on that.
 - A DS can be made from any key, even one that isn't usable.
-- If the parent's zone is beyond DNS's limits, no DS matches, so even one for a key that the child has is reported as having the wrong digest.
+- If the parent's zone is beyond DNS's limits, no DS matches, so even a SHA-256 one for a key that the child has is reported as having the wrong digest.
 - The DS of a key whose protocol isn't 3 is reported in the same words as a revoked key's.
 - No field rule applies to a DS or a key, though `Rule.items` limits a list of them.
