@@ -15,6 +15,10 @@ pub data DnsKey { flags: u16, protocol: u8, algorithm: u8, public_key: List<u8> 
 pub const sha256_type: u8 = 2
 pub const sha256_size = 32
 
+// A SHA-1 digest is only measured.
+pub const sha1_type: u8 = 1
+pub const sha1_size = 20
+
 // Returns the DS that a parent would publish for this zone's key, or none if the zone is beyond
 // DNS's limits.
 pub fn Ds.from_key(zone: Name, key: DnsKey) -> Ds? {

@@ -1,13 +1,13 @@
 // Judges the parent's DS records against the child's keys.
-import ./dnssec { DnsKey, Ds, is_made_from, sha256_size, sha256_type, tag_of }
+import ./dnssec { DnsKey, Ds, is_made_from, sha1_size, sha1_type, sha256_size, sha256_type, tag_of }
 import ./limits { is_within_limits }
 import ./names { Name }
 
 // What's wrong with a DS that matches no usable key. It has the first of these that applies.
 pub type DsFlaw =
-  // Its digest type isn't 2.
+  // Its digest type isn't 1 or 2, or all the DS records with its algorithm are SHA-1 of 20 bytes.
   | unknown_digest_type
-  // Its digest isn't 32 bytes.
+  // Its digest isn't 20 bytes for SHA-1, or 32 for SHA-256.
   | wrong_digest_size
   // It matches a key that's revoked, isn't a zone key or has another protocol than 3.
   | unusable_key
@@ -19,6 +19,11 @@ pub type DsFlaw =
 // The flaw that's reported for a DS, if it's one of the parent's `records`.
 pub spec fn flaw_of(ds: Ds, zone: Name, records: [Ds], keys: [DnsKey]) -> DsFlaw? {
   if matches_usable_key(ds, zone, keys) { return none }
+  if ds.digest_type == 1 {
+    if ds.digest.size != 20 { return :wrong_digest_size }
+    return if has_only_sha1(ds.algorithm, records) { :unknown_digest_type } else { none }
+  }
+
   if ds.digest_type != 2 { return :unknown_digest_type }
   if ds.digest.size != 32 { return :wrong_digest_size }
   if any key in keys { is_made_from(ds, zone, key) } { return :unusable_key }
@@ -44,6 +49,12 @@ pub spec fn has_match(algorithm: u8, zone: Name, records: [Ds], keys: [DnsKey]) 
   }
 }
 
+spec fn has_only_sha1(algorithm: u8, records: [Ds]) -> Bool {
+  every ds in records {
+    if ds.algorithm == algorithm { ds.digest_type == 1 and ds.digest.size == 20 }
+  }
+}
+
 // A DS is looked up whole in these sets. Comparing it with each key that has its tag would take
 // quadratic time, since all the keys may share one.
 pub type Signing {
@@ -51,6 +62,8 @@ pub type Signing {
   of_other_keys: Set<Ds>,
   tags_and_algorithms: Set<(u16, u8)>,
   matched_algorithms: Set<u8>,
+  // Each of these has a DS that matches a usable key, or else one that's reported.
+  checked_algorithms: Set<u8>,
 }
 
 pub fn Signing.new(zone: Name, records: [Ds], keys: [DnsKey]) -> Signing {
@@ -61,6 +74,8 @@ pub fn Signing.new(zone: Name, records: [Ds], keys: [DnsKey]) -> Signing {
   of_other_keys = made_from(zone, keys.filter(key => not is_usable(key)))
   tags_and_algorithms = Set.of(keys.map(key => (key.tag(), key.algorithm)))
   matched_algorithms = Set.of(matched.map(ds => ds.algorithm))
+  checked_algorithms =
+    Set.of(records.filter_map(ds => if is_well_formed_sha1(ds) { none } else { ds.algorithm }))
 
   prove every ds: Ds { of_usable_keys.has(ds) == matches_usable_key(ds, zone, keys) }
   prove every ds: Ds {
@@ -72,11 +87,23 @@ pub fn Signing.new(zone: Name, records: [Ds], keys: [DnsKey]) -> Signing {
     matched_algorithms.has(algorithm) == has_match(algorithm, zone, records, keys)
   }
 
-  Signing { of_usable_keys, of_other_keys, tags_and_algorithms, matched_algorithms }
+  Signing {
+    of_usable_keys,
+    of_other_keys,
+    tags_and_algorithms,
+    matched_algorithms,
+    checked_algorithms,
+  }
 }
 
 pub fn Signing.flaw(self, ds: Ds) -> DsFlaw? {
   if @of_usable_keys.has(ds) { return none }
+  if is_well_formed_sha1(ds) {
+    // If all of an algorithm's DS records were passed over, it could pass without a match.
+    return if @checked_algorithms.has(ds.algorithm) { none } else { :unknown_digest_type }
+  }
+
+  if ds.digest_type == sha1_type { return :wrong_digest_size }
   if ds.digest_type != sha256_type { return :unknown_digest_type }
   if ds.digest.size != sha256_size { return :wrong_digest_size }
   if @of_other_keys.has(ds) { return :unusable_key }
@@ -84,6 +111,10 @@ pub fn Signing.flaw(self, ds: Ds) -> DsFlaw? {
 
   // A registrant publishes the next key's DS ahead of a rollover.
   if @matched_algorithms.has(ds.algorithm) { none } else { :missing_key }
+}
+
+fn is_well_formed_sha1(ds: Ds) -> Bool {
+  ds.digest_type == sha1_type and ds.digest.size == sha1_size
 }
 
 fn made_from(zone: Name, keys: [DnsKey]) -> Set<Ds> {

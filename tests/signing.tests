@@ -13,7 +13,10 @@ const wrong = "3613 15 2 38ADFD7FC9629F5FB8F2FAEF76F59F43DC054A99AB7FCEF683D0C94
 const next = "35217 15 2 401781B934E392DE492EC77AE2E15D70F6575A1C0BC59C5275C04EBE80C6614C"
 const other = "55648 13 2 5CF0895FFC0F5544C1260E1F35ED9B80A648D87B8AA335312B552EC003D1D830"
 const of_revoked = "3741 15 2 46642280D5286055932CA86B5ADFB891E49A4C3E1B0AF67F44745637A42E9F35"
+const old_ds = "3613 15 1 B2C63605467C4A40942B47A953E9C0D38F81083A"
+const next_old = "35217 15 1 F02586FFEE6B3D8681EEB558295BCA149CA3769C"
 
+const only_sha1 = "the DS for key 3613 has digest type 1, but only type 2 can be checked"
 const wrong_digest = "the DS for key 3613 has the wrong digest"
 
 fn ds_of(text: Str) -> Ds { Ds.read(text) else panic("a bad DS") }
@@ -57,7 +60,7 @@ test "a DS doesn't pass when the child has no keys" {
     == ["parent.ds[0]: the child has no key 3613 with algorithm 15"]
 }
 
-test "a digest has to be of type 2, and then of 32 bytes" {
+test "a digest that isn't SHA-1 has to be of type 2, and then of 32 bytes" {
   expect report(parent_of([good, "3613 15 4 00", good[..good.size - 2]]), child_of([key])) == [
     "parent.ds[1]: the DS for key 3613 has digest type 4, but only type 2 can be checked",
     "parent.ds[2]: the DS for key 3613 has a digest length of 31, but that must be 32 bytes",
@@ -97,7 +100,7 @@ test "no DS matches for a zone that's beyond the limits" {
 }
 
 test "a program can tell the five problems apart" {
-  parent = parent_of(["1 1 1 00", "1 1 2 00", of_revoked, wrong, other])
+  parent = parent_of(["1 1 3 00", "1 1 2 00", of_revoked, wrong, other])
   expect delegation.check(parent, child_of([key, revoked])).map(problem => problem.fault) == [
     :bad_ds(parent.ds[0], :unknown_digest_type),
     :bad_ds(parent.ds[1], :wrong_digest_size),
@@ -105,6 +108,58 @@ test "a program can tell the five problems apart" {
     :bad_ds(parent.ds[3], :wrong_digest),
     :bad_ds(parent.ds[4], :missing_key),
   ]
+}
+
+test "a SHA-1 DS of 20 bytes is passed over, whatever its digest" {
+  sha1 = each(old_ds, "3613 15 1 " + "0".repeat(40))
+  expect report(parent_of([good, sha1]), child_of([key])) == []
+  expect report(parent_of([sha1, good]), child_of([key])) == []
+}
+
+test "so is the next key's" {
+  expect report(parent_of([good, old_ds, next, next_old]), child_of([key])) == []
+  expect report(parent_of([good, next_old]), child_of([key])) == []
+}
+
+test "a SHA-1 digest of any other length is reported" {
+  parent = parent_of([good, old_ds[..old_ds.size - 2], good.replace(" 2 ", " 1 ")])
+  expect report(parent, child_of([key])) == [
+    "parent.ds[1]: the DS for key 3613 has a digest length of 19, but that must be 20 bytes",
+    "parent.ds[2]: the DS for key 3613 has a digest length of 32, but that must be 20 bytes",
+  ]
+}
+
+test "it's the same kind of problem as for SHA-256, and each repeat has it" {
+  ds = Ds { ..ds_of(old_ds), digest: List.filled(each(0, 19, 21, 32), u8(0)) }
+  parent = Parent { ..parent_of([]), ds: [ds, ds] }
+  expect delegation.check(parent, child_of([key])).map(problem => problem.fault)
+    == [:bad_ds(ds, :wrong_digest_size), :bad_ds(ds, :wrong_digest_size)]
+}
+
+test "20 bytes don't let another type of digest through" {
+  parent = parent_of([good, old_ds.replace(" 1 ", " 2 "), old_ds.replace(" 1 ", " 4 ")])
+  expect report(parent, child_of([key])) == [
+    "parent.ds[1]: the DS for key 3613 has a digest length of 20, but that must be 32 bytes",
+    "parent.ds[2]: the DS for key 3613 has digest type 4, but only type 2 can be checked",
+  ]
+}
+
+test "a SHA-1 DS lets no other off, and isn't reported along with it" {
+  expect report(parent_of([old_ds, good, wrong]), child_of([key]))
+    == ["parent.ds[2]: {wrong_digest}"]
+  expect report(parent_of([old_ds, wrong]), child_of([key])) == ["parent.ds[1]: {wrong_digest}"]
+  expect report(parent_of([old_ds, next]), child_of([key]))
+    == ["parent.ds[1]: the child has no key 35217 with algorithm 15"]
+  expect report(parent_of([old_ds, "3613 15 1 00"]), child_of([key]))
+    == ["parent.ds[1]: the DS for key 3613 has a digest length of 1, but that must be 20 bytes"]
+}
+
+test "an algorithm doesn't pass on SHA-1 alone" {
+  expect report(parent_of([old_ds]), child_of([])) == ["parent.ds[0]: {only_sha1}"]
+  expect report(parent_of([old_ds, old_ds]), child_of([key]))
+    == ["parent.ds[0]: {only_sha1}", "parent.ds[1]: {only_sha1}"]
+  expect report(parent_of([good, old_ds.replace(" 15 ", " 13 ")]), child_of([key]))
+    == ["parent.ds[1]: {only_sha1}"]
 }
 
 type Conversion = in_order | reversed | longer
@@ -138,6 +193,13 @@ test "a problem is at the item that holds its DS as a text, or else at the whole
   expect report(named, child_of([key])) == ["parent.signers[1]: {wrong_digest}"]
   expect report(Named { ..named, conversion: each(:reversed, :longer) }, child_of([key]))
     == ["parent.signers: {wrong_digest}"]
+}
+
+test "a SHA-1 DS's problem is at its item too" {
+  named = Named { zone: Name("example.com"), signers: [old_ds, good, "3613 15 1 00"] }
+  expect report(named, child_of([key])) == [
+    "parent.signers[2]: the DS for key 3613 has a digest length of 1, but that must be 20 bytes",
+  ]
 }
 
 data Unnamed { zone: Name, hosts: List<Name> = [], ds: List<Text> }
@@ -207,7 +269,7 @@ table Flags | bits: u16 | allows_use: Bool {
   not_zone  | 1         | false
 }
 
-type Damage = tag | algorithm | digest_type | digest | size | other_zone
+type Damage = tag | algorithm | digest_type | digest | size | other_zone | sha1 | long_sha1
 type Keeping = itself | text | skipped | another
 
 data DrawnKey { flags: Flags, has_bad_protocol: Bool, is_ecdsa: Bool, is_twin: Bool }
@@ -230,9 +292,11 @@ fn DrawnDs.value(self) -> Ds {
   match @damage {
     some(:tag) => ds.key_tag += 1
     some(:algorithm) => ds.algorithm = if @key.is_ecdsa { 15 } else { 13 }
-    some(:digest_type) => ds.digest_type = 1
+    some(:digest_type) => ds.digest_type = 4
     some(:digest) => ds.digest[31] = ~ds.digest[31]
     some(:size) => ds.digest.push(0)
+    some(:sha1) => ds = Ds { ..ds, digest_type: 1, digest: ds.digest[..20] }
+    some(:long_sha1) => ds.digest_type = 1
     some(:other_zone) | none => {}
   }
 
@@ -258,6 +322,14 @@ fn Drawn.child(self) -> Child {
 // This follows the ticket's words, and compares each DS with each key.
 fn Drawn.flaw_by_hand(self, ds: Ds) -> DsFlaw? {
   if @matches_usable_key(ds) { return none }
+  if ds.digest_type == 1 {
+    if ds.digest.size != 20 { return :wrong_digest_size }
+
+    // It's passed over, unless that would leave nothing to judge its algorithm by.
+    peers = @parent().ds.filter(it => it.algorithm == ds.algorithm)
+    if peers.any(it => it.digest_type != 1 or it.digest.size != 20) { return none }
+  }
+
   if ds.digest_type != 2 { return :unknown_digest_type }
   if ds.digest.size != 32 { return :wrong_digest_size }
   if @keys().any(it => Ds.from_key(@zone(), it.value()) == ds) { return :unusable_key }
