@@ -290,6 +290,53 @@ pub proof fn a_matching_ds_is_never_reported<P: ParentRecord, C: ChildRecord>(
   }
 }
 
+// A SHA-1 digest that was cut short or mislabeled doesn't get through, whatever is beside it.
+pub proof fn a_sha1_ds_of_the_wrong_size_is_reported<P: ParentRecord, C: ChildRecord>(
+  parent: P,
+  child: C,
+  ds: Ds,
+) {
+  require ds.digest_type == 1, ds.digest.size != 20
+  claim if check(parent, child) returns problems and parent.as_parent().ds.has(ds) {
+    reports(problems, :bad_ds(ds, :wrong_digest_size))
+  }
+}
+
+// Nobody is turned away for a SHA-1 DS that they were given along with one that works.
+pub proof fn a_spare_sha1_ds_is_never_reported<P: ParentRecord, C: ChildRecord>(
+  parent: P,
+  child: C,
+  ds: Ds,
+  flaw: DsFlaw,
+) {
+  claim if check(parent, child) returns problems
+      and is_spare_sha1(parent.as_parent(), child.as_child(), ds) {
+    not reports(problems, :bad_ds(ds, flaw))
+  }
+}
+
+// However SHA-1 DS records are added, removed or changed, the others get the same flaws.
+pub proof fn sha1_changes_no_other_ds<P: ParentRecord, C: ChildRecord>(
+  parent: P,
+  changed: P,
+  child: C,
+  ds: Ds,
+  flaw: DsFlaw,
+) {
+  require ds.digest_type != 1
+  claim if check(parent, child) returns problems
+      and check(changed, child) returns changed_problems
+      and is_same_apart_from_sha1(parent.as_parent(), changed.as_parent()) {
+    reports(problems, :bad_ds(ds, flaw)) == reports(changed_problems, :bad_ds(ds, flaw))
+  }
+}
+
+spec fn is_same_apart_from_sha1(a: Parent, b: Parent) -> Bool {
+  a.zone == b.zone
+    and (every ds in a.ds { ds.digest_type == 1 or b.ds.has(ds) })
+    and every ds in b.ds { ds.digest_type == 1 or a.ds.has(ds) }
+}
+
 // This takes the search for a record's Names from the code.
 spec fn is_new(record: any Checked, broken: [Problem], side: Side, breach: Breach) -> Bool {
   has_breach(side, breach) and not is_left_out(record, broken, breach)
@@ -352,7 +399,9 @@ spec fn is_consistent(parent: Parent, child: Child) -> Bool {
         and gives(child.addresses, glue.name, glue.address)
     })
     and (every ds in parent.ds {
-      matches_usable_key(ds, parent.zone, child.keys) or is_for_the_next_key(parent, child, ds)
+      matches_usable_key(ds, parent.zone, child.keys)
+        or is_for_the_next_key(parent, child, ds)
+        or is_spare_sha1(parent, child, ds)
     })
     and every server in parent.name_servers {
       if server.is_inside(parent.zone) { is_reachable(parent, child, server) }
@@ -364,6 +413,13 @@ spec fn is_for_the_next_key(parent: Parent, child: Child, ds: Ds) -> Bool {
   ds.digest_type == 2
     and ds.digest.size == 32
     and not has_key_for(ds, child.keys)
+    and has_match(ds.algorithm, parent.zone, parent.ds, child.keys)
+}
+
+// The DS has a SHA-1 digest of the right length, and its algorithm works without it.
+spec fn is_spare_sha1(parent: Parent, child: Child, ds: Ds) -> Bool {
+  ds.digest_type == 1
+    and ds.digest.size == 20
     and has_match(ds.algorithm, parent.zone, parent.ds, child.keys)
 }
 
