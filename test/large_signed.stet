@@ -58,6 +58,15 @@ fn main() -> u8 {
   ).size
   Console.print("{with_long_key} problems with a very long key")
 
+  // Nor must the whole list be searched for each SHA-1 DS.
+  sha1 = ds.map(it => Ds { ..it, digest_type: 1, digest: it.digest[..20] })
+  with_sha1 = delegation.check(Parent { ..parent, ds: sha1 + ds }, child).size
+  only_sha1 =
+    count_flaws(delegation.check(Parent { ..parent, ds: sha1 }, child), :unknown_digest_type)
+  Console.print(
+    "{with_sha1} problems with a SHA-1 DS for each key too, and {only_sha1} with no other"
+  )
+
   is_right = ds.size == count
     and tags == 1
     and when_sound == 0
@@ -65,5 +74,7 @@ fn main() -> u8 {
     and count_flaws(problems, :wrong_digest) == count / 2
     and in_long_zone == count
     and with_long_key == 0
+    and with_sha1 == 0
+    and only_sha1 == count
   if is_right { 0 } else { 1 }
 }
