@@ -53,7 +53,7 @@ if Ds.from_key(Name("example.com"), key) is some(ds) { Console.print("{ds}") }
 - `Ds.read` and `DnsKey.read` take three decimal numbers, and then the digest in hex of either case, or the key in padded base64. White space separates these, and may come at either end or inside the last. They return none for anything else, or too large a number. JSON has each as that text.
 - `Ds.from_key` gives the key's tag (RFC 4034, appendix B, with no exception for algorithm 1), its algorithm, digest type 2 and the SHA-256 digest of RFC 4509. It returns none for a zone that's beyond DNS's limits.
 
-A DS *matches* a key if it's the one made from that key and the parent's zone. A key is *usable* if its protocol is 3, its zone flag (256) is set and its revoke flag (128) isn't. A DS that matches a usable key of the child has no problem, and any other gets the first of these that applies.
+A DS *matches* a key if it's the one made from that key and the parent's zone. A key is *usable* if its protocol is 3, its zone flag (256) is set and its revoke flag (128) isn't. A DS that matches a usable key of the child has no problem, and a SHA-1 DS has its own rule below. Any other gets the first of these that applies.
 
 | DsFlaw | Meaning |
 |-|-|
@@ -63,10 +63,13 @@ A DS *matches* a key if it's the one made from that key and the parent's zone. A
 | `wrong_digest` | The child has a key with its tag and algorithm. |
 | `missing_key` | The child has no such key. To allow for a rollover, this is left out if another DS with that algorithm matches a usable key. |
 
-These come after all other problems, in the list's order, and each repeat of a DS is reported. A key without a DS is never a problem.
+A SHA-1 DS, which has digest type 1, gets `wrong_digest_size` if its digest isn't 20 bytes. Otherwise it's passed over, and the child needn't have its key. But it never counts as a match, so if all of an algorithm's DS records are SHA-1 ones of 20 bytes, each gets `unknown_digest_type`.
+
+DS problems come after all other problems, in the list's order, and each repeat of a DS is reported. A key without a DS is never a problem.
 
 The check has these limits:
-- No other digest type is checked, so such a DS is reported even if it's right.
+- A SHA-1 digest isn't checked, so a wrong one may pass.
+- No type but SHA-1 and SHA-256 is accepted, so a DS of another type is reported even if it's right.
 - No signature is checked, so a key that passes may not be signing the zone.
 - No public key's form is checked, so any bytes pass for a key of any algorithm.
 
@@ -126,7 +129,7 @@ The package can't tell which field a converted value came from, so it goes by th
 
 **The comparison,** for `Parent` and `Child`, and for your own records of any type
 - `check` reports missing glue for a name exactly when it's one of the parent's name servers, is inside the zone and has none. It reports extra glue exactly for the names that have glue and are outside the zone.
-- Broken field rules and DNS's limits aside, `check` finds no problem exactly when the zones match, both sides list the same name servers and at least one, each one inside the zone has glue with just the child's addresses, there's no other glue, and each DS matches a usable key or is let off for a rollover.
+- Broken field rules and DNS's limits aside, `check` finds no problem exactly when the zones match, both sides list the same name servers and at least one, each one inside the zone has glue with just the child's addresses, there's no other glue, and each DS matches a usable key, is let off for a rollover, or is a SHA-1 one of 20 bytes whose algorithm has a match.
 - Each disagreement is reported once for each entry that has it, and no other disagreement is. A DS with a flaw counts as one. For `Parent` and `Child`, its place leads to that very entry.
 - In your own records, a disagreement about an entry is at the same item exactly when the lengths match and that item is found to hold its name or DS, and otherwise at the whole field. Finding those in your items is only tested.
 - For one record that keeps a name, a text and addresses with each host (proofs/own_places.stet), a disagreement is never put at a host that doesn't hold its name, whatever the conversions return.
@@ -134,7 +137,9 @@ The package can't tell which field a converted value came from, so it goes by th
 **DS records**
 - `Ds.from_key` returns the DS that's described above, and none exactly for a zone beyond DNS's limits. This goes by std's definition of SHA-256.
 - With records of any type, `check` never returns an empty list unless each algorithm in the DS records has a DS that matches a usable key of the child.
-- A DS that matches a usable key of the child is never reported. Any other gets just the first flaw that applies, unless it's let off for a rollover.
+- A DS that matches a usable key of the child is never reported. Any other gets just the first flaw that applies, unless it's let off for a rollover or passed over as SHA-1.
+- A SHA-1 DS whose digest isn't 20 bytes is always reported. One of 20 bytes never is if a DS with its algorithm matches a usable key.
+- Adding, removing or changing SHA-1 DS records never changes which DS records of other types are reported, or with which flaw.
 - For one record that keeps a DS and a text with each signer (proofs/own_places.stet), a problem is never put at a signer that doesn't hold its DS. For one that names no list, it's always at the whole record.
 
 **Field rules**
