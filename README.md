@@ -122,47 +122,53 @@ The package can't tell which field a converted value came from, so it goes by th
 - A place may be only near the value. A time-to-live that your glue takes from elsewhere in the record is still put at the glue's field or its item.
 
 ## What's proved
+The proofs cover a call with your own records only if it returns. Field rules aside, they go by what your `as_parent` and `as_child` give. Nothing checks that a conversion is true to its record, so a host or a DS that it leaves out isn't compared, and the delegation may pass.
+
 **Names**
 - `Name(text)` has just the labels that the text spells, in lower case, and fails exactly for a bad escape.
 - A name is inside a zone exactly when its last labels are the zone's, ignoring ASCII case. Two names are equal exactly when all their labels match in that way.
-- For names written without escapes, that's exactly when the name's text ends with the zone's from the start of a label, case and a final dot aside. So ns.example.com isn't inside ample.com.
+- So a name without escapes is inside a zone exactly when its text is the zone's, or ends with a dot and the zone's, ignoring case and a final dot. Every name is inside the root, and ns.example.com isn't inside ample.com.
 
-**The comparison,** for `Parent` and `Child`, and for your own records of any type
+**The comparison,** with records of any type
 - `check` reports missing glue for a name exactly when it's one of the parent's name servers, is inside the zone and has none. It reports extra glue exactly for the names that have glue and are outside the zone.
-- Broken field rules and DNS's limits aside, `check` finds no problem exactly when the zones match, both sides list the same name servers and at least one, each one inside the zone has glue with just the child's addresses, there's no other glue, and each DS matches a usable key, is let off for a rollover, or is a SHA-1 one of 20 bytes whose algorithm has a match.
-- Each disagreement is reported once for each entry that has it, and no other disagreement is. A DS with a flaw counts as one. For `Parent` and `Child`, its place leads to that very entry.
-- In your own records, a disagreement about an entry is at the same item exactly when the lengths match and that item is found to hold its name or DS, and otherwise at the whole field. Finding those in your items is only tested.
-- For one record that keeps a name, a text and addresses with each host (proofs/own_places.stet), a disagreement is never put at a host that doesn't hold its name, whatever the conversions return.
+- Broken field rules and DNS's limits aside, `check` finds no problem exactly when all of these hold:
+  - The zones match, and both sides list the same name servers, and at least one.
+  - Each name server inside the zone has glue with just the child's addresses, and there's no other glue.
+  - Each DS matches a usable key, is let off for a rollover, or is a SHA-1 one of 20 bytes whose algorithm has a match.
+- Each disagreement is reported once for each entry that has it, and none is made up. A DS with a flaw counts as a disagreement. For `Parent` and `Child`, its place leads to that very entry.
 
-**DS records**
+**DS records,** with records of any type
 - `Ds.from_key` returns the DS that's described above, and none exactly for a zone beyond DNS's limits. This goes by std's definition of SHA-256.
-- With records of any type, `check` never returns an empty list unless each algorithm in the DS records has a DS that matches a usable key of the child.
-- A DS that matches a usable key of the child is never reported. Any other gets just the first flaw that applies, unless it's let off for a rollover or passed over as SHA-1.
-- A SHA-1 DS whose digest isn't 20 bytes is always reported. One of 20 bytes never is if a DS with its algorithm matches a usable key.
+- A delegation never passes unless each algorithm in its DS records has a DS that matches a usable key of the child.
+- A DS that matches a usable key of the child is never reported. Any other gets just the flaw that "Signed delegations" gives it, if any.
+- A SHA-1 DS whose digest isn't 20 bytes is always reported.
+- A SHA-1 DS of 20 bytes is never reported if a DS with its algorithm matches a usable key.
 - Adding, removing or changing SHA-1 DS records never changes which DS records of other types are reported, or with which flaw.
-- For one record that keeps a DS and a text with each signer (proofs/own_places.stet), a problem is never put at a signer that doesn't hold its DS. For one that names no list, it's always at the whole record.
 
 **Field rules**
-- For `Parent` and `Child`, each broken rule is reported exactly once, at its place and with the number or size that was found, and a rule that holds never is.
-- So it is for one record that has every kind of field (proofs/own_record.stet), and any rule has the limits that it was declared with. The number that stands for an unnamed value in a place is proved for one case, and otherwise only tested.
-- For any records, `check` begins with just what `check_fields` finds in the parent and then in the child, and reports no other broken rule.
+- For `Parent` and `Child`, each broken rule is reported exactly once, at its place and with the number or size that was found, and a rule that holds never is. For your own records, that's only tested.
+- With records of any type, `check` begins with just what `check_fields` finds in the parent and then in the child, and reports no other broken rule.
+- A `Rule` has the limits that it was declared with.
 
-**DNS's limits**
-- With records of any type, `check` never returns an empty list if either conversion has a label, a name or a time-to-live beyond them.
-- Each breach is reported once for each side that has it, with the size or number that was found, and no other is. The exceptions are exactly a number for which one of that record's number rules is reported, and a name that's found as a `Name` in a record that breaks a rule. Finding the `Name`s in your record, and that its own rules report each of those, is only tested.
-- For the record with hosts above, a bad name is never put at a host that doesn't hold it.
+**DNS's limits,** with records of any type
+- A delegation never passes if either side has a label, a name or a time-to-live beyond them.
+- Each breach of them is reported once for each side that has it, with the size or number that was found, and none is made up. Just two kinds are left out: a number that's reported for one of that record's number rules, and a name that's found as a `Name` in a record that breaks a rule. Finding those `Name`s in your record is only tested.
 - `Parent` and `Child` never get a `beyond_limit` problem.
 
-**No panics.** `check` always returns for a `Parent` and a `Child`, unless memory runs out. Reading a name, a DS or a key and printing a problem never panic or hang either.
+**Places in your own records**
+- A disagreement about an entry is put at the same item of your list exactly when the two lists are equally long and that item is found to hold its name or DS. Otherwise it's put at the whole field. Finding your list, its length and what its items hold is only tested.
 
-### Where the proofs stop
-- Your own records are judged as your `as_parent` and `as_child` describe them, and only for calls that return. Nothing checks that those conversions are true to the record.
-- The walk over fields is proved a type at a time, so it isn't proved for your record, though it's the same code.
-- A record that holds its own type can be nested deeply enough to use up the stack, which panics.
+**No panics.** `check` always returns for a `Parent` and a `Child`, unless memory runs out. Reading a name, a DS or a key and printing a problem never panic or hang either. This isn't proved for your own records, and one that holds its own type can be nested deeply enough to use up the stack, which panics.
 
-### What's only tested
-- The walk over your own records, and finding the fields that you name, their lengths and the names and DS records that their items hold, for a disagreement's place.
+### Proved only for sample records
+Your records go through the same code, but these proofs don't cover them.
+- In a record that has every kind of field (proofs/own_record.stet), each broken rule is reported exactly once, at its place, and a rule that holds never is.
+- In a record with a list of hosts (proofs/own_places.stet), a disagreement or a bad name is never put at a host that doesn't hold the name, whatever the conversions return. That record names no list for DS records, and their problems are always put at the whole record.
+- In a record with a list of signers (the same file), a problem is never put at a signer that doesn't hold its DS.
+
+### What else is only tested
 - Where a `beyond_limit` problem is put in your records, and that it's put where its value first comes.
+- The number that a place gives to a value with no name, as in `refresh.fixed.0`.
 - The order of problems, apart from what's said above.
 - How names, places and problems print, and that a format such as JSON reads a name as `Name(text)` does.
 - How a DS and a key are read from text or JSON, and how they print.
