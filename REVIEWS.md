@@ -19,3 +19,24 @@ README.md or NOTES.md allows each of these, but each could hurt a user. Unless i
 4. **A SHA-384 DS is turned away, even beside one that matches.** GOOD with a DS of type 4 and 48 bytes gives `has digest type 4, but only type 2 can be checked`. The ticket asks for that, but these will have to be let through by hand, as SHA-1 ones were.
 5. **Some DS records that can never work pass.** Beside GOOD, a SHA-1 DS with the tag 1 and a digest of zeros passes, and so does GOOD with its tag mistyped as 3631, which is taken for a rollover. A DS made from the one-byte key `257 3 15 AA==` passes alone if the child has that key, though nothing can be signed with it.
 6. **Any address will do for glue.** An only name server with the glue 0.0.0.0 or 127.0.0.1 passes if the child gives the same.
+
+## 2027-01-07, a second look
+**No bug found.**
+
+### What I tried
+I looked where the review above didn't, through programs of my own that add the package with `stet add`.
+
+- 437,000 texts, most of them damaged, each read as a name, a DS and a key against a separate reader in Python. They had Unicode spaces and digits, signs, numbers that overflow, bad padding and bad escapes. Both readers always agreed, and what was read came back the same from JSON and from bytes. The root zone's key 20326 got its published DS, and keys of 10 and 40 MB got the same DS as in Python.
+- About 30 more declarations of own records, such as types that hold each other, rules beside a `Json` line that skips or renames fields, `format.Flat`, private fields, rules at the ends of Int, and rows read from CSV. Each either reported every broken rule once, at its place, or stopped the build. A rule that doesn't suit its field only stops the build once the program checks that record.
+- Addresses and times-to-live that differ only in their high bits, long names that are nearly alike, one huge item, a huge zone with many keys, and depth through a Box, a Frozen or a tuple, at sizes of 100,000 and 400,000 (a twentieth of that for depth). Time grew about in step, and the slowest took 2.4 s for 2,000,000 problems. 400,000 small signed delegations took 1.4 s, and 64 tasks that checked one record all got the same report.
+- README.md's two examples of `check` were released as a user's programs, also under `must not panic`. `stet prove deps` passed in a user's project.
+
+### For the owner to decide
+These add to the six above, and the documents rule out none of them. The zone is example.com, and the key and WRONG are again those of the SHA-1 ticket.
+
+7. **One name server, listed twice, meets a rule that asks for two.** With README.md's `Rule.items(min: 2, max: 13)`, the hosts `ns.b.net` and `NS.B.net.` have no problem, and the child need only list it once. So that rule doesn't give a zone two servers, and no other rule can. Should a repeated name server be reported?
+8. **A registry's limit on the time-to-live doesn't reach its glue.** In a record like README.md's `Request`, which allows 300 to 172800, one server's two glue records passed with times-to-live of 0 and 2147483647. A rule can't be put on an `AddressRecord`'s `ttl`, so it takes a glue type of one's own, which README.md doesn't point out.
+9. **A misspelled field in JSON turns the DS check off.** A `Parent` read by `json.decode` with WRONG under `"DS"` or `"ds_records"` has no problem, since `ds` is empty unless given. `json.decode_strict` refuses both, but the demo uses `json.decode`. Should README.md and the demo use the strict one?
+10. **A problem can be put at a good glue record.** The glue for ns.example.com is 192.0.2.2 and then 192.0.2.1, the child gives only the first, and `as_parent` sorts the glue by address. The report is `parent.glue[0]: the child doesn't give ns.example.com the address 192.0.2.1`, though that address is at `glue[1]`. README.md warns of this, but a program that drops the item at that place would drop the working address. Should the item have to hold the address too?
+11. **A DS that's kept as four fields of one's own is never pointed to.** With two such rows for key 3613, one right and one wrong, the report is `parent.ds: the DS for key 3613 has the wrong digest`. Neither the place nor the words say which it is, though the fault holds the `Ds`.
+12. **A stray space in the zone turns the glue check off,** as one in a name server does in 1. If both sides have the zone `"example.com "`, ns.example.com passes with no glue.
