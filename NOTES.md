@@ -1,7 +1,7 @@
 # Notes
 
 ## Open questions
-- Should a delegation pass if an algorithm has only SHA-1 DS records? The ticket "Let a SHA-1 DS through" passes over every one of 20 bytes, but then such a delegation would pass with no DS that's known to match, even if the child has no keys. That breaks rule 11, which the ticket doesn't name, so the rule is kept. If all of an algorithm's DS records are SHA-1 ones of 20 bytes, each is still reported as `has digest type 1, but only type 2 can be checked`. To let those through as well, rule 11 has to be weakened.
+None.
 
 ## Rules that must always hold
 1. A name is inside a zone exactly when it is the zone or lies below it, label by label and ignoring ASCII case. So ns.example.com is never inside ample.com.
