@@ -1,0 +1,72 @@
+// Some delegations are broken even though the two sides agree.
+import addr
+import delegation { AddressRecord, Child, ChildRecord, Name, Parent, ParentRecord }
+
+fn name_of(text: Str) -> Name { Name.read(text) else panic("a bad escape") }
+
+// All the glue is for the first server.
+fn parent_of(servers: [Str], glue: [Str] = [], zone: Str = "example.com") -> Parent {
+  Parent {
+    zone: name_of(zone),
+    ttl: 3600,
+    name_servers: servers.map(name_of),
+    glue: glue.map(text => AddressRecord {
+      name: name_of(servers[0]),
+      ttl: 3600,
+      address: addr.parse(text) else panic("a bad address"),
+    }),
+  }
+}
+
+fn child_like(parent: Parent) -> Child {
+  Child { zone: parent.zone, ttl: 3600, name_servers: parent.name_servers, addresses: parent.glue }
+}
+
+fn report(parent: any ParentRecord, child: any ChildRecord) -> List<Text> {
+  delegation.check(parent, child).map(problem => "{problem}")
+}
+
+fn report_when_agreed(parent: any ParentRecord) -> List<Text> {
+  report(parent, child_like(parent.as_parent()))
+}
+
+test "a name server has to be a host name, unless it's reported as beyond the limits" {
+  parent = parent_of([
+    "ns1.example.com ", "ns1", "192.0.2.1", "ns_1.b.net", "1-a.2.xn--p1ai", "a..b_c.net",
+  ])
+
+  expect report_when_agreed(parent) == [
+    "parent.name_servers[5].labels[1]: has 0 bytes, but must have 1 to 63",
+    "child.name_servers[5].labels[1]: has 0 bytes, but must have 1 to 63",
+    `parent.name_servers[0]: ns1.example.com\032 isn't a host name`,
+    "parent.name_servers[1]: ns1 isn't a host name",
+    "parent.name_servers[2]: 192.0.2.1 isn't a host name",
+    "parent.name_servers[3]: ns_1.b.net isn't a host name",
+  ]
+}
+
+test "a host name has two labels or more, and the last isn't all digits" {
+  server = each(".", "@", "net", `b\.net`, "b.0")
+  expect report_when_agreed(parent_of([server]))
+    == ["parent.name_servers[0]: {server} isn't a host name"]
+  expect report_when_agreed(parent_of(["B.NET.", "1.2.3.4a", "1.2-3", "-.-"])) == []
+}
+
+test "each of its labels has only letters, digits and hyphens" {
+  byte = u8(each(0..256))
+  server = each("a?.b.net", "a.b.?net").replace("?", "\\{Int(byte).zero_pad(3)}")
+  is_allowed = "abcdefghijklmnopqrstuvwxyzABCDEFGHIJKLMNOPQRSTUVWXYZ0123456789-".bytes.has(byte)
+  expect report_when_agreed(parent_of([server]))
+    == if is_allowed {
+      []
+    } else {
+      ["parent.name_servers[0]: {name_of(server)} isn't a host name"]
+    }
+}
+
+test "a name that's too long isn't also said not to be a host name" {
+  expect report_when_agreed(parent_of(["_.".repeat(128)])) == [
+    "parent.name_servers[0]: has 257 bytes, but must have at most 255",
+    "child.name_servers[0]: has 257 bytes, but must have at most 255",
+  ]
+}
