@@ -259,6 +259,13 @@ pub proof fn each_breach_is_reported_once<P: ParentRecord, C: ChildRecord>(
   }
 }
 
+// Agreeing with the child doesn't get a name server through that no host can be called.
+pub proof fn only_host_names_pass<P: ParentRecord, C: ChildRecord>(parent: P, child: C) {
+  claim if check(parent, child) returns problems and problems.size == 0 {
+    every server in parent.as_parent().name_servers { can_name_a_host(server) }
+  }
+}
+
 // A signed delegation that passes can be validated with each of its algorithms.
 pub proof fn each_algorithm_that_passes_has_a_match<P: ParentRecord, C: ChildRecord>(
   parent: P,
@@ -448,6 +455,14 @@ spec fn name_fits(name: Name) -> Bool {
 }
 
 spec fn ttl_fits(ttl: Int) -> Bool { 0 <= ttl < 1 << 31 }
+
+spec fn can_name_a_host(name: Name) -> Bool {
+  name.labels.size >= 2
+    and (every label in name.labels {
+      every byte in label { byte is 'a'..='z' | 'A'..='Z' | '0'..='9' | '-' }
+    })
+    and any byte in name.labels[name.labels.size - 1] { byte is not '0'..='9' }
+}
 
 // Following the problem's place through the records leads to what its fault speaks of.
 spec fn points_at_its_subject(parent: Parent, child: Child, problem: Problem) -> Bool {
