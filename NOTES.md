@@ -18,6 +18,7 @@ None.
 12. A DS that matches a usable key of the child is never reported.
 13. A SHA-1 DS whose digest isn't 20 bytes is always reported.
 14. A SHA-1 DS never changes which DS records of other types are reported, or why.
+15. A delegation never passes if one of the parent's name servers isn't a host name.
 
 ## Other rules
 - A server that only the child lists needs no glue, and is reported once, as not listed by the parent. Its glue is asked for when the parent lists it.
@@ -25,7 +26,7 @@ None.
 - A time-to-live is 0 to 2,147,483,647 seconds (RFC 2181). A registry declares tighter limits on its own record type.
 - A field rule is a limit on a number or a size, written in the record's `Checked` line. It isn't a Stet `where`, since a record that breaks one can't exist to be checked.
 - The order of a list doesn't matter, and a repeated entry isn't a problem. If it has a disagreement, each repeat is reported, even where several are put at the same whole field.
-- Broken field rules come first, the parent's before the child's, and then what's beyond DNS's limits. Neither stops the comparison. If the zones differ, the parent's decides what's inside.
+- Broken field rules come first, the parent's before the child's, then what's beyond DNS's limits, and then the parent's defects. None of them stops the comparison. If the zones differ, the parent's decides what's inside.
 - The disagreements follow in this order, and within each group in their list's order: different zones, no name servers, servers that only the parent lists, those that only the child lists, missing glue, extra or unused glue, addresses that only the glue has, those that only the child has, and DS records.
 - One address, IPv4 or IPv6, is enough for glue to be present. Missing glue is one problem, however many addresses the child has.
 - Required glue that the child gives no address for is a problem. The child's addresses for other hosts are never compared.
@@ -36,7 +37,8 @@ None.
 - A Set, a Map, an array, a Duration, a u64, an i16 or an i8 stops the build unless it's skipped. Name servers can't be kept in a Set, or inside a variant's case.
 - There's no limit on how deeply a record is nested. One that holds its own type is checked at 100,000 levels, and panics at 1,000,000.
 - No name is relative, so "ns1" and "@" aren't completed with the zone.
-- A name's final dot is optional, "." is the root, and "" is a name with one empty label, which is reported. A label may hold any bytes, so host-name syntax isn't checked, and international names aren't converted.
+- A name's final dot is optional, "." is the root, and "" is a name with one empty label, which is reported. A label may hold any bytes, and international names aren't converted.
+- A host name's label may begin or end with a hyphen. The root isn't a host name.
 - Reports print a name in lower case, and escape any byte that isn't visible ASCII. A place counts items from 0.
 - The blank name prints as `""` in a problem, as does a name that is two quotation marks. By itself it prints as nothing.
 - No number in a problem has commas.

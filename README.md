@@ -1,6 +1,6 @@
 # delegation
 
-A Stet package that checks a DNS delegation before a registry publishes it. Give it the parent's record and the child's, and it returns every problem with its place. It checks the rules declared on the records' fields, then DNS's own limits, and then that the two sides agree, including the parent's DS records and the child's keys. It does no I/O, and needs no grants.
+A Stet package that checks a DNS delegation before a registry publishes it. Give it the parent's record and the child's, and it returns every problem with its place. It checks the rules declared on the records' fields, then DNS's own limits, then the parent's side for defects, and then that the two sides agree, including the parent's DS records and the child's keys. It does no I/O, and needs no grants.
 
 Add it to your program with `stet add PATH/TO/THIS/FOLDER dns/delegation`.
 
@@ -30,6 +30,7 @@ A `Problem` has a `place` and a `fault`.
 |-|-|
 | `broken_rule` | A field breaks a rule. Each label has to have 1 to 63 bytes, and each name at most 255 in a DNS message. The package's own records allow a time-to-live of 0 to 2^31 - 1. |
 | `beyond_limit` | Your conversion returned a name or a time-to-live that's beyond those limits. It holds a `Breach`, which is `long_name`, `bad_label` or `bad_ttl`. |
+| `not_a_host_name` | One of the parent's name servers isn't a host name. That takes two labels or more, only ASCII letters, digits and hyphens in them, and a last label that isn't all digits. |
 | `different_zone` | The two records are for different zones. |
 | `no_name_servers` | The parent lists no name server. |
 | `not_listed_by_child`, `not_listed_by_parent` | Only one side lists a name server. |

@@ -7,6 +7,7 @@ must only panic explicitly
 
 import ./src/agreement
 import ./src/conversions { limit_problems }
+import ./src/defects { defects }
 import ./src/dnssec
 import ./src/fields
 import ./src/limits
@@ -39,9 +40,9 @@ pub type DsFlaw = signing.DsFlaw
 pub type Place = places.Place
 pub type Step = places.Step
 
-// Returns every problem with a delegation, so an empty list means that the records agree, and keep
-// their declared rules and DNS's own limits. Broken field rules come first, and then what's beyond
-// those limits. Neither stops the comparison.
+// Returns every problem with a delegation, or an empty list if it passes. Broken field rules come
+// first, then what's beyond DNS's own limits, then the defects of the parent's side, and last the
+// disagreements between the two sides. No problem stops the comparison.
 pub fn check<P: ParentRecord, C: ChildRecord>(parent: P, child: C) -> List<Problem> {
   parent_broken = check_fields(parent, "parent")
   child_broken = check_fields(child, "child")
@@ -56,6 +57,7 @@ pub fn check<P: ParentRecord, C: ChildRecord>(parent: P, child: C) -> List<Probl
   parent_broken
     + child_broken
     + beyond_limits
+    + defects(as_parent, in_parent)
     + agreement.disagreements(as_parent, as_child, in_parent, in_child)
 }
 

@@ -331,7 +331,7 @@ spec fn is_ds_fault(parent: Parent, child: Child, fault: Fault) -> Bool {
 }
 
 // Returns a problem for each item that has a fault, at its place in the list or at the whole list.
-fn problems_in<T>(
+pub fn problems_in<T>(
   items: [T],
   list: ListField<any Checked>,
   fault_of: fn(T) -> Fault?,

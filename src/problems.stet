@@ -15,6 +15,8 @@ pub type Fault =
   | broken_rule(rule: Rule, found: Int)
   // A conversion returned a name or a time-to-live that's beyond DNS's own limits.
   | beyond_limit(Breach)
+  // The parent lists this name server, which isn't a host name.
+  | not_a_host_name(Name)
   // The child's record is for another zone than the one that the parent delegates.
   | different_zone(parent: Name, child: Name)
   // The parent lists no name server.
@@ -36,9 +38,10 @@ pub type Fault =
   // The parent has this DS, which matches no usable key of the child.
   | bad_ds(Ds, DsFlaw)
 
-// What a disagreement about one entry speaks of.
+// What a problem with one entry speaks of.
 internal fn Fault.subject(self) -> Subject? {
   match self {
+    :not_a_host_name(name) => :name(name)
     :not_listed_by_child(name) | :not_listed_by_parent(name) => :name(name)
     :missing_glue(name) | :extra_glue(name) | :unused_glue(name) => :name(name)
     :glue_not_in_child(name, _) | :address_not_in_glue(name, _) => :name(name)
@@ -61,6 +64,7 @@ pub Fault is Shown {
         "{visible(name)} has a label of {size} bytes, but a label must have 1 to 63"
       :beyond_limit(:bad_ttl(ttl)) =>
         "has a time-to-live of {ttl}, but that must be 0 to 2147483647"
+      :not_a_host_name(name) => "{visible(name)} isn't a host name"
       :different_zone(parent, child) =>
         "is {visible(child)}, but the parent delegates {visible(parent)}"
       :no_name_servers => "has no name server"

@@ -70,3 +70,25 @@ test "a name that's too long isn't also said not to be a host name" {
     "child.name_servers[0]: has 257 bytes, but must have at most 255",
   ]
 }
+
+test "the child's name servers aren't judged" {
+  expect report(parent_of(["ns.b.net"]), child_like(parent_of(["ns.b.net", "ns2"])))
+    == ["child.name_servers[1]: the parent doesn't list ns2 as a name server"]
+}
+
+// Its conversion adds `suffix` to each host.
+data Texts { zone: Name, hosts: List<Text>, suffix: Text }
+
+Texts is ParentRecord {
+  name_servers_field = "hosts"
+  glue_field = "hosts"
+
+  fn as_parent(self) -> Parent {
+    Parent { zone: @zone, ttl: 3600, name_servers: @hosts.map(host => name_of(host + @suffix)) }
+  }
+}
+
+test "a name server is judged as the conversion gives it" {
+  texts = Texts { zone: Name("example.com"), hosts: ["ns1", "n_2"], suffix: ".b.net" }
+  expect report_when_agreed(texts) == ["parent.hosts: n_2.b.net isn't a host name"]
+}

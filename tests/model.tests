@@ -15,6 +15,7 @@ table Host | text: Str {
   deeper   | "a.ns.example.com"
   neighbor | "ns.ample.com"
   broken   | "a..example.com"
+  spaced   | "ns.example.com "
 }
 
 table Ip | text: Str {
@@ -198,6 +199,7 @@ fn side_of(drawn: Drawn) -> Side {
 fn model_of_listings(parent: Drawn, child: Drawn) -> List<Text> {
   lines = model_limits(parent, "parent")
     + model_limits(child, "child")
+    + model_defects(side_of(parent))
     + model_comparison(side_of(parent), side_of(child))
 
   lines.map(line => {
@@ -300,6 +302,7 @@ fn summary(problem: Problem) -> Text {
     :beyond_limit(:long_name(name, size)) => "long {name} {size}"
     :beyond_limit(:bad_label(name, size)) => "label {name} {size}"
     :beyond_limit(:bad_ttl(seconds)) => "ttl {seconds}"
+    :not_a_host_name(name) => "no host {name}"
     :different_zone(parent, child) => "zone {parent} {child}"
     :no_name_servers => "empty"
     :not_listed_by_child(name) => "not in child {name}"
@@ -320,6 +323,7 @@ fn breach(rule: Rule, found: Int) -> Text { "{found} breaks {rule}" }
 fn model(parent: Side, child: Side) -> List<Text> {
   model_rules(parent, "parent", "glue")
     + model_rules(child, "child", "addresses")
+    + model_defects(parent)
     + model_comparison(parent, child)
 }
 
@@ -346,7 +350,7 @@ fn model_of_own(parent: Side, child: Side) -> List<Text> {
 
   if not child.entries.any(entry => entry.has_bad_ttl) { lines.push("child ttl -1") }
 
-  lines + model_comparison(parent, child).map(line => {
+  lines + (model_defects(parent) + model_comparison(parent, child)).map(line => {
     line
       .replace("parent.name_servers", "parent.dns.hosts")
       .replace("parent.glue", "parent.dns.records")
@@ -354,6 +358,15 @@ fn model_of_own(parent: Side, child: Side) -> List<Text> {
       .replace("child.name_servers", "child.ns")
       .replace("child.addresses", "child.answers")
   })
+}
+
+fn model_defects(parent: Side) -> List<Text> {
+  var lines = List<Text>()
+  for i, host in parent.servers {
+    if host is :root | :spaced { lines.push("parent.name_servers[{i}] no host {shown(host)}") }
+  }
+
+  lines
 }
 
 fn model_comparison(parent: Side, child: Side) -> List<Text> {
@@ -438,7 +451,7 @@ fn model_ttl(is_bad: Bool, place: Str) -> List<Text> {
 }
 
 fn shown(host: Host) -> Text {
-  if host == :root { "." } else { dotted(host).trim_prefix(".") }
+  if host == :root { "." } else { dotted(host).trim_prefix(".").replace(" ", `\032`) }
 }
 
 // With a dot before each label, a suffix of the text can only start where a label does.

@@ -1,0 +1,29 @@
+// What would break a delegation even if the child agreed with it. Only the parent's side is judged.
+import ./agreement { problems_in }
+import ./fields { Checked }
+import ./limits { is_within_limits }
+import ./names { Name }
+import ./problems { Problem }
+import ./records { Layout, Parent }
+
+// Returns the defects of what the parent's record converts to.
+pub fn defects(parent: Parent, layout: Layout<any Checked>) -> List<Problem> {
+  host_name_defects(parent, layout)
+}
+
+fn host_name_defects(parent: Parent, layout: Layout<any Checked>) -> List<Problem> {
+  problems_in(parent.name_servers, layout.name_servers, server => {
+    // A name that's beyond the limits has been reported as that already.
+    if is_host_name(server) or not is_within_limits(server) { return none }
+    :not_a_host_name(server)
+  })
+}
+
+// A last label that's all digits would let an IPv4 address pass for a name.
+fn is_host_name(name: Name) -> Bool {
+  name.labels.size >= 2
+    and name.labels.all(
+      label => label.all(byte => byte.is_letter() or byte.is_digit() or byte == '-')
+    )
+    and not name.labels[name.labels.size - 1].all(byte => byte.is_digit())
+}
