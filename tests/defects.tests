@@ -92,3 +92,34 @@ test "a name server is judged as the conversion gives it" {
   texts = Texts { zone: Name("example.com"), hosts: ["ns1", "n_2"], suffix: ".b.net" }
   expect report_when_agreed(texts) == ["parent.hosts: n_2.b.net isn't a host name"]
 }
+
+test "a stray space in the zone is reported, though the child has it too" {
+  expect report_when_agreed(parent_of(["ns.example.com"], zone: "example.com "))
+    == [`parent.zone: example.com\032 has a byte that isn't visible ASCII`]
+}
+
+test "a zone needn't be a host name" {
+  zone = each("_tcp.example.com", "0/25.2.0.192.in-addr.arpa", "com")
+  expect report_when_agreed(parent_of(["ns.b.net"], zone: zone)) == []
+  expect report_when_agreed(parent_of(["ns.b.net"], glue: ["192.0.2.1"], zone: ".")) == []
+}
+
+test "a zone is reported once for any bytes outside 33 to 126" {
+  byte = each(0..256)
+  zone = each("?a.com", "a.com?", "??.?").replace("?", "\\{byte.zero_pad(3)}")
+  problem = "parent.zone: {name_of(zone)} has a byte that isn't visible ASCII"
+  expect report_when_agreed(parent_of(["ns.b.net"], zone: zone))
+    == if 33 <= byte <= 126 { [] } else { [problem] }
+}
+
+test "a zone that's beyond the limits is reported only as that" {
+  expect report_when_agreed(parent_of(["ns.b.net"], zone: "a ..com")) == [
+    "parent.zone.labels[1]: has 0 bytes, but must have 1 to 63",
+    "child.zone.labels[1]: has 0 bytes, but must have 1 to 63",
+  ]
+}
+
+test "the child's zone isn't judged" {
+  expect report(parent_of(["ns.b.net"]), child_like(parent_of(["ns.b.net"], zone: "example.com ")))
+    == [`child.zone: is example.com\032, but the parent delegates example.com`]
+}
