@@ -266,6 +266,13 @@ pub proof fn only_host_names_pass<P: ParentRecord, C: ChildRecord>(parent: P, ch
   }
 }
 
+// No space, control byte or unconverted international letter hides in a zone that passes.
+pub proof fn only_a_visible_zone_passes<P: ParentRecord, C: ChildRecord>(parent: P, child: C) {
+  claim if check(parent, child) returns problems and problems.size == 0 {
+    is_visible_ascii(parent.as_parent().zone)
+  }
+}
+
 // A signed delegation that passes can be validated with each of its algorithms.
 pub proof fn each_algorithm_that_passes_has_a_match<P: ParentRecord, C: ChildRecord>(
   parent: P,
@@ -462,6 +469,12 @@ spec fn can_name_a_host(name: Name) -> Bool {
       every byte in label { byte is 'a'..='z' | 'A'..='Z' | '0'..='9' | '-' }
     })
     and any byte in name.labels[name.labels.size - 1] { byte is not '0'..='9' }
+}
+
+spec fn is_visible_ascii(name: Name) -> Bool {
+  every label in name.labels {
+    every byte in label { 33 <= byte <= 126 }
+  }
 }
 
 // Following the problem's place through the records leads to what its fault speaks of.
