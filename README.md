@@ -30,6 +30,7 @@ A `Problem` has a `place` and a `fault`.
 |-|-|
 | `broken_rule` | A field breaks a rule. Each label has to have 1 to 63 bytes, and each name at most 255 in a DNS message. The package's own records allow a time-to-live of 0 to 2^31 - 1. |
 | `beyond_limit` | Your conversion returned a name or a time-to-live that's beyond those limits. It holds a `Breach`, which is `long_name`, `bad_label` or `bad_ttl`. |
+| `invisible_byte` | A label of the parent's zone has a byte that isn't visible ASCII, which is 33 to 126. A zone needn't be a host name. |
 | `not_a_host_name` | One of the parent's name servers isn't a host name. That takes two labels or more, only ASCII letters, digits and hyphens in them, and a last label that isn't all digits. |
 | `different_zone` | The two records are for different zones. |
 | `no_name_servers` | The parent lists no name server. |

@@ -8,12 +8,21 @@ import ./records { Layout, Parent }
 
 // Returns the defects of what the parent's record converts to.
 pub fn defects(parent: Parent, layout: Layout<any Checked>) -> List<Problem> {
-  host_name_defects(parent, layout)
+  zone_defects(parent, layout) + host_name_defects(parent, layout)
+}
+
+fn zone_defects(parent: Parent, layout: Layout<any Checked>) -> List<Problem> {
+  // A name that's beyond the limits has been reported as that already.
+  if is_visible(parent.zone) or not is_within_limits(parent.zone) { return [] }
+  [Problem { place: layout.zone, fault: :invisible_byte(parent.zone) }]
+}
+
+fn is_visible(name: Name) -> Bool {
+  name.labels.all(label => label.all(byte => byte is '!'..='~'))
 }
 
 fn host_name_defects(parent: Parent, layout: Layout<any Checked>) -> List<Problem> {
   problems_in(parent.name_servers, layout.name_servers, server => {
-    // A name that's beyond the limits has been reported as that already.
     if is_host_name(server) or not is_within_limits(server) { return none }
     :not_a_host_name(server)
   })

@@ -15,6 +15,8 @@ pub type Fault =
   | broken_rule(rule: Rule, found: Int)
   // A conversion returned a name or a time-to-live that's beyond DNS's own limits.
   | beyond_limit(Breach)
+  // The parent's zone has a byte that isn't visible ASCII, such as a space.
+  | invisible_byte(zone: Name)
   // The parent lists this name server, which isn't a host name.
   | not_a_host_name(Name)
   // The child's record is for another zone than the one that the parent delegates.
@@ -46,6 +48,7 @@ internal fn Fault.subject(self) -> Subject? {
     :missing_glue(name) | :extra_glue(name) | :unused_glue(name) => :name(name)
     :glue_not_in_child(name, _) | :address_not_in_glue(name, _) => :name(name)
     :bad_ds(ds, _) => :ds(ds)
+    :invisible_byte(_) => none
     :broken_rule(_, _) | :beyond_limit(_) | :different_zone(_, _) | :no_name_servers => none
   }
 }
@@ -64,6 +67,7 @@ pub Fault is Shown {
         "{visible(name)} has a label of {size} bytes, but a label must have 1 to 63"
       :beyond_limit(:bad_ttl(ttl)) =>
         "has a time-to-live of {ttl}, but that must be 0 to 2147483647"
+      :invisible_byte(zone) => "{visible(zone)} has a byte that isn't visible ASCII"
       :not_a_host_name(name) => "{visible(name)} isn't a host name"
       :different_zone(parent, child) =>
         "is {visible(child)}, but the parent delegates {visible(parent)}"

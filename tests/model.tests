@@ -302,6 +302,7 @@ fn summary(problem: Problem) -> Text {
     :beyond_limit(:long_name(name, size)) => "long {name} {size}"
     :beyond_limit(:bad_label(name, size)) => "label {name} {size}"
     :beyond_limit(:bad_ttl(seconds)) => "ttl {seconds}"
+    :invisible_byte(zone) => "invisible {zone}"
     :not_a_host_name(name) => "no host {name}"
     :different_zone(parent, child) => "zone {parent} {child}"
     :no_name_servers => "empty"
@@ -352,6 +353,7 @@ fn model_of_own(parent: Side, child: Side) -> List<Text> {
 
   lines + (model_defects(parent) + model_comparison(parent, child)).map(line => {
     line
+      .replace("parent.zone", "parent.domain")
       .replace("parent.name_servers", "parent.dns.hosts")
       .replace("parent.glue", "parent.dns.records")
       .replace("child.zone", "child.apex")
@@ -362,6 +364,7 @@ fn model_of_own(parent: Side, child: Side) -> List<Text> {
 
 fn model_defects(parent: Side) -> List<Text> {
   var lines = List<Text>()
+  if parent.zone == :spaced { lines.push("parent.zone invisible {shown(parent.zone)}") }
   for i, host in parent.servers {
     if host is :root | :spaced { lines.push("parent.name_servers[{i}] no host {shown(host)}") }
   }
