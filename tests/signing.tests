@@ -216,6 +216,52 @@ test "if no list is named, it's at the whole record, whatever the fields are cal
     == ["parent: {wrong_digest}"]
 }
 
+// Its conversion skips a text that doesn't read, and may forget them all.
+data Lossy { zone: Name, hosts: List<Name> = [], signers: List<Text>, forgets: Bool = false }
+
+Lossy is ParentRecord {
+  name_servers_field = "hosts"
+  glue_field = "hosts"
+  ds_field = "signers"
+
+  fn as_parent(self) -> Parent {
+    Parent {
+      ..parent_of([]),
+      ds: if @forgets { [] } else { @signers.filter_map(text => Ds.read(text)) },
+    }
+  }
+}
+
+const lossy = Lossy { zone: name_of("example.com"), signers: ["3613 15 2 ABC", wrong] }
+
+test "a DS that the conversion skips is reported, and the rest are still checked" {
+  expect report(lossy, child_of([key]))
+    == ["parent.signers: the conversion kept 1 of 2 DS records", "parent.signers: {wrong_digest}"]
+}
+
+test "so is a conversion that forgets them all" {
+  expect report(Lossy { ..lossy, forgets: true }, child_of([key]))
+    == ["parent.signers: the conversion kept 0 of 2 DS records"]
+}
+
+type Unlisted = distinct Lossy
+
+Unlisted is ParentRecord {
+  name_servers_field = "hosts"
+  glue_field = "hosts"
+
+  fn as_parent(self) -> Parent { @value.as_parent() }
+}
+
+test "nothing is counted if the record doesn't name its list" {
+  expect report(Unlisted(Lossy { ..lossy, forgets: true }), child_of([key])) == []
+}
+
+test "no other list is counted" {
+  hosts: List<Name> = [Name("ns.a.net"), Name("ns.b.net")]
+  expect report(Lossy { ..lossy, hosts, signers: [good] }, child_of([key])) == []
+}
+
 // Its conversion fills in a DS if it has none.
 data Request { zone: Name, hosts: List<Name>, dnssec: Dnssec? }
 data Dnssec { entries: List<Entry>, keys: List<DnsKey> }
