@@ -273,6 +273,14 @@ pub proof fn only_a_visible_zone_passes<P: ParentRecord, C: ChildRecord>(parent:
   }
 }
 
+// A conversion can't get a delegation through by leaving out DS records. This takes the length of
+// the named list from the code, and `no_signer_goes_missing` doesn't.
+pub proof fn too_few_ds_records_never_pass<P: ParentRecord, C: ChildRecord>(parent: P, child: C) {
+  claim if check(parent, child) returns problems and problems.size == 0 {
+    parent.as_parent().ds.size >= parent_layout(parent).ds.size
+  }
+}
+
 // A signed delegation that passes can be validated with each of its algorithms.
 pub proof fn each_algorithm_that_passes_has_a_match<P: ParentRecord, C: ChildRecord>(
   parent: P,

@@ -106,6 +106,11 @@ pub proof fn nobody_is_sent_to_the_wrong_ds(
   }
 }
 
+// What passes has at least as many DS records as the record has signers.
+pub proof fn no_signer_goes_missing(parent: Signed, child: Child) {
+  claim if check(parent, child).is_empty() { parent.parent.ds.size >= parent.signers.size }
+}
+
 spec fn is_called(host: Host, name: Name) -> Bool {
   host.name == name
     or (host.alias is some(text)
