@@ -19,6 +19,7 @@ None.
 13. A SHA-1 DS whose digest isn't 20 bytes is always reported.
 14. A SHA-1 DS never changes which DS records of other types are reported, or why.
 15. A delegation never passes if one of the parent's name servers isn't a host name, or if its zone has a byte that isn't visible ASCII.
+16. A delegation never passes if my conversion gives fewer DS records than the list that I named has.
 
 ## Other rules
 - A server that only the child lists needs no glue, and is reported once, as not listed by the parent. Its glue is asked for when the parent lists it.

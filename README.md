@@ -32,6 +32,7 @@ A `Problem` has a `place` and a `fault`.
 | `beyond_limit` | Your conversion returned a name or a time-to-live that's beyond those limits. It holds a `Breach`, which is `long_name`, `bad_label` or `bad_ttl`. |
 | `invisible_byte` | A label of the parent's zone has a byte that isn't visible ASCII, which is 33 to 126. A zone needn't be a host name. |
 | `not_a_host_name` | One of the parent's name servers isn't a host name. That takes two labels or more, only ASCII letters, digits and hyphens in them, and a last label that isn't all digits. |
+| `dropped_ds` | Your conversion returned fewer DS records than the list that you named for them has items. |
 | `different_zone` | The two records are for different zones. |
 | `no_name_servers` | The parent lists no name server. |
 | `not_listed_by_child`, `not_listed_by_parent` | Only one side lists a name server. |
@@ -99,6 +100,7 @@ Request is ParentRecord {
 
 - `Rule.number` limits an Int, i32, u32, u16 or u8, `Rule.bytes` a Name or a Text, `Rule.characters` a Text, and `Rule.items` a List. On a List, other rules apply to each item. A rule that doesn't suit its field stops the build, and so does one whose `min` is above its `max`, or that limits a size to less than 0.
 - To name the list that your DS records come from, add a line such as `ds_field = "signers"` for `ParentRecord`. Without one, their problems are put at the whole record, even if it has a field called `ds`.
+- If `as_parent` returns fewer DS records than that list has items, it's reported once, at the whole field. An absent list has no items. This goes by the count alone, so a conversion that puts one DS in place of another isn't noticed, and no other list is counted. A record that leaves some DS records out on purpose shouldn't name its list.
 - The fields that are named for name servers, glue, addresses and DS records have to be lists, which may be optional, or the build stops. A name such as `"dns.hosts"` leads through records, tuples, optionals, a Box or a Frozen, and refined or distinct types, but not into a list or a variant.
 - A disagreement about an entry of a converted list is put at the same item of your field only if the two lists are equally long and that item holds the name or the DS that the problem speaks of. Otherwise it's put at the whole field. An item holds a name if the item, or any part of it that's checked, is that name, or is a text that reads as that name, and the same goes for a DS. The package can't tell which item an entry came from, so two items that hold the same name may still be mistaken for each other.
 - Records, variants, optionals and lists are checked at any depth. A field may also be a Ds, a DnsKey, a Bool, an Addr, a Moment or a Date. For any other, write `skip field` in the `Checked` line, and nothing in that field is checked. Add `may read` there if the record has private fields.
@@ -124,7 +126,7 @@ The package can't tell which field a converted value came from, so it goes by th
 - A place may be only near the value. A time-to-live that your glue takes from elsewhere in the record is still put at the glue's field or its item.
 
 ## What's proved
-The proofs cover a call with your own records only if it returns. Field rules aside, they go by what your `as_parent` and `as_child` give. Nothing checks that a conversion is true to its record, so a host or a DS that it leaves out isn't compared, and the delegation may pass.
+The proofs cover a call with your own records only if it returns. Field rules aside, they go by what your `as_parent` and `as_child` give. Apart from counting a named list of DS records, nothing checks that a conversion is true to its record. So a host that it leaves out isn't compared, and the delegation may pass.
 
 **Names**
 - `Name(text)` has just the labels that the text spells, in lower case, and fails exactly for a bad escape.

@@ -125,7 +125,7 @@ spec fn speaks_of(fault: Fault, name: Name) -> Bool {
     :not_listed_by_child(it) | :not_listed_by_parent(it) => it == name
     :missing_glue(it) | :extra_glue(it) | :unused_glue(it) => it == name
     :glue_not_in_child(it, _) | :address_not_in_glue(it, _) => it == name
-    :invisible_byte(_) | :bad_ds(_, _) => false
+    :invisible_byte(_) | :dropped_ds(_, _) | :bad_ds(_, _) => false
     :broken_rule(_, _) | :beyond_limit(_) | :different_zone(_, _) | :no_name_servers => false
   }
 }

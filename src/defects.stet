@@ -8,7 +8,7 @@ import ./records { Layout, Parent }
 
 // Returns the defects of what the parent's record converts to.
 pub fn defects(parent: Parent, layout: Layout<any Checked>) -> List<Problem> {
-  zone_defects(parent, layout) + host_name_defects(parent, layout)
+  zone_defects(parent, layout) + host_name_defects(parent, layout) + ds_defects(parent, layout)
 }
 
 fn zone_defects(parent: Parent, layout: Layout<any Checked>) -> List<Problem> {
@@ -35,4 +35,10 @@ fn is_host_name(name: Name) -> Bool {
       label => label.all(byte => byte.is_letter() or byte.is_digit() or byte == '-')
     )
     and not name.labels[name.labels.size - 1].all(byte => byte.is_digit())
+}
+
+// If the record names no list for its DS records, that list's size is 0, so nothing is reported.
+fn ds_defects(parent: Parent, layout: Layout<any Checked>) -> List<Problem> {
+  if parent.ds.size >= layout.ds.size { return [] }
+  [Problem { place: layout.ds.place, fault: :dropped_ds(parent.ds.size, layout.ds.size) }]
 }

@@ -19,6 +19,8 @@ pub type Fault =
   | invisible_byte(zone: Name)
   // The parent lists this name server, which isn't a host name.
   | not_a_host_name(Name)
+  // The parent's conversion returned fewer DS records than the list that's named for them has.
+  | dropped_ds(kept: Int, listed: Int)
   // The child's record is for another zone than the one that the parent delegates.
   | different_zone(parent: Name, child: Name)
   // The parent lists no name server.
@@ -48,7 +50,7 @@ internal fn Fault.subject(self) -> Subject? {
     :missing_glue(name) | :extra_glue(name) | :unused_glue(name) => :name(name)
     :glue_not_in_child(name, _) | :address_not_in_glue(name, _) => :name(name)
     :bad_ds(ds, _) => :ds(ds)
-    :invisible_byte(_) => none
+    :invisible_byte(_) | :dropped_ds(_, _) => none
     :broken_rule(_, _) | :beyond_limit(_) | :different_zone(_, _) | :no_name_servers => none
   }
 }
@@ -69,6 +71,7 @@ pub Fault is Shown {
         "has a time-to-live of {ttl}, but that must be 0 to 2147483647"
       :invisible_byte(zone) => "{visible(zone)} has a byte that isn't visible ASCII"
       :not_a_host_name(name) => "{visible(name)} isn't a host name"
+      :dropped_ds(kept, listed) => "the conversion kept {kept} of {listed} DS records"
       :different_zone(parent, child) =>
         "is {visible(child)}, but the parent delegates {visible(parent)}"
       :no_name_servers => "has no name server"

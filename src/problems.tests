@@ -42,6 +42,7 @@ fn numbers_of(fault: Fault) -> List<Int> {
   match fault {
     :broken_rule(rule, found) => [some(found), rule.min, rule.max].filter_map(number => number)
     :beyond_limit(:long_name(_, number) | :bad_label(_, number) | :bad_ttl(number)) => [number]
+    :dropped_ds(kept, listed) => [kept, listed]
     :bad_ds(ds, :unknown_digest_type) => [ds.key_tag, ds.digest_type]
     :bad_ds(ds, :wrong_digest_size) => [ds.key_tag, ds.digest.size]
     :bad_ds(ds, :unusable_key | :wrong_digest) => [ds.key_tag]
@@ -62,6 +63,7 @@ fn names_of(fault: Fault) -> List<Name> {
     :not_listed_by_child(name) | :not_listed_by_parent(name) => [name]
     :missing_glue(name) | :extra_glue(name) | :unused_glue(name) => [name]
     :glue_not_in_child(name, _) | :address_not_in_glue(name, _) => [name]
+    :dropped_ds(_, _) => []
     :broken_rule(_, _) | :beyond_limit(:bad_ttl(_)) | :no_name_servers | :bad_ds(_, _) => []
   }
 }

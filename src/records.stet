@@ -50,7 +50,8 @@ pub trait ParentRecord: Checked {
   const name_servers_field: Str = "name_servers"
   const glue_field: Str = "glue"
 
-  // The list that the DS records come from. If none is named, their problems are reported at the
+  // The list that the DS records come from. It's a problem if `as_parent` returns fewer than the
+  // list has items. If none is named, nothing is counted, and their problems are reported at the
   // whole record.
   const ds_field: Str? = none
 

@@ -304,6 +304,7 @@ fn summary(problem: Problem) -> Text {
     :beyond_limit(:bad_ttl(seconds)) => "ttl {seconds}"
     :invisible_byte(zone) => "invisible {zone}"
     :not_a_host_name(name) => "no host {name}"
+    :dropped_ds(kept, listed) => "kept {kept} of {listed}"
     :different_zone(parent, child) => "zone {parent} {child}"
     :no_name_servers => "empty"
     :not_listed_by_child(name) => "not in child {name}"

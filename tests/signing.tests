@@ -306,6 +306,24 @@ test "a record may keep both kinds, and name a list inside an optional" {
     == ["parent.dnssec.entries: {wrong_digest}"]
 }
 
+data Nested { zone: Name, hosts: List<Name> = [], dnssec: Dnssec? }
+
+Nested is ParentRecord {
+  name_servers_field = "hosts"
+  glue_field = "hosts"
+  ds_field = "dnssec.entries"
+
+  fn as_parent(self) -> Parent { parent_of([]) }
+}
+
+test "a list inside an optional is counted, and has no items if it's absent" {
+  zone = Name("example.com")
+  dnssec = Dnssec { entries: [Entry { ds: ds_of(good) }], keys: [] }
+  expect report(Nested { zone, dnssec }, child_of([key]))
+    == ["parent.dnssec.entries: the conversion kept 0 of 1 DS records"]
+  expect report(Nested { zone, dnssec: none }, child_of([key])) == []
+}
+
 // These are drawn from few values, so that a DS often matches a key, or nearly does.
 table Flags | bits: u16 | allows_use: Bool {
   zone      | 256       | true
@@ -450,4 +468,12 @@ test "so are their places in a record of one's own" (drawn: Drawn, has_spare_ite
     is_held = not has_spare_item and drawn.records[index].keeping is :itself | :text
     if is_held { "parent.signers[{index}]" } else { "parent.signers" }
   })
+}
+
+test "the DS records are judged too few by their count alone" (drawn: Drawn, items: List<DrawnDs>) {
+  parent = drawn.parent()
+  listing = Listing { zone: drawn.zone(), signers: items.map(it => it.signer()), parent }
+  problem = "parent.signers: the conversion kept {parent.ds.size} of {items.size} DS records"
+  expect report(listing, drawn.child()).filter(line => line.contains("the conversion kept"))
+    == if parent.ds.size < items.size { [problem] } else { [] }
 }
