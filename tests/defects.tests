@@ -1,6 +1,6 @@
 // Some delegations are broken even though the two sides agree.
 import addr
-import delegation { AddressRecord, Child, ChildRecord, Name, Parent, ParentRecord }
+import delegation { AddressRecord, Checked, Child, ChildRecord, Name, Parent, ParentRecord, Rule }
 
 fn name_of(text: Str) -> Name { Name.read(text) else panic("a bad escape") }
 
@@ -122,4 +122,33 @@ test "a zone that's beyond the limits is reported only as that" {
 test "the child's zone isn't judged" {
   expect report(parent_of(["ns.b.net"]), child_like(parent_of(["ns.b.net"], zone: "example.com ")))
     == [`child.zone: is example.com\032, but the parent delegates example.com`]
+}
+
+data Request { zone: Name, hosts: List<Name> }
+
+Request is Checked { hosts as [Rule.items(min: 2, max: 13)] }
+
+Request is ParentRecord {
+  name_servers_field = "hosts"
+  glue_field = "hosts"
+
+  fn as_parent(self) -> Parent { Parent { zone: @zone, ttl: 3600, name_servers: @hosts } }
+}
+
+test "one server doesn't pass for several, however it's spelled" {
+  hosts: List<Name> = [Name("ns.b.net"), Name("NS.B.net."), Name("ns.b.net")]
+  child = child_like(parent_of(["ns.b.net", "ns.b.net"]))
+  expect report(Request { zone: Name("example.com"), hosts }, child) == [
+    "parent.hosts[1]: ns.b.net is listed more than once",
+    "parent.hosts[2]: ns.b.net is listed more than once",
+  ]
+}
+
+test "a repeat needn't be next to the first" {
+  expect report_when_agreed(parent_of(["a.b.net", "c.b.net", "a.b.net"]))
+    == ["parent.name_servers[2]: a.b.net is listed more than once"]
+}
+
+test "glue may still be repeated" {
+  expect report_when_agreed(parent_of(["ns.example.com"], glue: ["192.0.2.1", "192.0.2.1"])) == []
 }
