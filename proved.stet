@@ -266,6 +266,13 @@ pub proof fn only_host_names_pass<P: ParentRecord, C: ChildRecord>(parent: P, ch
   }
 }
 
+// A delegation that passes has as many name servers as it lists.
+pub proof fn no_server_passes_for_two<P: ParentRecord, C: ChildRecord>(parent: P, child: C) {
+  claim if check(parent, child) returns problems and problems.size == 0 {
+    are_all_different(parent.as_parent().name_servers)
+  }
+}
+
 // No space, control byte or unconverted international letter hides in a zone that passes.
 pub proof fn only_a_visible_zone_passes<P: ParentRecord, C: ChildRecord>(parent: P, child: C) {
   claim if check(parent, child) returns problems and problems.size == 0 {
@@ -477,6 +484,12 @@ spec fn can_name_a_host(name: Name) -> Bool {
       every byte in label { byte is 'a'..='z' | 'A'..='Z' | '0'..='9' | '-' }
     })
     and any byte in name.labels[name.labels.size - 1] { byte is not '0'..='9' }
+}
+
+spec fn are_all_different(names: [Name]) -> Bool {
+  every later in 0..names.size {
+    every earlier in 0..later { names[earlier] != names[later] }
+  }
 }
 
 spec fn is_visible_ascii(name: Name) -> Bool {
