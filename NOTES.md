@@ -18,7 +18,7 @@ None.
 12. A DS that matches a usable key of the child is never reported.
 13. A SHA-1 DS whose digest isn't 20 bytes is always reported.
 14. A SHA-1 DS never changes which DS records of other types are reported, or why.
-15. A delegation never passes if one of the parent's name servers isn't a host name, or if its zone has a byte that isn't visible ASCII.
+15. A delegation never passes if one of the parent's name servers isn't a host name or is listed twice, or if its zone has a byte that isn't visible ASCII.
 16. A delegation never passes if my conversion gives fewer DS records than the list that I named has.
 
 ## Other rules
@@ -26,7 +26,7 @@ None.
 - The 255 bytes of a name count its size in a DNS message (RFC 1035), which adds a byte for each label and one for the root. So the longest plain name has 253 characters.
 - A time-to-live is 0 to 2,147,483,647 seconds (RFC 2181). A registry declares tighter limits on its own record type.
 - A field rule is a limit on a number or a size, written in the record's `Checked` line. It isn't a Stet `where`, since a record that breaks one can't exist to be checked.
-- The order of a list doesn't matter, and a repeated entry isn't a problem. If it has a disagreement, each repeat is reported, even where several are put at the same whole field.
+- The order of a list doesn't matter, and a repeated entry is a problem only among the parent's name servers. If an entry has a disagreement or a defect, each repeat is reported, even where several are put at the same whole field.
 - Broken field rules come first, the parent's before the child's, then what's beyond DNS's limits, and then the parent's defects. None of them stops the comparison. If the zones differ, the parent's decides what's inside.
 - The disagreements follow in this order, and within each group in their list's order: different zones, no name servers, servers that only the parent lists, those that only the child lists, missing glue, extra or unused glue, addresses that only the glue has, those that only the child has, and DS records.
 - One address, IPv4 or IPv6, is enough for glue to be present. Missing glue is one problem, however many addresses the child has.

@@ -32,6 +32,7 @@ A `Problem` has a `place` and a `fault`.
 | `beyond_limit` | Your conversion returned a name or a time-to-live that's beyond those limits. It holds a `Breach`, which is `long_name`, `bad_label` or `bad_ttl`. |
 | `invisible_byte` | A label of the parent's zone has a byte that isn't visible ASCII, which is 33 to 126. A zone needn't be a host name. |
 | `not_a_host_name` | One of the parent's name servers isn't a host name. That takes two labels or more, only ASCII letters, digits and hyphens in them, and a last label that isn't all digits. |
+| `repeated_name_server` | One of the parent's name servers equals an earlier one. `Rule.items` still counts it. |
 | `dropped_ds` | Your conversion returned fewer DS records than the list that you named for them has items. |
 | `different_zone` | The two records are for different zones. |
 | `no_name_servers` | The parent lists no name server. |

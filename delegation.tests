@@ -33,7 +33,7 @@ fn report(parent: any ParentRecord, child: any ChildRecord) -> List<Text> {
   check(parent, child).map(problem => "{problem}")
 }
 
-test "order, repeats, case and a final dot don't make name servers differ" {
+test "order, the child's repeats, case and a final dot don't make name servers differ" {
   child = Child { ..child_of("B.Host.NET. a.host.net a.host.net"), zone: Name("EXAMPLE.com.") }
   expect report(parent_of("a.host.net b.host.net"), child) == []
 }

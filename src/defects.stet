@@ -3,12 +3,15 @@ import ./agreement { problems_in }
 import ./fields { Checked }
 import ./limits { is_within_limits }
 import ./names { Name }
-import ./problems { Problem }
+import ./problems { Fault, Problem }
 import ./records { Layout, Parent }
 
 // Returns the defects of what the parent's record converts to.
 pub fn defects(parent: Parent, layout: Layout<any Checked>) -> List<Problem> {
-  zone_defects(parent, layout) + host_name_defects(parent, layout) + ds_defects(parent, layout)
+  zone_defects(parent, layout)
+    + host_name_defects(parent, layout)
+    + repeat_defects(parent, layout)
+    + ds_defects(parent, layout)
 }
 
 fn zone_defects(parent: Parent, layout: Layout<any Checked>) -> List<Problem> {
@@ -35,6 +38,15 @@ fn is_host_name(name: Name) -> Bool {
       label => label.all(byte => byte.is_letter() or byte.is_digit() or byte == '-')
     )
     and not name.labels[name.labels.size - 1].all(byte => byte.is_digit())
+}
+
+fn repeat_defects(parent: Parent, layout: Layout<any Checked>) -> List<Problem> {
+  var seen = Set<Name>(), faults = List<Fault?>()
+  for server in parent.name_servers {
+    faults.push(if seen.add(server) { none } else { :repeated_name_server(server) })
+  }
+
+  problems_in(faults, layout.name_servers, fault => fault)
 }
 
 // If the record names no list for its DS records, that list's size is 0, so nothing is reported.

@@ -19,6 +19,8 @@ pub type Fault =
   | invisible_byte(zone: Name)
   // The parent lists this name server, which isn't a host name.
   | not_a_host_name(Name)
+  // The parent has listed this name server already.
+  | repeated_name_server(Name)
   // The parent's conversion returned fewer DS records than the list that's named for them has.
   | dropped_ds(kept: Int, listed: Int)
   // The child's record is for another zone than the one that the parent delegates.
@@ -45,7 +47,7 @@ pub type Fault =
 // What a problem with one entry speaks of.
 internal fn Fault.subject(self) -> Subject? {
   match self {
-    :not_a_host_name(name) => :name(name)
+    :not_a_host_name(name) | :repeated_name_server(name) => :name(name)
     :not_listed_by_child(name) | :not_listed_by_parent(name) => :name(name)
     :missing_glue(name) | :extra_glue(name) | :unused_glue(name) => :name(name)
     :glue_not_in_child(name, _) | :address_not_in_glue(name, _) => :name(name)
@@ -71,6 +73,7 @@ pub Fault is Shown {
         "has a time-to-live of {ttl}, but that must be 0 to 2147483647"
       :invisible_byte(zone) => "{visible(zone)} has a byte that isn't visible ASCII"
       :not_a_host_name(name) => "{visible(name)} isn't a host name"
+      :repeated_name_server(name) => "{visible(name)} is listed more than once"
       :dropped_ds(kept, listed) => "the conversion kept {kept} of {listed} DS records"
       :different_zone(parent, child) =>
         "is {visible(child)}, but the parent delegates {visible(parent)}"

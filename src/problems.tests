@@ -14,6 +14,7 @@ test "so it does when the name has only empty labels, or none" {
     :beyond_limit(:bad_label(name, 0)),
     :invisible_byte(name),
     :not_a_host_name(name),
+    :repeated_name_server(name),
     :different_zone(name, other),
     :different_zone(other, name),
     :not_listed_by_child(name),
@@ -47,7 +48,7 @@ fn numbers_of(fault: Fault) -> List<Int> {
     :bad_ds(ds, :wrong_digest_size) => [ds.key_tag, ds.digest.size]
     :bad_ds(ds, :unusable_key | :wrong_digest) => [ds.key_tag]
     :bad_ds(ds, :missing_key) => [ds.key_tag, ds.algorithm]
-    :invisible_byte(_) | :not_a_host_name(_) => []
+    :invisible_byte(_) | :not_a_host_name(_) | :repeated_name_server(_) => []
     :different_zone(_, _) | :no_name_servers => []
     :not_listed_by_child(_) | :not_listed_by_parent(_) => []
     :missing_glue(_) | :extra_glue(_) | :unused_glue(_) => []
@@ -58,7 +59,7 @@ fn numbers_of(fault: Fault) -> List<Int> {
 fn names_of(fault: Fault) -> List<Name> {
   match fault {
     :beyond_limit(:long_name(name, _) | :bad_label(name, _)) => [name]
-    :invisible_byte(name) | :not_a_host_name(name) => [name]
+    :invisible_byte(name) | :not_a_host_name(name) | :repeated_name_server(name) => [name]
     :different_zone(parent, child) => [parent, child]
     :not_listed_by_child(name) | :not_listed_by_parent(name) => [name]
     :missing_glue(name) | :extra_glue(name) | :unused_glue(name) => [name]

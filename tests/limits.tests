@@ -73,6 +73,7 @@ test "a name that no item holds is put at the whole field" {
 test "a bad name is reported where it first comes, and a disagreement at each entry" {
   expect report(Texts { hosts: ["ns.b.net", "", ""] }, child_of("ns.b.net")) == [
     `parent.hosts[1]: "" ` + empty_label,
+    `parent.hosts[2]: "" is listed more than once`,
     `parent.hosts[1]: the child doesn't list "" as a name server`,
     `parent.hosts[2]: the child doesn't list "" as a name server`,
   ]

@@ -304,6 +304,7 @@ fn summary(problem: Problem) -> Text {
     :beyond_limit(:bad_ttl(seconds)) => "ttl {seconds}"
     :invisible_byte(zone) => "invisible {zone}"
     :not_a_host_name(name) => "no host {name}"
+    :repeated_name_server(name) => "repeated {name}"
     :dropped_ds(kept, listed) => "kept {kept} of {listed}"
     :different_zone(parent, child) => "zone {parent} {child}"
     :no_name_servers => "empty"
@@ -368,6 +369,12 @@ fn model_defects(parent: Side) -> List<Text> {
   if parent.zone == :spaced { lines.push("parent.zone invisible {shown(parent.zone)}") }
   for i, host in parent.servers {
     if host is :root | :spaced { lines.push("parent.name_servers[{i}] no host {shown(host)}") }
+  }
+
+  for i, host in parent.servers {
+    if parent.servers[..i].any(earlier => is_same(earlier, host)) {
+      lines.push("parent.name_servers[{i}] repeated {shown(host)}")
+    }
   }
 
   lines
