@@ -152,3 +152,113 @@ test "a repeat needn't be next to the first" {
 test "glue may still be repeated" {
   expect report_when_agreed(parent_of(["ns.example.com"], glue: ["192.0.2.1", "192.0.2.1"])) == []
 }
+
+fn unreachable(index: Int, address: Str) -> Text {
+  "parent.glue[{index}]: the glue for ns.example.com has the address {address}, which can't be reached"
+}
+
+test "glue that leads nowhere is reported, and still counts as glue" {
+  glue = ["10.0.0.1", "127.0.0.1", "2001:db8::1", "fe80::1", "0.0.0.1", "2002:7f00:1::1"]
+  expect report_when_agreed(parent_of(["ns.example.com"], glue: glue))
+    == [unreachable(1, "127.0.0.1"), unreachable(3, "fe80::1"), unreachable(5, "2002:7f00:1::1")]
+  expect report_when_agreed(parent_of(["ns.example.com"], glue: ["127.0.0.1"]))
+    == [unreachable(0, "127.0.0.1")]
+}
+
+fn expect_glue(text: Str, is_reported: Bool) {
+  parent = parent_of(["ns.example.com"], glue: [text])
+  expect report_when_agreed(parent)
+    == if is_reported { [unreachable(0, "{parent.glue[0].address}")] } else { [] }
+}
+
+// An IPv4 address, and each way that an IPv6 one can carry it.
+fn forms_of(text: Str) -> List<Text> {
+  some(:v4(bits)) = addr.parse(text) else panic("not an IPv4 address")
+  groups = "{Int(bits >> 16).hex(4)}:{Int(bits & 0xffff).hex(4)}"
+  [text, "::ffff:{text}", "64:ff9b::{text}", "2002:{groups}::", "2002:{groups}:ffff::1"]
+}
+
+test "both ends of each IPv4 range are reported, however they're carried" {
+  text = each(
+    "0.0.0.0",
+    "127.0.0.0",
+    "127.255.255.255",
+    "169.254.0.0",
+    "169.254.169.254",
+    "169.254.255.255",
+    "224.0.0.0",
+    "239.255.255.255",
+  )
+
+  for form in forms_of(text) { expect_glue(form, is_reported: true) }
+}
+
+test "their neighbors pass, as do private and documentation addresses" {
+  text = each(
+    "0.0.0.1",
+    "126.255.255.255",
+    "128.0.0.0",
+    "169.253.255.255",
+    "169.255.0.0",
+    "223.255.255.255",
+    "240.0.0.0",
+    "255.255.255.255",
+    "10.0.0.1",
+    "172.16.0.1",
+    "192.168.0.1",
+    "192.0.2.1",
+  )
+
+  for form in forms_of(text) { expect_glue(form, is_reported: false) }
+}
+
+const ones = "ffff:ffff:ffff:ffff:ffff:ffff:ffff"
+
+test "both ends of each IPv6 range are reported" {
+  expect_glue(
+    each("::", "::1", "fe80::", "febf:{ones}", "ff00::", "ffff:{ones}"),
+    is_reported: true,
+  )
+}
+
+test "their neighbors pass, as does an IPv4 address that's carried in any other way" {
+  text = each(
+    "::2",
+    "0:0:0:1::1",
+    "fe7f:{ones}",
+    "fec0::",
+    "feff:{ones}",
+    "fd00::1",
+    "2001:db8::1",
+    "::127.0.0.1",
+    "::fffe:127.0.0.1",
+    "::1:ffff:127.0.0.1",
+    "64:ff9b::1:127.0.0.1",
+    "64:ff9b:1::127.0.0.1",
+    "2003:7f00:1::",
+    "2002:c000:201::127.0.0.1",
+  )
+
+  expect_glue(text, is_reported: false)
+}
+
+test "the child's addresses aren't judged" {
+  child = child_like(parent_of(["ns.example.com"], glue: ["192.0.2.1", "::1"]))
+  expect report(parent_of(["ns.example.com"], glue: ["192.0.2.1"]), child)
+    == ["child.addresses[1]: the glue for ns.example.com lacks the address ::1"]
+}
+
+test "the defects come before the disagreements, and hide none of them" {
+  zone = "bücher.example"
+  glue = parent_of(["ns.b.net"], glue: ["0.0.0.0"]).glue
+  parent = Parent { ..parent_of(["@", "@"], zone: zone), glue }
+  expect report(parent, child_like(parent_of(["@", "ns2"], zone: zone))) == [
+    `parent.zone: b\195\188cher.example has a byte that isn't visible ASCII`,
+    "parent.name_servers[0]: @ isn't a host name",
+    "parent.name_servers[1]: @ isn't a host name",
+    "parent.name_servers[1]: @ is listed more than once",
+    "parent.glue[0]: the glue for ns.b.net has the address 0.0.0.0, which can't be reached",
+    "child.name_servers[1]: the parent doesn't list ns2 as a name server",
+    "parent.glue[0]: the glue for ns.b.net is extra, since that's outside the zone",
+  ]
+}
