@@ -280,6 +280,16 @@ pub proof fn only_a_visible_zone_passes<P: ParentRecord, C: ChildRecord>(parent:
   }
 }
 
+// Glue that passes never sends a resolver to itself, to its own link, to a group or to no address.
+pub proof fn no_glue_that_passes_leads_nowhere<P: ParentRecord, C: ChildRecord>(
+  parent: P,
+  child: C,
+) {
+  claim if check(parent, child) returns problems and problems.size == 0 {
+    every glue in parent.as_parent().glue { not leads_nowhere(glue.address) }
+  }
+}
+
 // A conversion can't get a delegation through by leaving out DS records. This takes the length of
 // the named list from the code, and `no_signer_goes_missing` doesn't.
 pub proof fn too_few_ds_records_never_pass<P: ParentRecord, C: ChildRecord>(parent: P, child: C) {
@@ -496,6 +506,26 @@ spec fn is_visible_ascii(name: Name) -> Bool {
   every label in name.labels {
     every byte in label { 33 <= byte <= 126 }
   }
+}
+
+spec fn leads_nowhere(address: Addr) -> Bool {
+  match address {
+    :v4(bits) => ipv4_leads_nowhere(bits)
+    :v6(high, low) => {
+      first_group = high >> 48
+      is_mapped = high == 0 and low >> 32 == 0xffff
+      is_nat64 = high == 0x0064_ff9b_0000_0000 and low >> 32 == 0
+      if is_mapped or is_nat64 { return ipv4_leads_nowhere(u32.wrap(low)) }
+      if first_group == 0x2002 { return ipv4_leads_nowhere(u32.wrap(high >> 16)) }
+      (high == 0 and low <= 1) or first_group is 0xfe80..=0xfebf | 0xff00..=0xffff
+    }
+  }
+}
+
+spec fn ipv4_leads_nowhere(bits: u32) -> Bool {
+  first = bits >> 24
+  second = (bits >> 16) % 256
+  bits == 0 or first == 127 or (first == 169 and second == 254) or 224 <= first <= 239
 }
 
 // Following the problem's place through the records leads to what its fault speaks of.
