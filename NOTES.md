@@ -20,6 +20,7 @@ None.
 14. A SHA-1 DS never changes which DS records of other types are reported, or why.
 15. A delegation never passes if one of the parent's name servers isn't a host name or is listed twice, or if its zone has a byte that isn't visible ASCII.
 16. A delegation never passes if my conversion gives fewer DS records than the list that I named has.
+17. A delegation never passes with glue at an address that can't be reached. README.md lists those.
 
 ## Other rules
 - A server that only the child lists needs no glue, and is reported once, as not listed by the parent. Its glue is asked for when the parent lists it.

@@ -33,6 +33,7 @@ A `Problem` has a `place` and a `fault`.
 | `invisible_byte` | A label of the parent's zone has a byte that isn't visible ASCII, which is 33 to 126. A zone needn't be a host name. |
 | `not_a_host_name` | One of the parent's name servers isn't a host name. That takes two labels or more, only ASCII letters, digits and hyphens in them, and a last label that isn't all digits. |
 | `repeated_name_server` | One of the parent's name servers equals an earlier one. `Rule.items` still counts it. |
+| `unreachable_glue` | A glue record's address is 0.0.0.0, `::` or `::1`, or is in 127.0.0.0/8, 169.254.0.0/16, 224.0.0.0/4, fe80::/10 or ff00::/8. One in ::ffff:0:0/96, 64:ff9b::/96 or 2002::/16 is judged by the IPv4 address that it carries. Any other passes, even a private one. |
 | `dropped_ds` | Your conversion returned fewer DS records than the list that you named for them has items. |
 | `different_zone` | The two records are for different zones. |
 | `no_name_servers` | The parent lists no name server. |

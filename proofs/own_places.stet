@@ -121,7 +121,7 @@ spec fn is_called(host: Host, name: Name) -> Bool {
 
 spec fn speaks_of(fault: Fault, name: Name) -> Bool {
   match fault {
-    :not_a_host_name(it) | :repeated_name_server(it) => it == name
+    :not_a_host_name(it) | :repeated_name_server(it) | :unreachable_glue(it, _) => it == name
     :not_listed_by_child(it) | :not_listed_by_parent(it) => it == name
     :missing_glue(it) | :extra_glue(it) | :unused_glue(it) => it == name
     :glue_not_in_child(it, _) | :address_not_in_glue(it, _) => it == name

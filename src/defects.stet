@@ -1,8 +1,9 @@
 // What would break a delegation even if the child agreed with it. Only the parent's side is judged.
+import addr { Addr }
 import ./agreement { problems_in }
 import ./fields { Checked }
 import ./limits { is_within_limits }
-import ./names { Name }
+import ./names { Label, Name }
 import ./problems { Fault, Problem }
 import ./records { Layout, Parent }
 
@@ -11,6 +12,7 @@ pub fn defects(parent: Parent, layout: Layout<any Checked>) -> List<Problem> {
   zone_defects(parent, layout)
     + host_name_defects(parent, layout)
     + repeat_defects(parent, layout)
+    + glue_defects(parent, layout)
     + ds_defects(parent, layout)
 }
 
@@ -34,10 +36,12 @@ fn host_name_defects(parent: Parent, layout: Layout<any Checked>) -> List<Proble
 // A last label that's all digits would let an IPv4 address pass for a name.
 fn is_host_name(name: Name) -> Bool {
   name.labels.size >= 2
-    and name.labels.all(
-      label => label.all(byte => byte.is_letter() or byte.is_digit() or byte == '-')
-    )
+    and name.labels.all(is_host_label)
     and not name.labels[name.labels.size - 1].all(byte => byte.is_digit())
+}
+
+fn is_host_label(label: Label) -> Bool {
+  label.all(byte => byte.is_letter() or byte.is_digit() or byte == '-')
 }
 
 fn repeat_defects(parent: Parent, layout: Layout<any Checked>) -> List<Problem> {
@@ -47,6 +51,27 @@ fn repeat_defects(parent: Parent, layout: Layout<any Checked>) -> List<Problem> 
   }
 
   problems_in(faults, layout.name_servers, fault => fault)
+}
+
+fn glue_defects(parent: Parent, layout: Layout<any Checked>) -> List<Problem> {
+  problems_in(parent.glue, layout.addresses, record => {
+    if is_unreachable(record.address) {
+      :unreachable_glue(record.name, record.address)
+    } else {
+      none
+    }
+  })
+}
+
+// These are the unspecified, loopback, link-local and multicast addresses.
+const unreachable_nets: List<addr.Net> = addr.parse_nets(
+  "0.0.0.0/32 127.0.0.0/8 169.254.0.0/16 224.0.0.0/4 ::/128 ::1/128 fe80::/10 ff00::/8"
+)
+
+// An IPv6 address that carries an IPv4 one is judged by that.
+fn is_unreachable(address: Addr) -> Bool {
+  destination = address.destination()
+  unreachable_nets.any(net => net.contains_exact(destination))
 }
 
 // If the record names no list for its DS records, that list's size is 0, so nothing is reported.

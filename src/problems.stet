@@ -21,6 +21,8 @@ pub type Fault =
   | not_a_host_name(Name)
   // The parent has listed this name server already.
   | repeated_name_server(Name)
+  // The parent's glue gives this name an address that no resolver can reach a server at.
+  | unreachable_glue(Name, Addr)
   // The parent's conversion returned fewer DS records than the list that's named for them has.
   | dropped_ds(kept: Int, listed: Int)
   // The child's record is for another zone than the one that the parent delegates.
@@ -47,7 +49,7 @@ pub type Fault =
 // What a problem with one entry speaks of.
 internal fn Fault.subject(self) -> Subject? {
   match self {
-    :not_a_host_name(name) | :repeated_name_server(name) => :name(name)
+    :not_a_host_name(name) | :repeated_name_server(name) | :unreachable_glue(name, _) => :name(name)
     :not_listed_by_child(name) | :not_listed_by_parent(name) => :name(name)
     :missing_glue(name) | :extra_glue(name) | :unused_glue(name) => :name(name)
     :glue_not_in_child(name, _) | :address_not_in_glue(name, _) => :name(name)
@@ -74,6 +76,8 @@ pub Fault is Shown {
       :invisible_byte(zone) => "{visible(zone)} has a byte that isn't visible ASCII"
       :not_a_host_name(name) => "{visible(name)} isn't a host name"
       :repeated_name_server(name) => "{visible(name)} is listed more than once"
+      :unreachable_glue(name, address) =>
+        "the glue for {visible(name)} has the address {address}, which can't be reached"
       :dropped_ds(kept, listed) => "the conversion kept {kept} of {listed} DS records"
       :different_zone(parent, child) =>
         "is {visible(child)}, but the parent delegates {visible(parent)}"

@@ -15,6 +15,7 @@ test "so it does when the name has only empty labels, or none" {
     :invisible_byte(name),
     :not_a_host_name(name),
     :repeated_name_server(name),
+    :unreachable_glue(name, address),
     :different_zone(name, other),
     :different_zone(other, name),
     :not_listed_by_child(name),
@@ -52,7 +53,7 @@ fn numbers_of(fault: Fault) -> List<Int> {
     :different_zone(_, _) | :no_name_servers => []
     :not_listed_by_child(_) | :not_listed_by_parent(_) => []
     :missing_glue(_) | :extra_glue(_) | :unused_glue(_) => []
-    :glue_not_in_child(_, _) | :address_not_in_glue(_, _) => []
+    :unreachable_glue(_, _) | :glue_not_in_child(_, _) | :address_not_in_glue(_, _) => []
   }
 }
 
@@ -63,7 +64,9 @@ fn names_of(fault: Fault) -> List<Name> {
     :different_zone(parent, child) => [parent, child]
     :not_listed_by_child(name) | :not_listed_by_parent(name) => [name]
     :missing_glue(name) | :extra_glue(name) | :unused_glue(name) => [name]
-    :glue_not_in_child(name, _) | :address_not_in_glue(name, _) => [name]
+    :unreachable_glue(name, _) | :glue_not_in_child(name, _) | :address_not_in_glue(name, _) => [
+      name,
+    ]
     :dropped_ds(_, _) => []
     :broken_rule(_, _) | :beyond_limit(:bad_ttl(_)) | :no_name_servers | :bad_ds(_, _) => []
   }

@@ -33,7 +33,7 @@ fn main() -> u8 {
     records.push(AddressRecord {
       name: Name("ns{n}.example.com"),
       ttl: 60,
-      address: Addr.v4(u32(n)),
+      address: Addr.v4(u32(0x0a00_0000 + n)),
     })
   }
 

@@ -262,3 +262,37 @@ test "the defects come before the disagreements, and hide none of them" {
     "parent.glue[0]: the glue for ns.b.net is extra, since that's outside the zone",
   ]
 }
+
+// Its conversion may return anything, and has no DS for its one signer.
+data Listing { domain: Name, hosts: List<Name>, signers: List<Text>, parent: Parent }
+
+Listing is Checked { skip parent }
+
+Listing is ParentRecord {
+  zone_field = "domain"
+  name_servers_field = "hosts"
+  glue_field = "hosts"
+  ds_field = "signers"
+
+  fn as_parent(self) -> Parent { @parent }
+}
+
+test "the five kinds come in order, and a program can tell them apart" {
+  parent = Parent { ..parent_of(["@", "@"], glue: ["::"], zone: "a b"), ttl: -1 }
+  hosts: List<Name> = [Name("@"), Name("ns.b.net")]
+  listing = Listing { domain: Name("example.com"), hosts, signers: [""], parent }
+  problems = delegation.check(listing, child_like(parent))
+  expect problems.map(problem => ("{problem.place}", problem.fault)) == [
+    ("parent", :beyond_limit(:bad_ttl(-1))),
+    ("parent.domain", :invisible_byte(Name("a b"))),
+    ("parent.hosts[0]", :not_a_host_name(Name("@"))),
+    ("parent.hosts", :not_a_host_name(Name("@"))),
+    ("parent.hosts", :repeated_name_server(Name("@"))),
+    ("parent.hosts", :unreachable_glue(Name("@"), addr.Addr.v6(0, 0))),
+    ("parent.signers", :dropped_ds(0, 1)),
+    ("parent.hosts", :extra_glue(Name("@"))),
+  ]
+
+  expect delegation.check_fields(listing, "it") == []
+  expect delegation.check_fields(Parent { ..parent, ttl: 0 }, "it") == []
+}

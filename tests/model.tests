@@ -18,9 +18,10 @@ table Host | text: Str {
   spaced   | "ns.example.com "
 }
 
-table Ip | text: Str {
-  first  | "192.0.2.1"
-  second | "2001:db8::1"
+table Ip   | text: Str {
+  first    | "192.0.2.1"
+  second   | "2001:db8::1"
+  loopback | "127.0.0.1"
 }
 
 data Entry { host: Host, ip: Ip, has_bad_ttl: Bool }
@@ -305,6 +306,7 @@ fn summary(problem: Problem) -> Text {
     :invisible_byte(zone) => "invisible {zone}"
     :not_a_host_name(name) => "no host {name}"
     :repeated_name_server(name) => "repeated {name}"
+    :unreachable_glue(name, address) => "unreachable {name} {address}"
     :dropped_ds(kept, listed) => "kept {kept} of {listed}"
     :different_zone(parent, child) => "zone {parent} {child}"
     :no_name_servers => "empty"
@@ -374,6 +376,12 @@ fn model_defects(parent: Side) -> List<Text> {
   for i, host in parent.servers {
     if parent.servers[..i].any(earlier => is_same(earlier, host)) {
       lines.push("parent.name_servers[{i}] repeated {shown(host)}")
+    }
+  }
+
+  for i, entry in parent.entries {
+    if entry.ip == :loopback {
+      lines.push("parent.glue[{i}] unreachable {shown(entry.host)} {entry.ip.text}")
     }
   }
 
