@@ -12,6 +12,9 @@ import ./delegation {
 }
 import ./src/agreement { disagreements, gives, is_fault, subjects }
 import ./src/conversions { has_breach, has_name_with, is_at, is_left_out }
+import ./src/defects {
+  can_name_a_host, defects, has_defect, is_repeat, is_visible_ascii, leads_nowhere, times_due,
+}
 import ./src/fields { BrokenRule, is_due }
 import ./src/limits { is_name_breach, is_ttl_breach, label_rule, name_rule, ttl_rule }
 import ./src/names { pieces, spelled_labels }
@@ -100,21 +103,24 @@ pub proof fn glue_is_extra_exactly_outside(parent: Parent, child: Child, name: N
   claim reports(check(parent, child), :extra_glue(name)) == has_glue_outside(parent, name)
 }
 
-// Apart from broken field rules, a delegation has no problem exactly when it's consistent. So a
-// lame one never passes, and a sound one is never held up.
+// Apart from broken field rules and defects, a delegation has no problem exactly when it's
+// consistent. So a lame one never passes, and a sound one is never held up.
 pub proof fn only_a_consistent_delegation_passes(parent: Parent, child: Child) {
-  claim (every problem in check(parent, child) { problem.fault is :broken_rule(_, _) })
-    == is_consistent(parent, child)
+  claim (every problem in check(parent, child) {
+    problem.fault is :broken_rule(_, _) or is_defect(problem.fault)
+  }) == is_consistent(parent, child)
 
   nothing_is_beyond_a_limit(parent, child)
-  if every problem in check(parent, child) { problem.fault is :broken_rule(_, _) } {
+  if every problem in check(parent, child) {
+    problem.fault is :broken_rule(_, _) or is_defect(problem.fault)
+  } {
     faultless_is_consistent(parent, child)
   }
 }
 
 // A disagreement is reported once at each entry that has it, and nowhere else.
 pub proof fn each_disagreement_is_reported_once(parent: Parent, child: Child, problem: Problem) {
-  require problem.fault is not :broken_rule(_, _)
+  require problem.fault is not :broken_rule(_, _), not is_defect(problem.fault)
   claim check(parent, child).count_of(problem)
     == Int(is_fault(parent, child, problem.fault) and points_at_its_subject(parent, child, problem))
 
@@ -166,12 +172,12 @@ pub proof fn only_consistent_own_records_pass<P: ParentRecord, C: ChildRecord>(
   child: C,
 ) {
   claim if check(parent, child) returns problems {
-    (every problem in problems { problem.fault is :broken_rule(_, _) | :beyond_limit(_) })
+    (every problem in problems { not is_disagreement(problem.fault) })
       == is_consistent(parent.as_parent(), child.as_child())
   }
 
   if check(parent, child) returns problems {
-    if every problem in problems { problem.fault is :broken_rule(_, _) | :beyond_limit(_) } {
+    if every problem in problems { not is_disagreement(problem.fault) } {
       faultless_is_consistent(parent.as_parent(), child.as_child())
     }
   }
@@ -182,7 +188,7 @@ pub proof fn own_records_report_each_disagreement_once<P: ParentRecord, C: Child
   child: C,
   problem: Problem,
 ) {
-  require problem.fault is not :broken_rule(_, _), problem.fault is not :beyond_limit(_)
+  require is_disagreement(problem.fault)
   claim if check(parent, child) returns problems {
     problems.count_of(problem)
       == if is_fault(parent.as_parent(), child.as_child(), problem.fault) {
@@ -259,10 +265,39 @@ pub proof fn each_breach_is_reported_once<P: ParentRecord, C: ChildRecord>(
   }
 }
 
+// A defect is reported once for each entry that has it, whatever else is wrong. None is made up, so
+// a sound delegation is never held up by one.
+pub proof fn own_records_report_each_defect_once<P: ParentRecord, C: ChildRecord>(
+  parent: P,
+  child: C,
+  problem: Problem,
+) {
+  require is_defect(problem.fault)
+  claim if check(parent, child) returns problems {
+    reports(problems, problem.fault)
+        == has_defect(parent.as_parent(), parent_layout(parent), problem.fault)
+      and problems.count_of(problem)
+        == times_due(parent.as_parent(), parent_layout(parent), problem)
+  }
+}
+
+// In a Parent, it's reported at the very entry that has it, and nowhere else.
+pub proof fn each_defect_is_reported_once(parent: Parent, child: Child, problem: Problem) {
+  require is_defect(problem.fault)
+  claim check(parent, child).count_of(problem) == Int(points_at_a_defect(parent, problem))
+}
+
 // Agreeing with the child doesn't get a name server through that no host can be called.
 pub proof fn only_host_names_pass<P: ParentRecord, C: ChildRecord>(parent: P, child: C) {
   claim if check(parent, child) returns problems and problems.size == 0 {
     every server in parent.as_parent().name_servers { can_name_a_host(server) }
+  }
+
+  if check(parent, child) returns problems and problems.size == 0 {
+    nothing_passes_that_dns_cannot_carry(parent, child)
+    prove every server in parent.as_parent().name_servers {
+      not has_defect(parent.as_parent(), parent_layout(parent), :not_a_host_name(server))
+    }
   }
 }
 
@@ -271,12 +306,28 @@ pub proof fn no_server_passes_for_two<P: ParentRecord, C: ChildRecord>(parent: P
   claim if check(parent, child) returns problems and problems.size == 0 {
     are_all_different(parent.as_parent().name_servers)
   }
+
+  if check(parent, child) returns problems and problems.size == 0 {
+    prove every index, server in parent.as_parent().name_servers {
+      not has_defect(parent.as_parent(), parent_layout(parent), :repeated_name_server(server))
+        and not is_repeat(parent.as_parent().name_servers, index, server)
+    }
+  }
 }
 
 // No space, control byte or unconverted international letter hides in a zone that passes.
 pub proof fn only_a_visible_zone_passes<P: ParentRecord, C: ChildRecord>(parent: P, child: C) {
   claim if check(parent, child) returns problems and problems.size == 0 {
     is_visible_ascii(parent.as_parent().zone)
+  }
+
+  if check(parent, child) returns problems and problems.size == 0 {
+    nothing_passes_that_dns_cannot_carry(parent, child)
+    prove not has_defect(
+      parent.as_parent(),
+      parent_layout(parent),
+      :invisible_byte(parent.as_parent().zone),
+    )
   }
 }
 
@@ -288,6 +339,16 @@ pub proof fn no_glue_that_passes_leads_nowhere<P: ParentRecord, C: ChildRecord>(
   claim if check(parent, child) returns problems and problems.size == 0 {
     every glue in parent.as_parent().glue { not leads_nowhere(glue.address) }
   }
+
+  if check(parent, child) returns problems and problems.size == 0 {
+    prove every glue in parent.as_parent().glue {
+      not has_defect(
+        parent.as_parent(),
+        parent_layout(parent),
+        :unreachable_glue(glue.name, glue.address),
+      )
+    }
+  }
 }
 
 // A conversion can't get a delegation through by leaving out DS records. This takes the length of
@@ -295,6 +356,11 @@ pub proof fn no_glue_that_passes_leads_nowhere<P: ParentRecord, C: ChildRecord>(
 pub proof fn too_few_ds_records_never_pass<P: ParentRecord, C: ChildRecord>(parent: P, child: C) {
   claim if check(parent, child) returns problems and problems.size == 0 {
     parent.as_parent().ds.size >= parent_layout(parent).ds.size
+  }
+
+  if check(parent, child) returns problems and problems.size == 0 {
+    spec fault = Fault.dropped_ds(parent.as_parent().ds.size, parent_layout(parent).ds.size)
+    prove not has_defect(parent.as_parent(), parent_layout(parent), fault)
   }
 }
 
@@ -368,6 +434,18 @@ pub proof fn sha1_changes_no_other_ds<P: ParentRecord, C: ChildRecord>(
       and is_same_apart_from_sha1(parent.as_parent(), changed.as_parent()) {
     reports(problems, :bad_ds(ds, flaw)) == reports(changed_problems, :bad_ds(ds, flaw))
   }
+}
+
+spec fn is_defect(fault: Fault) -> Bool {
+  fault is :invisible_byte(_)
+    | :not_a_host_name(_)
+    | :repeated_name_server(_)
+    | :unreachable_glue(_, _)
+    | :dropped_ds(_, _)
+}
+
+spec fn is_disagreement(fault: Fault) -> Bool {
+  fault is not :broken_rule(_, _) | :beyond_limit(_) and not is_defect(fault)
 }
 
 spec fn is_same_apart_from_sha1(a: Parent, b: Parent) -> Bool {
@@ -488,44 +566,10 @@ spec fn name_fits(name: Name) -> Bool {
 
 spec fn ttl_fits(ttl: Int) -> Bool { 0 <= ttl < 1 << 31 }
 
-spec fn can_name_a_host(name: Name) -> Bool {
-  name.labels.size >= 2
-    and (every label in name.labels {
-      every byte in label { byte is 'a'..='z' | 'A'..='Z' | '0'..='9' | '-' }
-    })
-    and any byte in name.labels[name.labels.size - 1] { byte is not '0'..='9' }
-}
-
 spec fn are_all_different(names: [Name]) -> Bool {
   every later in 0..names.size {
     every earlier in 0..later { names[earlier] != names[later] }
   }
-}
-
-spec fn is_visible_ascii(name: Name) -> Bool {
-  every label in name.labels {
-    every byte in label { 33 <= byte <= 126 }
-  }
-}
-
-spec fn leads_nowhere(address: Addr) -> Bool {
-  match address {
-    :v4(bits) => ipv4_leads_nowhere(bits)
-    :v6(high, low) => {
-      first_group = high >> 48
-      is_mapped = high == 0 and low >> 32 == 0xffff
-      is_nat64 = high == 0x0064_ff9b_0000_0000 and low >> 32 == 0
-      if is_mapped or is_nat64 { return ipv4_leads_nowhere(u32.wrap(low)) }
-      if first_group == 0x2002 { return ipv4_leads_nowhere(u32.wrap(high >> 16)) }
-      (high == 0 and low <= 1) or first_group is 0xfe80..=0xfebf | 0xff00..=0xffff
-    }
-  }
-}
-
-spec fn ipv4_leads_nowhere(bits: u32) -> Bool {
-  first = bits >> 24
-  second = (bits >> 16) % 256
-  bits == 0 or first == 127 or (first == 169 and second == 254) or 224 <= first <= 239
 }
 
 // Following the problem's place through the records leads to what its fault speaks of.
@@ -545,6 +589,24 @@ spec fn points_at_its_subject(parent: Parent, child: Child, problem: Problem) ->
       and problem.fault == :address_not_in_glue(record.name, record.address)
     [:field("parent"), :field("ds"), :item(i)] =>
       problem.fault is :bad_ds(ds, _) and parent.ds.get(i) == ds
+    else => false
+  }
+}
+
+// Following the problem's place through the record leads to a value that has its defect.
+spec fn points_at_a_defect(parent: Parent, problem: Problem) -> Bool {
+  match problem.place.steps {
+    [:field("parent"), :field("zone")] => problem.fault == :invisible_byte(parent.zone)
+      and name_fits(parent.zone)
+      and not is_visible_ascii(parent.zone)
+    [:field("parent"), :field("name_servers"), :item(i)] => parent.name_servers.get(i) is some(name)
+      and ((problem.fault == :not_a_host_name(name)
+          and name_fits(name)
+          and not can_name_a_host(name))
+        or (problem.fault == :repeated_name_server(name) and parent.name_servers[..i].has(name)))
+    [:field("parent"), :field("glue"), :item(i)] => parent.glue.get(i) is some(glue)
+      and problem.fault == :unreachable_glue(glue.name, glue.address)
+      and leads_nowhere(glue.address)
     else => false
   }
 }

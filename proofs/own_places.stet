@@ -109,6 +109,12 @@ pub proof fn nobody_is_sent_to_the_wrong_ds(
 // What passes has at least as many DS records as the record has signers.
 pub proof fn no_signer_goes_missing(parent: Signed, child: Child) {
   claim if check(parent, child).is_empty() { parent.parent.ds.size >= parent.signers.size }
+
+  // Calling the law for any type would have that proved only for these types.
+  spec fault = Fault.dropped_ds(parent.parent.ds.size, parent.signers.size)
+  prove if check(parent, child).is_empty() {
+    not has_defect(parent.parent, parent_layout(parent), fault)
+  }
 }
 
 spec fn is_called(host: Host, name: Name) -> Bool {

@@ -85,7 +85,7 @@ spec fn child_subjects(child: Child, layout: Layout<any Checked>, problem: Probl
 
 // Counts the subjects that a problem's place stands for, among the entries that were made from a
 // record's list. The whole field stands for each entry that no item does.
-spec fn count_at<T: Exact>(
+pub spec fn count_at<T: Exact>(
   entries: [T],
   list: ListField<any Checked>,
   problem: Problem,

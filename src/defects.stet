@@ -1,19 +1,63 @@
 // What would break a delegation even if the child agreed with it. Only the parent's side is judged.
 import addr { Addr }
-import ./agreement { problems_in }
+import ./agreement { count_at, gives, problems_in }
 import ./fields { Checked }
-import ./limits { is_within_limits }
+import ./limits { is_sound_name, is_within_limits }
 import ./names { Label, Name }
-import ./problems { Fault, Problem }
+import ./problems { Fault, Problem, reports }
 import ./records { Layout, Parent }
 
 // Returns the defects of what the parent's record converts to.
 pub fn defects(parent: Parent, layout: Layout<any Checked>) -> List<Problem> {
+  claim every fault: Fault { reports(result, fault) == has_defect(parent, layout, fault) }
+  claim every problem: Problem {
+    result.count_of(problem) == times_due(parent, layout, problem)
+  }
+
   zone_defects(parent, layout)
     + host_name_defects(parent, layout)
     + repeat_defects(parent, layout)
     + glue_defects(parent, layout)
     + ds_defects(parent, layout)
+}
+
+pub spec fn has_defect(parent: Parent, layout: Layout<any Checked>, fault: Fault) -> Bool {
+  servers = parent.name_servers
+  match fault {
+    :invisible_byte(zone) =>
+      zone == parent.zone and is_sound_name(zone) and not is_visible_ascii(zone)
+    :not_a_host_name(name) =>
+      servers.has(name) and is_sound_name(name) and not can_name_a_host(name)
+    :repeated_name_server(name) => any index in 0..servers.size { is_repeat(servers, index, name) }
+    :unreachable_glue(name, address) => gives(parent.glue, name, address) and leads_nowhere(address)
+    :dropped_ds(kept, listed) =>
+      kept == parent.ds.size and listed == layout.ds.size and kept < listed
+    else => false
+  }
+}
+
+// A defect is reported once for each thing at the problem's place that has it.
+pub spec fn times_due(parent: Parent, layout: Layout<any Checked>, problem: Problem) -> Int {
+  if not has_defect(parent, layout, problem.fault) { return 0 }
+  servers = parent.name_servers
+  match problem.fault {
+    :invisible_byte(_) => Int(problem.place == layout.zone)
+    :not_a_host_name(name) => count_at(servers, layout.name_servers, problem, it => it == name)
+    :repeated_name_server(name) => count_at(
+      range_list(0, servers.size),
+      layout.name_servers,
+      problem,
+      index => is_repeat(servers, index, name),
+    )
+    :unreachable_glue(name, address) => count_at(
+      parent.glue,
+      layout.addresses,
+      problem,
+      it => it.name == name and it.address == address,
+    )
+    :dropped_ds(_, _) => Int(problem.place == layout.ds.place)
+    else => 0
+  }
 }
 
 fn zone_defects(parent: Parent, layout: Layout<any Checked>) -> List<Problem> {
@@ -23,10 +67,27 @@ fn zone_defects(parent: Parent, layout: Layout<any Checked>) -> List<Problem> {
 }
 
 fn is_visible(name: Name) -> Bool {
+  claim result == is_visible_ascii(name)
+
   name.labels.all(label => label.all(byte => byte is '!'..='~'))
 }
 
+pub spec fn is_visible_ascii(name: Name) -> Bool {
+  every label in name.labels {
+    every byte in label { 33 <= byte <= 126 }
+  }
+}
+
 fn host_name_defects(parent: Parent, layout: Layout<any Checked>) -> List<Problem> {
+  claim every fault: Fault {
+    reports(result, fault) == (fault is :not_a_host_name(_) and has_defect(parent, layout, fault))
+  }
+
+  claim every problem: Problem {
+    result.count_of(problem)
+      == if problem.fault is :not_a_host_name(_) { times_due(parent, layout, problem) } else { 0 }
+  }
+
   problems_in(parent.name_servers, layout.name_servers, server => {
     if is_host_name(server) or not is_within_limits(server) { return none }
     :not_a_host_name(server)
@@ -35,6 +96,8 @@ fn host_name_defects(parent: Parent, layout: Layout<any Checked>) -> List<Proble
 
 // A last label that's all digits would let an IPv4 address pass for a name.
 fn is_host_name(name: Name) -> Bool {
+  claim result == can_name_a_host(name)
+
   name.labels.size >= 2
     and name.labels.all(is_host_label)
     and not name.labels[name.labels.size - 1].all(byte => byte.is_digit())
@@ -44,16 +107,66 @@ fn is_host_label(label: Label) -> Bool {
   label.all(byte => byte.is_letter() or byte.is_digit() or byte == '-')
 }
 
+pub spec fn can_name_a_host(name: Name) -> Bool {
+  name.labels.size >= 2
+    and (every label in name.labels {
+      every byte in label { byte is 'a'..='z' | 'A'..='Z' | '0'..='9' | '-' }
+    })
+    and any byte in name.labels[name.labels.size - 1] { byte is not '0'..='9' }
+}
+
 fn repeat_defects(parent: Parent, layout: Layout<any Checked>) -> List<Problem> {
-  var seen = Set<Name>(), faults = List<Fault?>()
-  for server in parent.name_servers {
+  claim every fault: Fault {
+    reports(result, fault)
+      == (fault is :repeated_name_server(_) and has_defect(parent, layout, fault))
+  }
+
+  claim every problem: Problem {
+    result.count_of(problem)
+      == if problem.fault is :repeated_name_server(_) {
+        times_due(parent, layout, problem)
+      } else {
+        0
+      }
+  }
+
+  var seen = Set<read Name>(), faults = List<Fault?>()
+  for index, server in parent.name_servers {
+    invariant every name: Name { seen.has(name) == parent.name_servers[..index].has(name) }
+    invariant faults.size == index
+    invariant every at in 0..index {
+      every fault: Fault {
+        (faults[at] == fault)
+          == (fault is :repeated_name_server(name) and is_repeat(parent.name_servers, at, name))
+      }
+    }
+
     faults.push(if seen.add(server) { none } else { :repeated_name_server(server) })
   }
 
   problems_in(faults, layout.name_servers, fault => fault)
 }
 
+// Whether the name is at this index, and also before it.
+pub spec fn is_repeat(servers: [Name], index: Int, name: Name) -> Bool {
+  servers.get(index) == name and servers[..index].has(name)
+}
+
 fn glue_defects(parent: Parent, layout: Layout<any Checked>) -> List<Problem> {
+  claim every fault: Fault {
+    reports(result, fault)
+      == (fault is :unreachable_glue(_, _) and has_defect(parent, layout, fault))
+  }
+
+  claim every problem: Problem {
+    result.count_of(problem)
+      == if problem.fault is :unreachable_glue(_, _) {
+        times_due(parent, layout, problem)
+      } else {
+        0
+      }
+  }
+
   problems_in(parent.glue, layout.addresses, record => {
     if is_unreachable(record.address) {
       :unreachable_glue(record.name, record.address)
@@ -70,8 +183,30 @@ const unreachable_nets: List<addr.Net> = addr.parse_nets(
 
 // An IPv6 address that carries an IPv4 one is judged by that.
 fn is_unreachable(address: Addr) -> Bool {
+  claim result == leads_nowhere(address)
+
   destination = address.destination()
   unreachable_nets.any(net => net.contains_exact(destination))
+}
+
+pub spec fn leads_nowhere(address: Addr) -> Bool {
+  match address {
+    :v4(bits) => ipv4_leads_nowhere(bits)
+    :v6(high, low) => {
+      first_group = high >> 48
+      is_mapped = high == 0 and low >> 32 == 0xffff
+      is_nat64 = high == 0x0064_ff9b_0000_0000 and low >> 32 == 0
+      if is_mapped or is_nat64 { return ipv4_leads_nowhere(u32.wrap(low)) }
+      if first_group == 0x2002 { return ipv4_leads_nowhere(u32.wrap(high >> 16)) }
+      (high == 0 and low <= 1) or first_group is 0xfe80..=0xfebf | 0xff00..=0xffff
+    }
+  }
+}
+
+spec fn ipv4_leads_nowhere(bits: u32) -> Bool {
+  first = bits >> 24
+  second = (bits >> 16) % 256
+  bits == 0 or first == 127 or (first == 169 and second == 254) or 224 <= first <= 239
 }
 
 // If the record names no list for its DS records, that list's size is 0, so nothing is reported.
