@@ -41,6 +41,9 @@ None.
 - No name is relative, so "ns1" and "@" aren't completed with the zone.
 - A name's final dot is optional, "." is the root, and "" is a name with one empty label, which is reported. A label may hold any bytes, and international names aren't converted.
 - A host name's label may begin or end with a hyphen. The root isn't a host name.
+- A name server that's beyond DNS's limits is still reported if it's repeated, and so is its glue if that can't be reached.
+- Glue that can't be reached is reported with the address that it has, and not the IPv4 one that this carries.
+- The count of DS records is always in the plural, as in "kept 0 of 1 DS records".
 - Reports print a name in lower case, and escape any byte that isn't visible ASCII. A place counts items from 0.
 - The blank name prints as `""` in a problem, as does a name that is two quotation marks. By itself it prints as nothing.
 - No number in a problem has commas.

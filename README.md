@@ -44,6 +44,15 @@ A `Problem` has a `place` and a `fault`.
 | `glue_not_in_child`, `address_not_in_glue` | A name server's required glue has other addresses than the child gives it. |
 | `bad_ds` | A DS matches no usable key of the child. It holds the `Ds`, and a `DsFlaw` that says why. |
 
+### Defects
+The five faults from `invisible_byte` to `dropped_ds` are *defects*, which break a delegation even if the two sides agree. They're judged on the parent's side only, as its conversion gives it, and `check_fields` never has them.
+
+- They come after what's beyond DNS's limits and before the disagreements, in the table's order, and within a kind in the list's order.
+- The zone's defect is put at the field that's named for it. An entry's goes where a disagreement about that entry would.
+- A name that's beyond DNS's limits is reported as that, so it gets neither `invisible_byte` nor `not_a_host_name`.
+- A defect hides no other problem, so glue that can't be reached still counts as glue.
+- A repeat in any other list is no problem. Nor is one that your conversion removes, though `Rule.items` has counted it. So leave repeats in, or one server may meet a rule that asks for two.
+
 ## Signed delegations
 `Parent.ds` is a list of `Ds { key_tag, algorithm, digest_type, digest }`, and `Child.keys` a list of `DnsKey { flags, protocol, algorithm, public_key }`. Both are empty unless given.
 
@@ -137,11 +146,17 @@ The proofs cover a call with your own records only if it returns. Field rules as
 
 **The comparison,** with records of any type
 - `check` reports missing glue for a name exactly when it's one of the parent's name servers, is inside the zone and has none. It reports extra glue exactly for the names that have glue and are outside the zone.
-- Broken field rules and DNS's limits aside, `check` finds no problem exactly when all of these hold:
+- Broken field rules, DNS's limits and defects aside, `check` finds no problem exactly when all of these hold:
   - The zones match, and both sides list the same name servers, and at least one.
   - Each name server inside the zone has glue with just the child's addresses, and there's no other glue.
   - Each DS matches a usable key, is let off for a rollover, or is a SHA-1 one of 20 bytes whose algorithm has a match.
 - Each disagreement is reported once for each entry that has it, and none is made up. A DS with a flaw counts as a disagreement. For `Parent` and `Child`, its place leads to that very entry.
+
+**Defects,** with records of any type
+- A delegation never passes if one of the parent's name servers isn't a host name or is listed twice, or if its zone has a byte that isn't visible ASCII.
+- A delegation never passes with glue at one of the addresses that are listed for `unreachable_glue`.
+- A delegation never passes if your conversion gives fewer DS records than are found in the list that you named. Finding that list's length is only tested.
+- Each defect is reported once for each entry that has it, or once for the zone or the DS list, and none is made up. For `Parent`, its place leads to that very entry or zone.
 
 **DS records,** with records of any type
 - `Ds.from_key` returns the DS that's described above, and none exactly for a zone beyond DNS's limits. This goes by std's definition of SHA-256.
@@ -162,15 +177,15 @@ The proofs cover a call with your own records only if it returns. Field rules as
 - `Parent` and `Child` never get a `beyond_limit` problem.
 
 **Places in your own records**
-- A disagreement about an entry is put at the same item of your list exactly when the two lists are equally long and that item is found to hold its name or DS. Otherwise it's put at the whole field. Finding your list, its length and what its items hold is only tested.
+- A disagreement about an entry, or its defect, is put at the same item of your list exactly when the two lists are equally long and that item is found to hold its name or DS. Otherwise it's put at the whole field. Finding your list, its length and what its items hold is only tested.
 
 **No panics.** `check` always returns for a `Parent` and a `Child`, unless memory runs out. Reading a name, a DS or a key and printing a problem never panic or hang either. This isn't proved for your own records, and one that holds its own type can be nested deeply enough to use up the stack, which panics.
 
 ### Proved only for sample records
 Your records go through the same code, but these proofs don't cover them.
 - In a record that has every kind of field (proofs/own_record.stet), each broken rule is reported exactly once, at its place, and a rule that holds never is.
-- In a record with a list of hosts (proofs/own_places.stet), a disagreement or a bad name is never put at a host that doesn't hold the name, whatever the conversions return. That record names no list for DS records, and their problems are always put at the whole record.
-- In a record with a list of signers (the same file), a problem is never put at a signer that doesn't hold its DS.
+- In a record with a list of hosts (proofs/own_places.stet), a disagreement, a defect or a bad name is never put at a host that doesn't hold the name, whatever the conversions return. That record names no list for DS records, and their problems are always put at the whole record.
+- In a record with a list of signers (the same file), a problem is never put at a signer that doesn't hold its DS, and nothing passes with fewer DS records than signers.
 
 ### What else is only tested
 - Where a `beyond_limit` problem is put in your records, and that it's put where its value first comes.
@@ -179,4 +194,4 @@ Your records go through the same code, but these proofs don't cover them.
 - How names, places and problems print, and that a format such as JSON reads a name as `Name(text)` does.
 - How a DS and a key are read from text or JSON, and how they print.
 - That a wrong declaration stops the build.
-- That time grows in step with the input and the problems, whose places are as long as the record is deep. A delegation with 200,000 name servers takes about a second, and one with 200,000 DS records and as many keys that share a tag takes less.
+- That time grows in step with the input and the problems, whose places are as long as the record is deep. A delegation with 200,000 name servers takes about a second, and one with 200,000 DS records and as many keys that share a tag takes less. One with 500,000 defects takes about two seconds.
