@@ -1,62 +1,29 @@
 import addr
-
-fn names_in(text: Str) -> List<Name> { text.words().map(word => Name(word)) }
-
-// Reads words such as "ns.example.com=192.0.2.1".
-fn records_in(text: Str) -> List<AddressRecord> {
-  text.words().map(word => {
-    (name, rest) = word.cut('=')
-    address = addr.parse(rest else panic("no address")) else panic("a bad address")
-    AddressRecord { name: Name(name), ttl: 3600, address }
-  })
-}
-
-fn parent_of(servers: Str, glue: Str = "") -> Parent {
-  Parent {
-    zone: Name("example.com"),
-    ttl: 86_400,
-    name_servers: names_in(servers),
-    glue: records_in(glue),
-  }
-}
-
-fn child_of(servers: Str, addresses: Str = "") -> Child {
-  Child {
-    zone: Name("example.com"),
-    ttl: 3600,
-    name_servers: names_in(servers),
-    addresses: records_in(addresses),
-  }
-}
-
-fn report(parent: any ParentRecord, child: any ChildRecord) -> List<Text> {
-  check(parent, child).map(problem => "{problem}")
-}
+import ./tests/helpers { address_of, child_of, name_of, parent_of, record_of, report }
 
 test "order, the child's repeats, case and a final dot don't make name servers differ" {
-  child = Child { ..child_of("B.Host.NET. a.host.net a.host.net"), zone: Name("EXAMPLE.com.") }
-  expect report(parent_of("a.host.net b.host.net"), child) == []
+  child = child_of(["B.Host.NET.", "a.host.net", "a.host.net"], zone: "EXAMPLE.com.")
+  expect report(parent_of(["a.host.net", "b.host.net"]), child) == []
 }
 
 test "a name server that only one side lists is reported on that side" {
-  expect report(parent_of("a.host.net b.host.net"), child_of("c.host.net a.host.net")) == [
-    "parent.name_servers[1]: the child doesn't list b.host.net as a name server",
-    "child.name_servers[0]: the parent doesn't list c.host.net as a name server",
-  ]
+  expect report(parent_of(["a.host.net", "b.host.net"]), child_of(["c.host.net", "a.host.net"]))
+    == [
+      "parent.name_servers[1]: the child doesn't list b.host.net as a name server",
+      "child.name_servers[0]: the parent doesn't list c.host.net as a name server",
+    ]
 }
 
-expect report(parent_of(""), child_of("")) == ["parent.name_servers: has no name server"]
+expect report(parent_of([]), child_of([])) == ["parent.name_servers: has no name server"]
 
 test "the child's record has to be for the delegated zone" {
-  expect report(parent_of("a.host.net"), Child {
-    ..child_of("a.host.net"),
-    zone: Name("ample.com"),
-  }) == ["child.zone: is ample.com, but the parent delegates example.com"]
+  expect report(parent_of(["a.host.net"]), child_of(["a.host.net"], zone: "ample.com"))
+    == ["child.zone: is ample.com, but the parent delegates example.com"]
 }
 
 test "a time-to-live is from 0 to 2^31 - 1" {
-  parent = parent_of("a.host.net")
-  child = child_of("a.host.net")
+  parent = parent_of(["a.host.net"])
+  child = child_of(["a.host.net"])
   expect report(Parent { ..parent, ttl: 0 }, Child { ..child, ttl: 2_147_483_647 }) == []
   expect report(Parent { ..parent, ttl: -1 }, Child { ..child, ttl: 2_147_483_648 }) == [
     "parent.ttl: is -1, but must be 0 to 2147483647",
@@ -65,7 +32,7 @@ test "a time-to-live is from 0 to 2^31 - 1" {
 }
 
 test "a broken field rule doesn't hide a disagreement" {
-  expect report(parent_of("a.host.net"), child_of("a.host.net b..net")) == [
+  expect report(parent_of(["a.host.net"]), child_of(["a.host.net", "b..net"])) == [
     "child.name_servers[1].labels[1]: has 0 bytes, but must have 1 to 63",
     "child.name_servers[1]: the parent doesn't list b..net as a name server",
   ]
@@ -73,44 +40,44 @@ test "a broken field rule doesn't hide a disagreement" {
 
 test "a name server in the zone needs glue" {
   server = each("example.com", "ns.example.com", "a.b.example.com")
-  expect report(parent_of("a.host.net {server}"), child_of("a.host.net {server}"))
+  expect report(parent_of(["a.host.net", server]), child_of(["a.host.net", server]))
     == ["parent.name_servers[1]: {server} is inside the zone, but has no glue"]
 }
 
 test "one address of either family is glue enough, however its name is spelled" {
   glue = each("NS.Example.Com.=192.0.2.1", "ns.example.com=2001:db8::1")
-  expect report(parent_of("ns.EXAMPLE.com", glue), child_of("ns.example.com", glue)) == []
+  expect report(parent_of(["ns.EXAMPLE.com"], [glue]), child_of(["ns.example.com"], [glue])) == []
 }
 
 test "ns.example.com needs no glue in ample.com, and any that it has is extra" {
-  zone = Name("ample.com")
-  child = Child { ..child_of("ns.example.com"), zone }
-  expect report(Parent { ..parent_of("ns.example.com"), zone }, child) == []
-  expect report(Parent { ..parent_of("ns.example.com", "ns.example.com=192.0.2.1"), zone }, child)
+  child = child_of(["ns.example.com"], zone: "ample.com")
+  expect report(parent_of(["ns.example.com"], zone: "ample.com"), child) == []
+  expect report(parent_of(["ns.example.com"], ["192.0.2.1"], zone: "ample.com"), child)
     == ["parent.glue[0]: the glue for ns.example.com is extra, since that's outside the zone"]
 }
 
 test "glue in the zone for a name that isn't a name server is unused" {
-  expect report(parent_of("a.host.net", "www.example.com=192.0.2.1"), child_of("a.host.net")) == [
-    "parent.glue[0]: the glue for www.example.com is unused, since the parent doesn't list that server",
-  ]
+  expect report(parent_of(["a.host.net"], ["www.example.com=192.0.2.1"]), child_of(["a.host.net"]))
+    == [
+      "parent.glue[0]: the glue for www.example.com is unused, since the parent doesn't list that server",
+    ]
 }
 
 test "a name server that only the child lists isn't asked for glue" {
-  expect report(parent_of("a.host.net"), child_of("a.host.net ns.example.com"))
+  expect report(parent_of(["a.host.net"]), child_of(["a.host.net", "ns.example.com"]))
     == ["child.name_servers[1]: the parent doesn't list ns.example.com as a name server"]
 }
 
 test "an address record's own rules are checked" {
-  var parent = parent_of("ns.example.com", "ns.example.com=192.0.2.1")
+  var parent = parent_of(["ns.example.com"], ["192.0.2.1"])
   parent.glue[0].ttl = -5
-  expect report(parent, child_of("ns.example.com", "ns.example.com=192.0.2.1"))
+  expect report(parent, child_of(["ns.example.com"], ["192.0.2.1"]))
     == ["parent.glue[0].ttl: is -5, but must be 0 to 2147483647"]
 }
 
 test "glue has to have the same addresses as the child" {
-  parent = parent_of("ns.example.com", "ns.example.com=192.0.2.1 ns.example.com=192.0.2.2")
-  child = child_of("ns.example.com", "ns.example.com=2001:db8::1 ns.example.com=192.0.2.1")
+  parent = parent_of(["ns.example.com"], ["192.0.2.1", "192.0.2.2"])
+  child = child_of(["ns.example.com"], ["2001:db8::1", "192.0.2.1"])
   expect report(parent, child) == [
     "parent.glue[1]: the child doesn't give ns.example.com the address 192.0.2.2",
     "child.addresses[0]: the glue for ns.example.com lacks the address 2001:db8::1",
@@ -118,21 +85,21 @@ test "glue has to have the same addresses as the child" {
 }
 
 test "two name servers can't swap their addresses" {
-  servers = "a.example.com b.example.com"
-  parent = parent_of(servers, "a.example.com=192.0.2.1 b.example.com=192.0.2.2")
-  child = child_of(servers, "a.example.com=192.0.2.2 b.example.com=192.0.2.1")
+  servers = ["a.example.com", "b.example.com"]
+  parent = parent_of(servers, ["a.example.com=192.0.2.1", "b.example.com=192.0.2.2"])
+  child = child_of(servers, ["a.example.com=192.0.2.2", "b.example.com=192.0.2.1"])
   expect check(parent, child).size == 4
 }
 
 test "missing glue is one problem, however many addresses the child has" {
-  child = child_of("ns.example.com", "ns.example.com=192.0.2.1 ns.example.com=192.0.2.2")
-  expect report(parent_of("ns.example.com"), child)
+  child = child_of(["ns.example.com"], ["192.0.2.1", "192.0.2.2"])
+  expect report(parent_of(["ns.example.com"]), child)
     == ["parent.name_servers[0]: ns.example.com is inside the zone, but has no glue"]
 }
 
 test "the child's other addresses don't need glue" {
-  child = child_of("a.host.net", "www.example.com=192.0.2.1 a.host.net=192.0.2.2")
-  expect report(parent_of("a.host.net"), child) == []
+  child = child_of(["a.host.net"], ["www.example.com=192.0.2.1", "a.host.net=192.0.2.2"])
+  expect report(parent_of(["a.host.net"]), child) == []
 }
 
 // A registry's own record, with other names for its fields and tighter rules.
@@ -157,10 +124,10 @@ Registration is ParentRecord {
 }
 
 test "a registry's own parent record has its own rules and places" {
-  glue = records_in("a.host.net=192.0.2.1")
-  dns = Hosting { ttl: 0xffff_ffff, hosts: names_in("ns.example.com"), glue }
+  glue = ["a.host.net=192.0.2.1"].map(record_of)
+  dns = Hosting { ttl: 0xffff_ffff, hosts: [Name("ns.example.com")], glue }
   registration = Registration { registrar: "x", domain: Name("example.com"), dns }
-  expect check(registration, child_of("ns.example.com")).map(problem => "{problem}") == [
+  expect report(registration, child_of(["ns.example.com"])) == [
     "parent.registrar: has 1 character, but must have 3 to 16",
     "parent.dns.ttl: is 4294967295, but must be 300 to 172800",
     "parent.dns.hosts: has 1 item, but must have 2 to 13",
@@ -184,9 +151,15 @@ Probe is ChildRecord {
 }
 
 test "so does its own child record" {
-  parent = parent_of("ns.example.com", "ns.example.com=192.0.2.1")
-  hosts = records_in("ns.example.com=192.0.2.1 ns.example.com=192.0.2.2")
-  probe = Probe { apex: Name("com"), serial: 0, ns: names_in("ns.example.com a.host.net"), hosts }
+  parent = parent_of(["ns.example.com"], ["192.0.2.1"])
+  hosts = ["ns.example.com=192.0.2.1", "ns.example.com=192.0.2.2"].map(record_of)
+  probe = Probe {
+    apex: Name("com"),
+    serial: 0,
+    ns: [Name("ns.example.com"), Name("a.host.net")],
+    hosts,
+  }
+
   expect check(parent, probe).map(problem => "{problem.place}")
     == ["child.serial", "child.apex", "child.ns[1]", "child.hosts[1]"]
 }
@@ -211,7 +184,7 @@ Order is ParentRecord {
 test "if a converted list isn't as long as its field, its problems are at the whole field" {
   host = Host { name: Name("a.host.net"), addresses: [addr.Addr.v4(1), addr.Addr.v4(2)] }
   order = Order { zone: Name("example.com"), hosts: [host] }
-  expect check(order, child_of("")).map(problem => "{problem}") == [
+  expect report(order, child_of([])) == [
     "parent.hosts[0]: the child doesn't list a.host.net as a name server",
     "parent.hosts: the glue for a.host.net is extra, since that's outside the zone",
     "parent.hosts: the glue for a.host.net is extra, since that's outside the zone",
@@ -237,7 +210,7 @@ Survey is ChildRecord {
 test "so they are if it's shorter, or its field is absent" {
   name_servers: List<Text> = ["", "a.host.net", "example.com"]
   survey = Survey { zone: Name("example.com"), name_servers, addresses: none }
-  problems = check(parent_of("example.com", "example.com=192.0.2.1"), survey)
+  problems = check(parent_of(["example.com"], ["example.com=192.0.2.1"]), survey)
   expect problems.map(problem => "{problem.place}")
     == ["child.name_servers", "parent.glue[0]", "child.addresses"]
 }
@@ -258,16 +231,16 @@ fn order_of(hosts: [Str]) -> Order {
     zone: Name("example.com"),
     hosts: hosts.map(host => {
       (name, rest) = host.cut(' ')
-      addresses = (rest else "").words().map(word => addr.parse(word) else panic("a bad address"))
+      addresses = (rest else "").words().map(address_of)
       Host { name: Name(name), addresses }
     }),
   }
 }
 
-const both_servers = "ns1.example.com ns.provider.net"
+const both_servers = ["ns1.example.com", "ns.provider.net"]
 
 test "a glue problem isn't put at another host" {
-  child = child_of(both_servers, "ns1.example.com=192.0.2.1")
+  child = child_of(both_servers, ["ns1.example.com=192.0.2.1"])
   order = each(
     order_of(["ns1.example.com 192.0.2.1 2001:db8::1", "ns.provider.net"]),
     order_of(["ns.provider.net", "ns1.example.com 2001:db8::1 192.0.2.1"]),
@@ -279,17 +252,17 @@ test "a glue problem isn't put at another host" {
 
 test "a glue problem stays at a host that has its name" {
   order = order_of(["ns1.example.com 192.0.2.1 2001:db8::1", "ns.provider.net"])
-  expect report(order, child_of(both_servers, "ns1.example.com=2001:db8::1"))
+  expect report(order, child_of(both_servers, ["ns1.example.com=2001:db8::1"]))
     == ["parent.hosts[0]: the child doesn't give ns1.example.com the address 192.0.2.1"]
 
   with_extra = order_of(["ns1.example.com 192.0.2.1", "ns.provider.net 192.0.2.2"])
-  expect report(with_extra, child_of(both_servers, "ns1.example.com=192.0.2.1"))
+  expect report(with_extra, child_of(both_servers, ["ns1.example.com=192.0.2.1"]))
     == ["parent.hosts[1]: the glue for ns.provider.net is extra, since that's outside the zone"]
 }
 
 test "a child's address isn't put at another host" {
   order = order_of(["ns1.example.com 192.0.2.1 2001:db8::1", "ns.provider.net"])
-  expect report(parent_of(both_servers, "ns1.example.com=192.0.2.1"), order)
+  expect report(parent_of(both_servers, ["ns1.example.com=192.0.2.1"]), order)
     == ["child.hosts: the glue for ns1.example.com lacks the address 2001:db8::1"]
 }
 
@@ -302,8 +275,12 @@ Reversed is ParentRecord {
 }
 
 test "a name server that the conversion moves is put at the whole field" {
-  parent = Reversed { zone: Name("example.com"), name_servers: names_in("ns.b.net ns.a.net") }
-  expect report(parent, child_of("ns.b.net"))
+  parent = Reversed {
+    zone: Name("example.com"),
+    name_servers: [Name("ns.b.net"), Name("ns.a.net")],
+  }
+
+  expect report(parent, child_of(["ns.b.net"]))
     == ["parent.name_servers: the child doesn't list ns.a.net as a name server"]
 }
 
@@ -311,14 +288,14 @@ data Form { zone: Name, name_servers: List<Text>, glue: List<AddressRecord> = []
 
 Form is ParentRecord {
   fn as_parent(self) -> Parent {
-    name_servers = @name_servers.map(text => Name(text) catch _ { panic("a bad escape") })
+    name_servers = @name_servers.map(text => name_of(text))
     Parent { zone: @zone, ttl: 0, name_servers, glue: @glue }
   }
 }
 
 test "a text holds the name that it reads as" {
   parent = Form { zone: Name("example.com"), name_servers: ["NS.A.NET.", "ns.b.net"] }
-  expect report(parent, child_of("ns.b.net"))
+  expect report(parent, child_of(["ns.b.net"]))
     == ["parent.name_servers[0]: the child doesn't list ns.a.net as a name server"]
 }
 
@@ -337,14 +314,14 @@ Domain is ParentRecord {
 
 test "the named fields may be inside an optional" {
   zone = Name("example.com")
-  glue = records_in("ns.provider.net=192.0.2.1")
-  dns = Hosting { ttl: 300, hosts: names_in(both_servers), glue }
+  glue = ["ns.provider.net=192.0.2.1"].map(record_of)
+  dns = Hosting { ttl: 300, hosts: both_servers.map(name_of), glue }
   expect report(Domain { zone, dns }, child_of(both_servers)) == [
     "parent.dns.hosts[0]: ns1.example.com is inside the zone, but has no glue",
     "parent.dns.glue[0]: the glue for ns.provider.net is extra, since that's outside the zone",
   ]
 
-  expect report(Domain { zone, dns: none }, child_of(""))
+  expect report(Domain { zone, dns: none }, child_of([]))
     == ["parent.dns.hosts: has no name server"]
 }
 
@@ -360,8 +337,8 @@ Answered is ChildRecord {
 }
 
 test "a record may be a distinct or refined type" {
-  child: Answered = Child { ..child_of("b.host.net"), zone: Name("ample.com") }
-  expect report(Pending(parent_of("a.host.net")), child) == [
+  child: Answered = child_of(["b.host.net"], zone: "ample.com")
+  expect report(Pending(parent_of(["a.host.net"])), child) == [
     "child.zone: is ample.com, but the parent delegates example.com",
     "parent.name_servers[0]: the child doesn't list a.host.net as a name server",
     "child.name_servers[0]: the parent doesn't list b.host.net as a name server",
@@ -370,7 +347,7 @@ test "a record may be a distinct or refined type" {
 
 test "a blank name doesn't vanish from the report" {
   parent = Form { zone: Name("example.com"), name_servers: ["ns.b.net", ""] }
-  expect report(parent, child_of("ns.b.net")) == [
+  expect report(parent, child_of(["ns.b.net"])) == [
     `parent.name_servers[1]: "" has a label of 0 bytes, but a label must have 1 to 63`,
     `parent.name_servers[1]: the child doesn't list "" as a name server`,
   ]
@@ -388,7 +365,7 @@ Noted is ParentRecord {
 }
 
 test "a size is written without commas, as its limit is" {
-  parent = Noted { zone: Name("example.com"), hosts: names_in("ns.b.net"), note: "x".repeat(2000) }
-  expect report(parent, child_of("ns.b.net"))
+  parent = Noted { zone: Name("example.com"), hosts: [Name("ns.b.net")], note: "x".repeat(2000) }
+  expect report(parent, child_of(["ns.b.net"]))
     == ["parent.note: has 2000 bytes, but must have at most 1000"]
 }

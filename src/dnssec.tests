@@ -1,11 +1,6 @@
 import bytes
 import json
-
-const key_text = "257 3 15 l02Woi0iS8Aa25FQkUd9RMzZHJpBoRQwAQEX1SxZJA4="
-const good_text = "3613 15 2 3AA5AB37EFCE57F737FC1627013FEE07BDF241BD10F3B1964AB55C78E79A304B"
-
-fn ds_of(text: Str) -> Ds { Ds.read(text) else panic("a bad DS") }
-fn key_of(text: Str) -> DnsKey { DnsKey.read(text) else panic("a bad key") }
+import ../tests/helpers { ds_of, key_of }
 
 expect ds_of("1 2 3 0aFf") == Ds { key_tag: 1, algorithm: 2, digest_type: 3, digest: [10, 255] }
 
@@ -18,12 +13,12 @@ test "a DS reads the same in lower case, and with any white space" {
     " \n03613  15\r\n2 3 AA5AB37EFCE57F737FC1627013FEE07BDF241BD10F3B1964AB55C78E79A304\tB\n",
   )
 
-  expect "{ds_of(text)}" == good_text
+  expect "{ds_of(text)}" == helpers.good
 }
 
 test "white space may come anywhere in a key's base64" {
   text = "\t257 3  15\nl 02Woi0iS8Aa25FQkUd9RMzZ\r\nHJpBoRQwAQEX1SxZJA4 = "
-  expect "{key_of(text)}" == key_text
+  expect "{key_of(text)}" == helpers.key
 }
 
 test "each number may be as large as its field holds, and has no commas" {
@@ -80,8 +75,8 @@ data Signing { ds: List<Ds>, keys: List<DnsKey> }
 Signing is json.Json, bytes.Bytes
 
 test "JSON has each as its text" {
-  text = `{"ds":["` + good_text + `"],"keys":["` + key_text + `"]}`
-  signing = Signing { ds: [ds_of(good_text)], keys: [key_of(key_text)] }
+  text = `{"ds":["` + helpers.good + `"],"keys":["` + helpers.key + `"]}`
+  signing = Signing { ds: [ds_of(helpers.good)], keys: [key_of(helpers.key)] }
   expect json.decode<Signing>(text) == signing
   expect json.encode(signing) == text
   expect json.decode<Signing>(text.replace("3613", "65536")) fails json.Error { path: "ds[0]", .. }
@@ -90,8 +85,8 @@ test "JSON has each as its text" {
 
 test "whatever is saved as bytes reads back" (drawn: Signing) {
   signing = Signing {
-    ds: drawn.ds + [Ds { ..ds_of(good_text), digest: [] }],
-    keys: drawn.keys + [DnsKey { ..key_of(key_text), public_key: [] }],
+    ds: drawn.ds + [Ds { ..ds_of(helpers.good), digest: [] }],
+    keys: drawn.keys + [DnsKey { ..key_of(helpers.key), public_key: [] }],
   }
 
   expect bytes.try_decode<Signing>(bytes.encode(signing)) == signing
@@ -100,9 +95,8 @@ test "whatever is saved as bytes reads back" (drawn: Signing) {
 fn made(zone: Str, key: DnsKey) -> Text? { Ds.from_key(Name(zone), key).map(ds => "{ds}") }
 
 test "the DS of a key depends on its zone, but not on how that's spelled" {
-  expect made("Example.COM.", key_of(key_text)) == good_text
-  expect made("example.net", key_of(key_text))
-    == "3613 15 2 38ADFD7FC9629F5FB8F2FAEF76F59F43DC054A99AB7FCEF683D0C94C78C7CFB1"
+  expect made("Example.COM.", key_of(helpers.key)) == helpers.good
+  expect made("example.net", key_of(helpers.key)) == helpers.wrong
 }
 
 test "the example of RFC 4509 gets its DS" {
@@ -131,7 +125,7 @@ test "the root, odd labels, algorithm 1 and keys of any length get their DS" {
 test "a tag's carry is added only once" { expect key_of("65535 255 255 AAE=").tag() == 0 }
 
 test "a zone has a DS just if it's within DNS's limits" {
-  key = key_of(key_text)
+  key = key_of(helpers.key)
   longest = [63, 63, 63, 61].map(size => "x".repeat(size)).join(".")
   expect made(longest, key) is not none
   expect made(each("a..com", "", "{longest}x", "x".repeat(64), "x".repeat(256)), key) is none

@@ -1,4 +1,4 @@
-fn report(record: any Checked) -> List<Text> {
+fn complaints(record: any Checked) -> List<Text> {
   broken_rules(record, "it").map(it => "{it.place} {it.rule.complaint(it.found)}")
 }
 
@@ -14,12 +14,12 @@ Entry is Checked {
   ports as [Rule.items(max: 2), Rule.number(min: 1)]
 }
 
-expect report(Entry { hosts: [Host { name: Name("a.com") }] }) == []
+expect complaints(Entry { hosts: [Host { name: Name("a.com") }] }) == []
 
 test "every broken rule is reported once, at its place" {
   good = Host { name: Name("a.com") }
   hosts: List<Host> = [good, Host { name: Name("a..com"), ttl: 299 }, Host { ..good, ttl: 86_401 }]
-  expect report(Entry { owner: "bobby", hosts }) == [
+  expect complaints(Entry { owner: "bobby", hosts }) == [
     "it.owner has 5 bytes, but must have at most 4",
     "it.owner has 5 characters, but must have 2 to 3",
     "it.hosts has 3 items, but must have at most 2",
@@ -29,10 +29,10 @@ test "every broken rule is reported once, at its place" {
   ]
 }
 
-expect report(Entry { owner: "ééé" }) == ["it.owner has 6 bytes, but must have at most 4"]
+expect complaints(Entry { owner: "ééé" }) == ["it.owner has 6 bytes, but must have at most 4"]
 
 test "a rule about items is for the outer list, and other rules are for what's inside" {
-  expect report(Entry { ports: [[1, 2, 3], [0]] })
+  expect complaints(Entry { ports: [[1, 2, 3], [0]] })
     == ["it.ports[1][0] is 0, but must be at least 1"]
 }
 
@@ -41,18 +41,18 @@ fn name_with_labels_of(sizes: [Int]) -> Name {
 }
 
 test "a label may have 63 bytes" {
-  expect report(name_with_labels_of([63, 3])) == []
-  expect report(name_with_labels_of([64, 3]))
+  expect complaints(name_with_labels_of([63, 3])) == []
+  expect complaints(name_with_labels_of([64, 3]))
     == ["it.labels[0] has 64 bytes, but must have 1 to 63"]
 }
 
-expect report(Name(`\000`.repeat(63))) == []
-expect report(Name("é".repeat(32))) == ["it.labels[0] has 64 bytes, but must have 1 to 63"]
+expect complaints(Name(`\000`.repeat(63))) == []
+expect complaints(Name("é".repeat(32))) == ["it.labels[0] has 64 bytes, but must have 1 to 63"]
 
 test "a name may have 255 bytes in a message, which is 253 characters" {
   longest = name_with_labels_of([63, 63, 63, 61])
-  expect "{longest}".size == 253 and report(longest) == []
-  expect report(name_with_labels_of([63, 63, 63, 62]))
+  expect "{longest}".size == 253 and complaints(longest) == []
+  expect complaints(name_with_labels_of([63, 63, 63, 62]))
     == ["it has 256 bytes, but must have at most 255"]
 }
 
@@ -61,7 +61,7 @@ data Alias { name: Name }
 Alias is Checked { name as [Rule.bytes(max: 255), Rule.bytes(max: 100)] }
 
 test "a rule that both a field and its type declare is reported once" {
-  expect report(Alias { name: name_with_labels_of([300]) }) == [
+  expect complaints(Alias { name: name_with_labels_of([300]) }) == [
     "it.name has 302 bytes, but must have at most 255",
     "it.name has 302 bytes, but must have at most 100",
     "it.name.labels[0] has 300 bytes, but must have 1 to 63",
@@ -109,10 +109,10 @@ Mixed is Checked {
   skip cache
 }
 
-expect report(Mixed {}) == []
+expect complaints(Mixed {}) == []
 
 test "rules reach through refined, distinct and optional types" {
-  expect report(Mixed { key_tag: 10, expiry: 11, algorithm: 5 }) == [
+  expect complaints(Mixed { key_tag: 10, expiry: 11, algorithm: 5 }) == [
     "it.key_tag is 10, but must be at most 9",
     "it.expiry is 11, but must be at most 9",
     "it.algorithm is 5, but must be at least 8",
@@ -120,12 +120,12 @@ test "rules reach through refined, distinct and optional types" {
 }
 
 test "places go into variants and tuples" {
-  expect report(Mixed { refresh: :fixed(61), contact: (true, Name("")) }) == [
+  expect complaints(Mixed { refresh: :fixed(61), contact: (true, Name("")) }) == [
     "it.refresh.fixed.0 is 61, but must be at most 60",
     "it.contact.1.labels[0] has 0 bytes, but must have 1 to 63",
   ]
 
-  expect report(Mixed { refresh: :between(low: 0, high: -1) })
+  expect complaints(Mixed { refresh: :between(low: 0, high: -1) })
     == ["it.refresh.between.high is -1, but must be at least 0"]
 }
 
@@ -133,7 +133,7 @@ data Tree { name: Name, below: List<Tree> = [] }
 
 test "a record may hold its own type" {
   tree = Tree { name: Name("a"), below: [Tree { name: Name("") }] }
-  expect report(tree) == ["it.below[0].name.labels[0] has 0 bytes, but must have 1 to 63"]
+  expect complaints(tree) == ["it.below[0].name.labels[0] has 0 bytes, but must have 1 to 63"]
 }
 
 // Every list that has items breaks this rule, so the walk says where each one is and how long.

@@ -1,30 +1,7 @@
 // Some delegations are broken even though the two sides agree.
 import addr
 import delegation { AddressRecord, Checked, Child, ChildRecord, Name, Parent, ParentRecord, Rule }
-
-fn name_of(text: Str) -> Name { Name.read(text) else panic("a bad escape") }
-
-// All the glue is for the first server.
-fn parent_of(servers: [Str], glue: [Str] = [], zone: Str = "example.com") -> Parent {
-  Parent {
-    zone: name_of(zone),
-    ttl: 3600,
-    name_servers: servers.map(name_of),
-    glue: glue.map(text => AddressRecord {
-      name: name_of(servers[0]),
-      ttl: 3600,
-      address: addr.parse(text) else panic("a bad address"),
-    }),
-  }
-}
-
-fn child_like(parent: Parent) -> Child {
-  Child { zone: parent.zone, ttl: 3600, name_servers: parent.name_servers, addresses: parent.glue }
-}
-
-fn report(parent: any ParentRecord, child: any ChildRecord) -> List<Text> {
-  delegation.check(parent, child).map(problem => "{problem}")
-}
+import ./helpers { child_like, child_of, name_of, parent_of, report }
 
 fn report_when_agreed(parent: any ParentRecord) -> List<Text> {
   report(parent, child_like(parent.as_parent()))
@@ -72,7 +49,7 @@ test "a name that's too long isn't also said not to be a host name" {
 }
 
 test "the child's name servers aren't judged" {
-  expect report(parent_of(["ns.b.net"]), child_like(parent_of(["ns.b.net", "ns2"])))
+  expect report(parent_of(["ns.b.net"]), child_of(["ns.b.net", "ns2"]))
     == ["child.name_servers[1]: the parent doesn't list ns2 as a name server"]
 }
 
@@ -120,7 +97,7 @@ test "a zone that's beyond the limits is reported only as that" {
 }
 
 test "the child's zone isn't judged" {
-  expect report(parent_of(["ns.b.net"]), child_like(parent_of(["ns.b.net"], zone: "example.com ")))
+  expect report(parent_of(["ns.b.net"]), child_of(["ns.b.net"], zone: "example.com "))
     == [`child.zone: is example.com\032, but the parent delegates example.com`]
 }
 
@@ -137,7 +114,7 @@ Request is ParentRecord {
 
 test "one server doesn't pass for several, however it's spelled" {
   hosts: List<Name> = [Name("ns.b.net"), Name("NS.B.net."), Name("ns.b.net")]
-  child = child_like(parent_of(["ns.b.net", "ns.b.net"]))
+  child = child_of(["ns.b.net", "ns.b.net"])
   expect report(Request { zone: Name("example.com"), hosts }, child) == [
     "parent.hosts[1]: ns.b.net is listed more than once",
     "parent.hosts[2]: ns.b.net is listed more than once",
@@ -243,7 +220,7 @@ test "their neighbors pass, as does an IPv4 address that's carried in any other 
 }
 
 test "the child's addresses aren't judged" {
-  child = child_like(parent_of(["ns.example.com"], glue: ["192.0.2.1", "::1"]))
+  child = child_of(["ns.example.com"], addresses: ["192.0.2.1", "::1"])
   expect report(parent_of(["ns.example.com"], glue: ["192.0.2.1"]), child)
     == ["child.addresses[1]: the glue for ns.example.com lacks the address ::1"]
 }
@@ -252,7 +229,7 @@ test "the defects come before the disagreements, and hide none of them" {
   zone = "bücher.example"
   glue = parent_of(["ns.b.net"], glue: ["0.0.0.0"]).glue
   parent = Parent { ..parent_of(["@", "@"], zone: zone), glue }
-  expect report(parent, child_like(parent_of(["@", "ns2"], zone: zone))) == [
+  expect report(parent, child_of(["@", "ns2"], zone: zone)) == [
     `parent.zone: b\195\188cher.example has a byte that isn't visible ASCII`,
     "parent.name_servers[0]: @ isn't a host name",
     "parent.name_servers[1]: @ isn't a host name",

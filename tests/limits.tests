@@ -1,21 +1,10 @@
 // What a conversion returns is held to DNS's own limits, however a record keeps it.
 import addr { Addr }
 import delegation { AddressRecord, Checked, Child, ChildRecord, Name, Parent, ParentRecord, Rule }
+import ./helpers { child_of, name_of, report }
 
 const empty_label = "has a label of 0 bytes, but a label must have 1 to 63"
 const address = Addr.v4(0xc000_0201)
-
-fn report(parent: any ParentRecord, child: any ChildRecord) -> List<Text> {
-  delegation.check(parent, child).map(problem => "{problem}")
-}
-
-fn name_of(text: Str) -> Name {
-  Name(text) catch _ { panic("a bad escape") }
-}
-
-fn child_of(server: Str, zone: Str = "example.com") -> Child {
-  Child { zone: name_of(zone), ttl: 3600, name_servers: [name_of(server)] }
-}
 
 // This record has no rule of its own, and its conversions add `suffix` to each host.
 data Texts { zone: Text = "example.com", ttl: Int = 3600, hosts: List<Text>, suffix: Text = "" }
@@ -64,14 +53,14 @@ test "each limit is itself allowed" {
 }
 
 test "a name that no item holds is put at the whole field" {
-  expect report(Texts { hosts: ["ns1", ""], suffix: ".b.net" }, child_of("ns1.b.net")) == [
+  expect report(Texts { hosts: ["ns1", ""], suffix: ".b.net" }, child_of(["ns1.b.net"])) == [
     "parent.hosts: .b.net {empty_label}",
     "parent.hosts: the child doesn't list .b.net as a name server",
   ]
 }
 
 test "a bad name is reported where it first comes, and a disagreement at each entry" {
-  expect report(Texts { hosts: ["ns.b.net", "", ""] }, child_of("ns.b.net")) == [
+  expect report(Texts { hosts: ["ns.b.net", "", ""] }, child_of(["ns.b.net"])) == [
     `parent.hosts[1]: "" ` + empty_label,
     `parent.hosts[2]: "" is listed more than once`,
     `parent.hosts[1]: the child doesn't list "" as a name server`,
@@ -97,7 +86,7 @@ Ruled is ParentRecord {
 
 test "what a record's own rules have reported isn't reported again" {
   parent = Ruled { zone: Name("a..com"), ttl: -5, hosts: ["ns.b.net"] }
-  expect report(parent, child_of("ns.b.net", zone: "a..com")) == [
+  expect report(parent, child_of(["ns.b.net"], zone: "a..com")) == [
     "parent.zone.labels[1]: has 0 bytes, but must have 1 to 63",
     "parent.ttl: is -5, but must be 300 to 172800",
     "child.zone.labels[1]: has 0 bytes, but must have 1 to 63",
@@ -106,12 +95,13 @@ test "what a record's own rules have reported isn't reported again" {
 
 test "a rule on a text is another rule, and the child's Name excuses nothing in the parent" {
   host = "x".repeat(64) + "..net"
-  expect report(Ruled { zone: Name("example.com"), ttl: 3600, hosts: [host] }, child_of(host)) == [
-    "parent.hosts[0]: has 69 bytes, but must have at most 20",
-    "child.name_servers[0].labels[0]: has 64 bytes, but must have 1 to 63",
-    "child.name_servers[0].labels[1]: has 0 bytes, but must have 1 to 63",
-    "parent.hosts[0]: {host} has a label of 64 bytes, but a label must have 1 to 63",
-  ]
+  expect report(Ruled { zone: Name("example.com"), ttl: 3600, hosts: [host] }, child_of([host]))
+    == [
+      "parent.hosts[0]: has 69 bytes, but must have at most 20",
+      "child.name_servers[0].labels[0]: has 64 bytes, but must have 1 to 63",
+      "child.name_servers[0].labels[1]: has 0 bytes, but must have 1 to 63",
+      "parent.hosts[0]: {host} has a label of 64 bytes, but a label must have 1 to 63",
+    ]
 }
 
 data Host { name: Text, ttl: Int = 3600, addresses: List<Addr> }
@@ -161,7 +151,7 @@ test "a name server's name isn't reported again for its addresses" {
 test "the time-to-live of glue is put at its host" {
   host = Host { name: "ns1.example.com", ttl: 2_147_483_648, addresses: [address] }
   record = AddressRecord { name: Name(host.name), ttl: 3600, address }
-  expect report(Order { hosts: [host] }, Child { ..child_of(host.name), addresses: [record] })
+  expect report(Order { hosts: [host] }, Child { ..child_of([host.name]), addresses: [record] })
     == ["parent.hosts[0]: has a time-to-live of 2147483648, but that must be 0 to 2147483647"]
 }
 

@@ -1,9 +1,9 @@
 // Compares `check` with a slow model that works on text. The two have to give the same problems in
 // the same order, each with its place, its names and its address.
-import addr
 import delegation {
   AddressRecord, Checked, Child, ChildRecord, Name, Parent, ParentRecord, Problem, Rule,
 }
+import ./helpers { address_of, name_of }
 
 // With so few names and addresses, the lists often overlap.
 table Host | text: Str {
@@ -88,18 +88,18 @@ Probe is ChildRecord {
 
 fn checked_as_own(parent: Side, child: Side) -> List<Text> {
   dns = Hosting {
-    records: if parent.entries.is_empty() { none } else { parent.entries.map(record_of) },
+    records: if parent.entries.is_empty() { none } else { parent.entries.map(Entry.record) },
     ttl: ttl(parent.has_bad_ttl),
-    hosts: parent.servers.map(host => Server { name: name_of(host) }),
+    hosts: parent.servers.map(host => Server { name: name_of(host.text) }),
   }
 
   probe = Probe {
-    answers: child.entries.map(record_of),
-    ns: Frozen.of(child.servers.map(name_of)),
-    apex: name_of(child.zone),
+    answers: child.entries.map(Entry.record),
+    ns: Frozen.of(child.servers.map(host => name_of(host.text))),
+    apex: name_of(child.zone.text),
   }
 
-  delegation.check(Registration { dns, domain: name_of(parent.zone) }, probe).map(summary)
+  delegation.check(Registration { dns, domain: name_of(parent.zone.text) }, probe).map(summary)
 }
 
 // A conversion can return anything, so here a list's items are drawn apart from its entries. Each
@@ -151,13 +151,13 @@ Listing is Checked { skip side }
 Listing is ParentRecord {
   glue_field = "records"
 
-  fn as_parent(self) -> Parent { parent_of(@side) }
+  fn as_parent(self) -> Parent { @side.parent() }
 }
 
 Listing is ChildRecord {
   addresses_field = "records"
 
-  fn as_child(self) -> Child { child_of(@side) }
+  fn as_child(self) -> Child { @side.child() }
 }
 
 fn listing_of(drawn: Drawn) -> Listing {
@@ -166,7 +166,7 @@ fn listing_of(drawn: Drawn) -> Listing {
   if drawn.has_spare_server { name_servers.push(Item { parts: [] }) }
   if drawn.has_spare_entry { records.push(Item { parts: [] }) }
   Listing {
-    zone: name_of(drawn.zone),
+    zone: name_of(drawn.zone.text),
     name_servers,
     records: Frozen.of(records),
     side: side_of(drawn),
@@ -174,7 +174,7 @@ fn listing_of(drawn: Drawn) -> Listing {
 }
 
 fn part_of(mention: Mention) -> Part {
-  name = name_of(mention.host)
+  name = name_of(mention.host.text)
   text = mention.host.text
   match mention.way {
     :name => :name(name)
@@ -263,38 +263,33 @@ fn holds(mentions: [Mention], host: Host) -> Bool {
 }
 
 fn checked(parent: Side, child: Side) -> List<Text> {
-  delegation.check(parent_of(parent), child_of(child)).map(summary)
+  delegation.check(parent.parent(), child.child()).map(summary)
 }
 
-fn parent_of(side: Side) -> Parent {
+fn Side.parent(self) -> Parent {
   Parent {
-    zone: name_of(side.zone),
-    ttl: ttl(side.has_bad_ttl),
-    name_servers: side.servers.map(name_of),
-    glue: side.entries.map(record_of),
+    zone: name_of(@zone.text),
+    ttl: ttl(@has_bad_ttl),
+    name_servers: @servers.map(host => name_of(host.text)),
+    glue: @entries.map(Entry.record),
   }
 }
 
-fn child_of(side: Side) -> Child {
+fn Side.child(self) -> Child {
   Child {
-    zone: name_of(side.zone),
-    ttl: ttl(side.has_bad_ttl),
-    name_servers: side.servers.map(name_of),
-    addresses: side.entries.map(record_of),
+    zone: name_of(@zone.text),
+    ttl: ttl(@has_bad_ttl),
+    name_servers: @servers.map(host => name_of(host.text)),
+    addresses: @entries.map(Entry.record),
   }
-}
-
-fn name_of(host: Host) -> Name {
-  Name(host.text) catch _ { panic("a bad escape") }
 }
 
 fn ttl(is_bad: Bool) -> Int {
   if is_bad { -1 } else { 60 }
 }
 
-fn record_of(entry: Entry) -> AddressRecord {
-  address = addr.parse(entry.ip.text) else panic("a bad address")
-  AddressRecord { name: name_of(entry.host), ttl: ttl(entry.has_bad_ttl), address }
+fn Entry.record(self) -> AddressRecord {
+  AddressRecord { name: name_of(@host.text), ttl: ttl(@has_bad_ttl), address: address_of(@ip.text) }
 }
 
 fn summary(problem: Problem) -> Text {

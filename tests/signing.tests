@@ -3,86 +3,67 @@ import delegation {
   Checked, Child, ChildRecord, DnsKey, Ds, DsFlaw, Name, Parent, ParentRecord, Rule,
 }
 import json { Json }
+import ./helpers {
+  child_of, ds_of, good, key, name_of, old_ds, parent_of, report, wrong, wrong_digest,
+}
 
-const key = "257 3 15 l02Woi0iS8Aa25FQkUd9RMzZHJpBoRQwAQEX1SxZJA4="
 const revoked = "385 3 15 l02Woi0iS8Aa25FQkUd9RMzZHJpBoRQwAQEX1SxZJA4="
 const twin = "257 3 15 lqKXTS0iS8Aa25FQkUd9RMzZHJpBoRQwAQEX1SxZJA4="
 
-const good = "3613 15 2 3AA5AB37EFCE57F737FC1627013FEE07BDF241BD10F3B1964AB55C78E79A304B"
-const wrong = "3613 15 2 38ADFD7FC9629F5FB8F2FAEF76F59F43DC054A99AB7FCEF683D0C94C78C7CFB1"
 const next = "35217 15 2 401781B934E392DE492EC77AE2E15D70F6575A1C0BC59C5275C04EBE80C6614C"
 const other = "55648 13 2 5CF0895FFC0F5544C1260E1F35ED9B80A648D87B8AA335312B552EC003D1D830"
 const of_revoked = "3741 15 2 46642280D5286055932CA86B5ADFB891E49A4C3E1B0AF67F44745637A42E9F35"
-const old_ds = "3613 15 1 B2C63605467C4A40942B47A953E9C0D38F81083A"
 const next_old = "35217 15 1 F02586FFEE6B3D8681EEB558295BCA149CA3769C"
 
 const only_sha1 = "the DS for key 3613 has digest type 1, but only type 2 can be checked"
-const wrong_digest = "the DS for key 3613 has the wrong digest"
-
-fn ds_of(text: Str) -> Ds { Ds.read(text) else panic("a bad DS") }
-fn key_of(text: Str) -> DnsKey { DnsKey.read(text) else panic("a bad key") }
-fn name_of(text: Str) -> Name { Name.read(text) else panic("a bad escape") }
-
-fn parent_of(ds: [Str]) -> Parent {
-  name_servers: List<Name> = [name_of("ns.b.net")]
-  Parent { zone: name_of("example.com"), ttl: 3600, name_servers, ds: ds.map(ds_of) }
-}
-
-fn child_of(keys: [Str]) -> Child {
-  name_servers: List<Name> = [name_of("ns.b.net")]
-  Child { zone: name_of("example.com"), ttl: 3600, name_servers, keys: keys.map(key_of) }
-}
-
-fn report(parent: any ParentRecord, child: any ChildRecord) -> List<Text> {
-  delegation.check(parent, child).map(problem => "{problem}")
-}
 
 test "a key needs no DS, and a DS that matches has no problem" {
-  expect report(parent_of([]), child_of([key])) == []
-  expect report(parent_of([good]), child_of([key, revoked])) == []
+  expect report(parent_of(), child_of(keys: [key])) == []
+  expect report(parent_of(ds: [good]), child_of(keys: [key, revoked])) == []
 }
 
 test "the next key's DS is let off only if another with its algorithm matches" {
-  expect report(parent_of([next, good]), child_of([key])) == []
-  expect report(parent_of([next, good, other, other]), child_of([key])) == [
+  expect report(parent_of(ds: [next, good]), child_of(keys: [key])) == []
+  expect report(parent_of(ds: [next, good, other, other]), child_of(keys: [key])) == [
     "parent.ds[2]: the child has no key 55648 with algorithm 13",
     "parent.ds[3]: the child has no key 55648 with algorithm 13",
   ]
 
-  expect report(parent_of([wrong, next]), child_of([key])) == [
+  expect report(parent_of(ds: [wrong, next]), child_of(keys: [key])) == [
     "parent.ds[0]: {wrong_digest}",
     "parent.ds[1]: the child has no key 35217 with algorithm 15",
   ]
 }
 
 test "a DS doesn't pass when the child has no keys" {
-  expect report(parent_of([good]), child_of([]))
+  expect report(parent_of(ds: [good]), child_of())
     == ["parent.ds[0]: the child has no key 3613 with algorithm 15"]
 }
 
 test "a digest that isn't SHA-1 has to be of type 2, and then of 32 bytes" {
-  expect report(parent_of([good, "3613 15 4 00", good[..good.size - 2]]), child_of([key])) == [
-    "parent.ds[1]: the DS for key 3613 has digest type 4, but only type 2 can be checked",
-    "parent.ds[2]: the DS for key 3613 has a digest length of 31, but that must be 32 bytes",
-  ]
+  expect report(parent_of(ds: [good, "3613 15 4 00", good[..good.size - 2]]), child_of(keys: [key]))
+    == [
+      "parent.ds[1]: the DS for key 3613 has digest type 4, but only type 2 can be checked",
+      "parent.ds[2]: the DS for key 3613 has a digest length of 31, but that must be 32 bytes",
+    ]
 }
 
 test "a revoked key's DS is reported, and lets no other off" {
-  expect report(parent_of([of_revoked, good]), child_of([revoked])) == [
+  expect report(parent_of(ds: [of_revoked, good]), child_of(keys: [revoked])) == [
     "parent.ds[0]: the child's key 3741 is revoked or isn't a zone key",
     "parent.ds[1]: the child has no key 3613 with algorithm 15",
   ]
 }
 
 test "keys may share a tag" {
-  expect report(parent_of([good]), child_of([twin, key])) == []
-  expect report(parent_of([good]), child_of([key, twin])) == []
-  expect report(parent_of([good]), child_of([twin])) == ["parent.ds[0]: {wrong_digest}"]
+  expect report(parent_of(ds: [good]), child_of(keys: [twin, key])) == []
+  expect report(parent_of(ds: [good]), child_of(keys: [key, twin])) == []
+  expect report(parent_of(ds: [good]), child_of(keys: [twin])) == ["parent.ds[0]: {wrong_digest}"]
 }
 
 test "DS problems come last, and go by the parent's zone" {
-  parent = Parent { ..parent_of([good, wrong]), ttl: -1 }
-  expect report(parent, Child { ..child_of([key]), zone: Name("example.net") }) == [
+  parent = Parent { ..parent_of(ds: [good, wrong]), ttl: -1 }
+  expect report(parent, child_of(zone: "example.net", keys: [key])) == [
     "parent.ttl: is -1, but must be 0 to 2147483647",
     "child.zone: is example.net, but the parent delegates example.com",
     "parent.ds[1]: {wrong_digest}",
@@ -90,8 +71,8 @@ test "DS problems come last, and go by the parent's zone" {
 }
 
 test "no DS matches for a zone that's beyond the limits" {
-  zone = Name("a..com")
-  expect report(Parent { ..parent_of([good, next]), zone }, Child { ..child_of([key]), zone }) == [
+  parent = parent_of(zone: "a..com", ds: [good, next])
+  expect report(parent, child_of(zone: "a..com", keys: [key])) == [
     "parent.zone.labels[1]: has 0 bytes, but must have 1 to 63",
     "child.zone.labels[1]: has 0 bytes, but must have 1 to 63",
     "parent.ds[0]: {wrong_digest}",
@@ -100,8 +81,8 @@ test "no DS matches for a zone that's beyond the limits" {
 }
 
 test "a program can tell the five problems apart" {
-  parent = parent_of(["1 1 3 00", "1 1 2 00", of_revoked, wrong, other])
-  expect delegation.check(parent, child_of([key, revoked])).map(problem => problem.fault) == [
+  parent = parent_of(ds: ["1 1 3 00", "1 1 2 00", of_revoked, wrong, other])
+  expect delegation.check(parent, child_of(keys: [key, revoked])).map(problem => problem.fault) == [
     :bad_ds(parent.ds[0], :unknown_digest_type),
     :bad_ds(parent.ds[1], :wrong_digest_size),
     :bad_ds(parent.ds[2], :unusable_key),
@@ -112,18 +93,18 @@ test "a program can tell the five problems apart" {
 
 test "a SHA-1 DS of 20 bytes is passed over, whatever its digest" {
   sha1 = each(old_ds, "3613 15 1 " + "0".repeat(40))
-  expect report(parent_of([good, sha1]), child_of([key])) == []
-  expect report(parent_of([sha1, good]), child_of([key])) == []
+  expect report(parent_of(ds: [good, sha1]), child_of(keys: [key])) == []
+  expect report(parent_of(ds: [sha1, good]), child_of(keys: [key])) == []
 }
 
 test "so is the next key's" {
-  expect report(parent_of([good, old_ds, next, next_old]), child_of([key])) == []
-  expect report(parent_of([good, next_old]), child_of([key])) == []
+  expect report(parent_of(ds: [good, old_ds, next, next_old]), child_of(keys: [key])) == []
+  expect report(parent_of(ds: [good, next_old]), child_of(keys: [key])) == []
 }
 
 test "a SHA-1 digest of any other length is reported" {
-  parent = parent_of([good, old_ds[..old_ds.size - 2], good.replace(" 2 ", " 1 ")])
-  expect report(parent, child_of([key])) == [
+  parent = parent_of(ds: [good, old_ds[..old_ds.size - 2], good.replace(" 2 ", " 1 ")])
+  expect report(parent, child_of(keys: [key])) == [
     "parent.ds[1]: the DS for key 3613 has a digest length of 19, but that must be 20 bytes",
     "parent.ds[2]: the DS for key 3613 has a digest length of 32, but that must be 20 bytes",
   ]
@@ -131,34 +112,35 @@ test "a SHA-1 digest of any other length is reported" {
 
 test "it's the same kind of problem as for SHA-256, and each repeat has it" {
   ds = Ds { ..ds_of(old_ds), digest: List.filled(each(0, 19, 21, 32), u8(0)) }
-  parent = Parent { ..parent_of([]), ds: [ds, ds] }
-  expect delegation.check(parent, child_of([key])).map(problem => problem.fault)
+  parent = Parent { ..parent_of(), ds: [ds, ds] }
+  expect delegation.check(parent, child_of(keys: [key])).map(problem => problem.fault)
     == [:bad_ds(ds, :wrong_digest_size), :bad_ds(ds, :wrong_digest_size)]
 }
 
 test "20 bytes don't let another type of digest through" {
-  parent = parent_of([good, old_ds.replace(" 1 ", " 2 "), old_ds.replace(" 1 ", " 4 ")])
-  expect report(parent, child_of([key])) == [
+  parent = parent_of(ds: [good, old_ds.replace(" 1 ", " 2 "), old_ds.replace(" 1 ", " 4 ")])
+  expect report(parent, child_of(keys: [key])) == [
     "parent.ds[1]: the DS for key 3613 has a digest length of 20, but that must be 32 bytes",
     "parent.ds[2]: the DS for key 3613 has digest type 4, but only type 2 can be checked",
   ]
 }
 
 test "a SHA-1 DS lets no other off, and isn't reported along with it" {
-  expect report(parent_of([old_ds, good, wrong]), child_of([key]))
+  expect report(parent_of(ds: [old_ds, good, wrong]), child_of(keys: [key]))
     == ["parent.ds[2]: {wrong_digest}"]
-  expect report(parent_of([old_ds, wrong]), child_of([key])) == ["parent.ds[1]: {wrong_digest}"]
-  expect report(parent_of([old_ds, next]), child_of([key]))
+  expect report(parent_of(ds: [old_ds, wrong]), child_of(keys: [key]))
+    == ["parent.ds[1]: {wrong_digest}"]
+  expect report(parent_of(ds: [old_ds, next]), child_of(keys: [key]))
     == ["parent.ds[1]: the child has no key 35217 with algorithm 15"]
-  expect report(parent_of([old_ds, "3613 15 1 00"]), child_of([key]))
+  expect report(parent_of(ds: [old_ds, "3613 15 1 00"]), child_of(keys: [key]))
     == ["parent.ds[1]: the DS for key 3613 has a digest length of 1, but that must be 20 bytes"]
 }
 
 test "an algorithm doesn't pass on SHA-1 alone" {
-  expect report(parent_of([old_ds]), child_of([])) == ["parent.ds[0]: {only_sha1}"]
-  expect report(parent_of([old_ds, old_ds]), child_of([key]))
+  expect report(parent_of(ds: [old_ds]), child_of()) == ["parent.ds[0]: {only_sha1}"]
+  expect report(parent_of(ds: [old_ds, old_ds]), child_of(keys: [key]))
     == ["parent.ds[0]: {only_sha1}", "parent.ds[1]: {only_sha1}"]
-  expect report(parent_of([good, old_ds.replace(" 15 ", " 13 ")]), child_of([key]))
+  expect report(parent_of(ds: [good, old_ds.replace(" 15 ", " 13 ")]), child_of(keys: [key]))
     == ["parent.ds[1]: {only_sha1}"]
 }
 
@@ -177,7 +159,7 @@ Named is ParentRecord {
   ds_field = "signers"
 
   fn as_parent(self) -> Parent {
-    var parent = parent_of(@signers.map(text => text[..]))
+    var parent = parent_of(ds: @signers.map(text => text[..]))
     match @conversion {
       :in_order => {}
       :reversed => parent.ds.reverse()
@@ -190,14 +172,14 @@ Named is ParentRecord {
 
 test "a problem is at the item that holds its DS as a text, or else at the whole field" {
   named = Named { zone: Name("example.com"), signers: [good, each(wrong, wrong.lower_ascii())] }
-  expect report(named, child_of([key])) == ["parent.signers[1]: {wrong_digest}"]
-  expect report(Named { ..named, conversion: each(:reversed, :longer) }, child_of([key]))
+  expect report(named, child_of(keys: [key])) == ["parent.signers[1]: {wrong_digest}"]
+  expect report(Named { ..named, conversion: each(:reversed, :longer) }, child_of(keys: [key]))
     == ["parent.signers: {wrong_digest}"]
 }
 
 test "a SHA-1 DS's problem is at its item too" {
   named = Named { zone: Name("example.com"), signers: [old_ds, good, "3613 15 1 00"] }
-  expect report(named, child_of([key])) == [
+  expect report(named, child_of(keys: [key])) == [
     "parent.signers[2]: the DS for key 3613 has a digest length of 1, but that must be 20 bytes",
   ]
 }
@@ -208,11 +190,11 @@ Unnamed is ParentRecord {
   name_servers_field = "hosts"
   glue_field = "hosts"
 
-  fn as_parent(self) -> Parent { parent_of(@ds.map(text => text[..])) }
+  fn as_parent(self) -> Parent { parent_of(ds: @ds.map(text => text[..])) }
 }
 
 test "if no list is named, it's at the whole record, whatever the fields are called" {
-  expect report(Unnamed { zone: Name("example.com"), ds: [good, wrong] }, child_of([key]))
+  expect report(Unnamed { zone: Name("example.com"), ds: [good, wrong] }, child_of(keys: [key]))
     == ["parent: {wrong_digest}"]
 }
 
@@ -226,7 +208,7 @@ Lossy is ParentRecord {
 
   fn as_parent(self) -> Parent {
     Parent {
-      ..parent_of([]),
+      ..parent_of(),
       ds: if @forgets { [] } else { @signers.filter_map(text => Ds.read(text)) },
     }
   }
@@ -235,12 +217,12 @@ Lossy is ParentRecord {
 const lossy = Lossy { zone: name_of("example.com"), signers: ["3613 15 2 ABC", wrong] }
 
 test "a DS that the conversion skips is reported, and the rest are still checked" {
-  expect report(lossy, child_of([key]))
+  expect report(lossy, child_of(keys: [key]))
     == ["parent.signers: the conversion kept 1 of 2 DS records", "parent.signers: {wrong_digest}"]
 }
 
 test "so is a conversion that forgets them all" {
-  expect report(Lossy { ..lossy, forgets: true }, child_of([key]))
+  expect report(Lossy { ..lossy, forgets: true }, child_of(keys: [key]))
     == ["parent.signers: the conversion kept 0 of 2 DS records"]
 }
 
@@ -254,12 +236,12 @@ Unlisted is ParentRecord {
 }
 
 test "nothing is counted if the record doesn't name its list" {
-  expect report(Unlisted(Lossy { ..lossy, forgets: true }), child_of([key])) == []
+  expect report(Unlisted(Lossy { ..lossy, forgets: true }), child_of(keys: [key])) == []
 }
 
 test "no other list is counted" {
   hosts: List<Name> = [Name("ns.a.net"), Name("ns.b.net")]
-  expect report(Lossy { ..lossy, hosts, signers: [good] }, child_of([key])) == []
+  expect report(Lossy { ..lossy, hosts, signers: [good] }, child_of(keys: [key])) == []
 }
 
 // Its conversion fills in a DS if it has none.
@@ -276,8 +258,8 @@ Request is ParentRecord {
   ds_field = "dnssec.entries"
 
   fn as_parent(self) -> Parent {
-    some(dnssec) = @dnssec else return parent_of([wrong])
-    Parent { ..parent_of([]), ds: dnssec.entries.map(entry => entry.ds) }
+    some(dnssec) = @dnssec else return parent_of(ds: [wrong])
+    Parent { ..parent_of(), ds: dnssec.entries.map(entry => entry.ds) }
   }
 }
 
@@ -285,7 +267,7 @@ Request is ChildRecord {
   name_servers_field = "hosts"
   addresses_field = "hosts"
 
-  fn as_child(self) -> Child { Child { ..child_of([]), keys: @dnssec?.keys else [] } }
+  fn as_child(self) -> Child { Child { ..child_of(), keys: @dnssec?.keys else [] } }
 }
 
 test "a record may keep both kinds, and name a list inside an optional" {
@@ -302,7 +284,7 @@ test "a record may keep both kinds, and name a list inside an optional" {
     "parent.dnssec.entries[1]: {wrong_digest}",
   ]
 
-  expect report(Request { ..request, dnssec: none }, child_of([key]))
+  expect report(Request { ..request, dnssec: none }, child_of(keys: [key]))
     == ["parent.dnssec.entries: {wrong_digest}"]
 }
 
@@ -313,15 +295,15 @@ Nested is ParentRecord {
   glue_field = "hosts"
   ds_field = "dnssec.entries"
 
-  fn as_parent(self) -> Parent { parent_of([]) }
+  fn as_parent(self) -> Parent { parent_of() }
 }
 
 test "a list inside an optional is counted, and has no items if it's absent" {
   zone = Name("example.com")
   dnssec = Dnssec { entries: [Entry { ds: ds_of(good) }], keys: [] }
-  expect report(Nested { zone, dnssec }, child_of([key]))
+  expect report(Nested { zone, dnssec }, child_of(keys: [key]))
     == ["parent.dnssec.entries: the conversion kept 0 of 1 DS records"]
-  expect report(Nested { zone, dnssec: none }, child_of([key])) == []
+  expect report(Nested { zone, dnssec: none }, child_of(keys: [key])) == []
 }
 
 // These are drawn from few values, so that a DS often matches a key, or nearly does.
@@ -376,12 +358,10 @@ fn Drawn.keys(self) -> List<DrawnKey> {
 }
 
 fn Drawn.parent(self) -> Parent {
-  Parent { ..parent_of([]), zone: @zone(), ds: @records.map(it => it.value()) }
+  Parent { ..parent_of(), zone: @zone(), ds: @records.map(it => it.value()) }
 }
 
-fn Drawn.child(self) -> Child {
-  Child { ..child_of([]), keys: @keys().map(it => it.value()) }
-}
+fn Drawn.child(self) -> Child { Child { ..child_of(), keys: @keys().map(it => it.value()) } }
 
 // This follows the ticket's words, and compares each DS with each key.
 fn Drawn.flaw_by_hand(self, ds: Ds) -> DsFlaw? {
