@@ -1,5 +1,6 @@
 import addr
 import ./tests/helpers { address_of, child_of, name_of, parent_of, record_of, report }
+import ./tests/own_records { Host, Order, Texts }
 
 test "order, the child's repeats, case and a final dot don't make name servers differ" {
   child = child_of(["B.Host.NET.", "a.host.net", "a.host.net"], zone: "EXAMPLE.com.")
@@ -164,23 +165,6 @@ test "so does its own child record" {
     == ["child.serial", "child.apex", "child.ns[1]", "child.hosts[1]"]
 }
 
-// A registry that keeps each host's addresses with it, so its glue doesn't line up with any list.
-data Order { zone: Name, hosts: List<Host> }
-data Host { name: Name, addresses: List<addr.Addr> }
-
-Order is ParentRecord {
-  name_servers_field = "hosts"
-  glue_field = "hosts"
-
-  fn as_parent(self) -> Parent {
-    glue = @hosts.flat_map(host => {
-      host.addresses.map(address => AddressRecord { name: host.name, ttl: 0, address })
-    })
-
-    Parent { zone: @zone, ttl: 0, name_servers: @hosts.map(host => host.name), glue }
-  }
-}
-
 test "if a converted list isn't as long as its field, its problems are at the whole field" {
   host = Host { name: Name("a.host.net"), addresses: [addr.Addr.v4(1), addr.Addr.v4(2)] }
   order = Order { zone: Name("example.com"), hosts: [host] }
@@ -215,18 +199,8 @@ test "so they are if it's shorter, or its field is absent" {
     == ["child.name_servers", "parent.glue[0]", "child.addresses"]
 }
 
-Order is ChildRecord {
-  name_servers_field = "hosts"
-  addresses_field = "hosts"
-
-  fn as_child(self) -> Child {
-    parent = @as_parent()
-    Child { zone: @zone, ttl: 0, name_servers: parent.name_servers, addresses: parent.glue }
-  }
-}
-
 // Reads hosts such as "ns.example.com 192.0.2.1 192.0.2.2".
-fn order_of(hosts: [Str]) -> Order {
+fn order_of(hosts: [Str]) -> Order<Name> {
   Order {
     zone: Name("example.com"),
     hosts: hosts.map(host => {
@@ -284,19 +258,10 @@ test "a name server that the conversion moves is put at the whole field" {
     == ["parent.name_servers: the child doesn't list ns.a.net as a name server"]
 }
 
-data Form { zone: Name, name_servers: List<Text>, glue: List<AddressRecord> = [] }
-
-Form is ParentRecord {
-  fn as_parent(self) -> Parent {
-    name_servers = @name_servers.map(text => name_of(text))
-    Parent { zone: @zone, ttl: 0, name_servers, glue: @glue }
-  }
-}
-
 test "a text holds the name that it reads as" {
-  parent = Form { zone: Name("example.com"), name_servers: ["NS.A.NET.", "ns.b.net"] }
+  parent = Texts { hosts: ["NS.A.NET.", "ns.b.net"] }
   expect report(parent, child_of(["ns.b.net"]))
-    == ["parent.name_servers[0]: the child doesn't list ns.a.net as a name server"]
+    == ["parent.hosts[0]: the child doesn't list ns.a.net as a name server"]
 }
 
 // A domain may be registered without being delegated.
@@ -346,10 +311,10 @@ test "a record may be a distinct or refined type" {
 }
 
 test "a blank name doesn't vanish from the report" {
-  parent = Form { zone: Name("example.com"), name_servers: ["ns.b.net", ""] }
+  parent = Texts { hosts: ["ns.b.net", ""] }
   expect report(parent, child_of(["ns.b.net"])) == [
-    `parent.name_servers[1]: "" has a label of 0 bytes, but a label must have 1 to 63`,
-    `parent.name_servers[1]: the child doesn't list "" as a name server`,
+    `parent.hosts[1]: "" has a label of 0 bytes, but a label must have 1 to 63`,
+    `parent.hosts[1]: the child doesn't list "" as a name server`,
   ]
 }
 

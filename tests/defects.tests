@@ -2,6 +2,7 @@
 import addr
 import delegation { AddressRecord, Checked, Child, ChildRecord, Name, Parent, ParentRecord, Rule }
 import ./helpers { child_like, child_of, name_of, parent_of, report }
+import ./own_records { Texts }
 
 fn report_when_agreed(parent: any ParentRecord) -> List<Text> {
   report(parent, child_like(parent.as_parent()))
@@ -53,20 +54,8 @@ test "the child's name servers aren't judged" {
     == ["child.name_servers[1]: the parent doesn't list ns2 as a name server"]
 }
 
-// Its conversion adds `suffix` to each host.
-data Texts { zone: Name, hosts: List<Text>, suffix: Text }
-
-Texts is ParentRecord {
-  name_servers_field = "hosts"
-  glue_field = "hosts"
-
-  fn as_parent(self) -> Parent {
-    Parent { zone: @zone, ttl: 3600, name_servers: @hosts.map(host => name_of(host + @suffix)) }
-  }
-}
-
 test "a name server is judged as the conversion gives it" {
-  texts = Texts { zone: Name("example.com"), hosts: ["ns1", "n_2"], suffix: ".b.net" }
+  texts = Texts { hosts: ["ns1", "n_2"], suffix: ".b.net" }
   expect report_when_agreed(texts) == ["parent.hosts: n_2.b.net isn't a host name"]
 }
 
@@ -240,12 +229,12 @@ test "the defects come before the disagreements, and hide none of them" {
   ]
 }
 
-// Its conversion may return anything, and has no DS for its one signer.
-data Listing { domain: Name, hosts: List<Name>, signers: List<Text>, parent: Parent }
+// Its conversion returns `parent`, whatever its other fields hold.
+data Detached { domain: Name, hosts: List<Name>, signers: List<Text>, parent: Parent }
 
-Listing is Checked { skip parent }
+Detached is Checked { skip parent }
 
-Listing is ParentRecord {
+Detached is ParentRecord {
   zone_field = "domain"
   name_servers_field = "hosts"
   glue_field = "hosts"
@@ -257,8 +246,8 @@ Listing is ParentRecord {
 test "the five kinds come in order, and a program can tell them apart" {
   parent = Parent { ..parent_of(["@", "@"], glue: ["::"], zone: "a b"), ttl: -1 }
   hosts: List<Name> = [Name("@"), Name("ns.b.net")]
-  listing = Listing { domain: Name("example.com"), hosts, signers: [""], parent }
-  problems = delegation.check(listing, child_like(parent))
+  detached = Detached { domain: Name("example.com"), hosts, signers: [""], parent }
+  problems = delegation.check(detached, child_like(parent))
   expect problems.map(problem => ("{problem.place}", problem.fault)) == [
     ("parent", :beyond_limit(:bad_ttl(-1))),
     ("parent.domain", :invisible_byte(Name("a b"))),
@@ -270,6 +259,6 @@ test "the five kinds come in order, and a program can tell them apart" {
     ("parent.hosts", :extra_glue(Name("@"))),
   ]
 
-  expect delegation.check_fields(listing, "it") == []
+  expect delegation.check_fields(detached, "it") == []
   expect delegation.check_fields(Parent { ..parent, ttl: 0 }, "it") == []
 }

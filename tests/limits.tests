@@ -2,32 +2,10 @@
 import addr { Addr }
 import delegation { AddressRecord, Checked, Child, ChildRecord, Name, Parent, ParentRecord, Rule }
 import ./helpers { child_of, name_of, report }
+import ./own_records { Host, Order, Texts }
 
 const empty_label = "has a label of 0 bytes, but a label must have 1 to 63"
 const address = Addr.v4(0xc000_0201)
-
-// This record has no rule of its own, and its conversions add `suffix` to each host.
-data Texts { zone: Text = "example.com", ttl: Int = 3600, hosts: List<Text>, suffix: Text = "" }
-
-Texts is ParentRecord {
-  name_servers_field = "hosts"
-  glue_field = "hosts"
-
-  fn as_parent(self) -> Parent {
-    name_servers = @hosts.map(host => name_of(host + @suffix))
-    Parent { zone: name_of(@zone), ttl: @ttl, name_servers }
-  }
-}
-
-Texts is ChildRecord {
-  name_servers_field = "hosts"
-  addresses_field = "hosts"
-
-  fn as_child(self) -> Child {
-    parent = @as_parent()
-    Child { zone: parent.zone, ttl: @ttl, name_servers: parent.name_servers }
-  }
-}
 
 test "names that are kept as texts, and a time-to-live with no rule, are held to the limits" {
   long = "x".repeat(300) + ".net"
@@ -104,54 +82,19 @@ test "a rule on a text is another rule, and the child's Name excuses nothing in 
     ]
 }
 
-data Host { name: Text, ttl: Int = 3600, addresses: List<Addr> }
-data Order { zone: Text = "example.com", hosts: List<Host> }
-
-Order is ParentRecord {
-  name_servers_field = "hosts"
-  glue_field = "hosts"
-
-  fn as_parent(self) -> Parent {
-    glue = @hosts.flat_map(host => {
-      host.addresses.map(it => AddressRecord {
-        name: name_of(host.name),
-        ttl: host.ttl,
-        address: it,
-      })
-    })
-
-    name_servers = @hosts.map(host => name_of(host.name))
-    Parent { zone: name_of(@zone), ttl: 3600, name_servers, glue }
-  }
-}
-
-Order is ChildRecord {
-  name_servers_field = "hosts"
-  addresses_field = "hosts"
-
-  fn as_child(self) -> Child {
-    parent = @as_parent()
-    Child {
-      zone: parent.zone,
-      ttl: 3600,
-      name_servers: parent.name_servers,
-      addresses: parent.glue,
-    }
-  }
-}
-
 test "a name server's name isn't reported again for its addresses" {
-  host = Host { name: "ns..example.com", addresses: [address, Addr.v4(0xc000_0202)] }
-  expect report(Order { hosts: [host] }, Order { hosts: [host] }) == [
+  host = Host<Text> { name: "ns..example.com", addresses: [address, Addr.v4(0xc000_0202)] }
+  order = Order<Text> { zone: "example.com", hosts: [host] }
+  expect report(order, order) == [
     "parent.hosts[0]: ns..example.com {empty_label}",
     "child.hosts[0]: ns..example.com {empty_label}",
   ]
 }
 
 test "the time-to-live of glue is put at its host" {
-  host = Host { name: "ns1.example.com", ttl: 2_147_483_648, addresses: [address] }
-  record = AddressRecord { name: Name(host.name), ttl: 3600, address }
-  expect report(Order { hosts: [host] }, Child { ..child_of([host.name]), addresses: [record] })
+  host = Host<Text> { name: "ns1.example.com", ttl: 2_147_483_648, addresses: [address] }
+  order = Order<Text> { zone: "example.com", hosts: [host] }
+  expect report(order, child_of([host.name], ["{address}"]))
     == ["parent.hosts[0]: has a time-to-live of 2147483648, but that must be 0 to 2147483647"]
 }
 

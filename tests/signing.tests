@@ -418,12 +418,12 @@ test "the DS problems are those that a check by hand finds" (drawn: Drawn) {
 type Signer = record(Frozen<Ds>) | text(Text) | hidden(Hidden)
 
 data Hidden { ds: Ds }
-data Listing { zone: Name, hosts: List<Name> = [], signers: List<Signer>, parent: Parent }
+data Keyring { zone: Name, hosts: List<Name> = [], signers: List<Signer>, parent: Parent }
 
 Hidden is Checked { skip ds }
-Listing is Checked { skip parent }
+Keyring is Checked { skip parent }
 
-Listing is ParentRecord {
+Keyring is ParentRecord {
   name_servers_field = "hosts"
   glue_field = "hosts"
   ds_field = "signers"
@@ -443,8 +443,8 @@ fn DrawnDs.signer(self) -> Signer {
 test "so are their places in a record of one's own" (drawn: Drawn, has_spare_item: Bool) {
   var signers = drawn.records.map(it => it.signer())
   if has_spare_item { signers.push(:text(good)) }
-  listing = Listing { zone: drawn.zone(), signers, parent: drawn.parent() }
-  expect last_problems(listing, drawn.child()) == drawn.expected(index => {
+  keyring = Keyring { zone: drawn.zone(), signers, parent: drawn.parent() }
+  expect last_problems(keyring, drawn.child()) == drawn.expected(index => {
     is_held = not has_spare_item and drawn.records[index].keeping is :itself | :text
     if is_held { "parent.signers[{index}]" } else { "parent.signers" }
   })
@@ -452,8 +452,8 @@ test "so are their places in a record of one's own" (drawn: Drawn, has_spare_ite
 
 test "the DS records are judged too few by their count alone" (drawn: Drawn, items: List<DrawnDs>) {
   parent = drawn.parent()
-  listing = Listing { zone: drawn.zone(), signers: items.map(it => it.signer()), parent }
+  keyring = Keyring { zone: drawn.zone(), signers: items.map(it => it.signer()), parent }
   problem = "parent.signers: the conversion kept {parent.ds.size} of {items.size} DS records"
-  expect report(listing, drawn.child()).filter(line => line.contains("the conversion kept"))
+  expect report(keyring, drawn.child()).filter(line => line.contains("the conversion kept"))
     == if parent.ds.size < items.size { [problem] } else { [] }
 }
