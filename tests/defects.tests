@@ -1,8 +1,11 @@
 // Some delegations are broken even though the two sides agree.
 import addr
-import delegation { AddressRecord, Checked, Child, ChildRecord, Name, Parent, ParentRecord, Rule }
-import ./helpers { child_like, child_of, name_of, parent_of, report }
+import delegation { Checked, Ds, Name, Parent, ParentRecord, Rule }
+import ./helpers {
+  child_like, child_of, ds_of, good, key, name_of, parent_of, report, wrong, wrong_digest,
+}
 import ./own_records { Texts }
+import ./signing_model { Drawn, DrawnDs, Keyring }
 
 fn report_when_agreed(parent: any ParentRecord) -> List<Text> {
   report(parent, child_like(parent.as_parent()))
@@ -212,6 +215,80 @@ test "the child's addresses aren't judged" {
   child = child_of(["ns.example.com"], addresses: ["192.0.2.1", "::1"])
   expect report(parent_of(["ns.example.com"], glue: ["192.0.2.1"]), child)
     == ["child.addresses[1]: the glue for ns.example.com lacks the address ::1"]
+}
+
+// Its conversion skips a text that doesn't read, and may forget them all.
+data Lossy { zone: Name, hosts: List<Name> = [], signers: List<Text>, forgets: Bool = false }
+
+Lossy is ParentRecord {
+  name_servers_field = "hosts"
+  glue_field = "hosts"
+  ds_field = "signers"
+
+  fn as_parent(self) -> Parent {
+    Parent {
+      ..parent_of(),
+      ds: if @forgets { [] } else { @signers.filter_map(text => Ds.read(text)) },
+    }
+  }
+}
+
+const lossy = Lossy { zone: name_of("example.com"), signers: ["3613 15 2 ABC", wrong] }
+
+test "a DS that the conversion skips is reported, and the rest are still checked" {
+  expect report(lossy, child_of(keys: [key]))
+    == ["parent.signers: the conversion kept 1 of 2 DS records", "parent.signers: {wrong_digest}"]
+}
+
+test "so is a conversion that forgets them all" {
+  expect report(Lossy { ..lossy, forgets: true }, child_of(keys: [key]))
+    == ["parent.signers: the conversion kept 0 of 2 DS records"]
+}
+
+type Unlisted = distinct Lossy
+
+Unlisted is ParentRecord {
+  name_servers_field = "hosts"
+  glue_field = "hosts"
+
+  fn as_parent(self) -> Parent { @value.as_parent() }
+}
+
+test "nothing is counted if the record doesn't name its list" {
+  expect report(Unlisted(Lossy { ..lossy, forgets: true }), child_of(keys: [key])) == []
+}
+
+test "no other list is counted" {
+  hosts: List<Name> = [Name("ns.a.net"), Name("ns.b.net")]
+  expect report(Lossy { ..lossy, hosts, signers: [good] }, child_of(keys: [key])) == []
+}
+
+data Nested { zone: Name, hosts: List<Name> = [], dnssec: Dnssec? }
+data Dnssec { entries: List<Entry> }
+data Entry { ds: Ds }
+
+Nested is ParentRecord {
+  name_servers_field = "hosts"
+  glue_field = "hosts"
+  ds_field = "dnssec.entries"
+
+  fn as_parent(self) -> Parent { parent_of() }
+}
+
+test "a list inside an optional is counted, and has no items if it's absent" {
+  zone = Name("example.com")
+  dnssec = Dnssec { entries: [Entry { ds: ds_of(good) }] }
+  expect report(Nested { zone, dnssec }, child_of(keys: [key]))
+    == ["parent.dnssec.entries: the conversion kept 0 of 1 DS records"]
+  expect report(Nested { zone, dnssec: none }, child_of(keys: [key])) == []
+}
+
+test "the DS records are judged too few by their count alone" (drawn: Drawn, items: List<DrawnDs>) {
+  parent = drawn.parent()
+  keyring = Keyring { zone: drawn.zone(), signers: items.map(it => it.signer()), parent }
+  problem = "parent.signers: the conversion kept {parent.ds.size} of {items.size} DS records"
+  expect report(keyring, drawn.child()).filter(line => line.contains("the conversion kept"))
+    == if parent.ds.size < items.size { [problem] } else { [] }
 }
 
 test "the defects come before the disagreements, and hide none of them" {

@@ -1,11 +1,7 @@
 // The parent's DS records are checked against the child's keys.
-import delegation {
-  Checked, Child, ChildRecord, DnsKey, Ds, DsFlaw, Name, Parent, ParentRecord, Rule,
-}
+import delegation { Checked, Child, ChildRecord, DnsKey, Ds, Name, Parent, ParentRecord, Rule }
 import json { Json }
-import ./helpers {
-  child_of, ds_of, good, key, name_of, old_ds, parent_of, report, wrong, wrong_digest,
-}
+import ./helpers { child_of, ds_of, good, key, old_ds, parent_of, report, wrong, wrong_digest }
 
 const revoked = "385 3 15 l02Woi0iS8Aa25FQkUd9RMzZHJpBoRQwAQEX1SxZJA4="
 const twin = "257 3 15 lqKXTS0iS8Aa25FQkUd9RMzZHJpBoRQwAQEX1SxZJA4="
@@ -198,52 +194,6 @@ test "if no list is named, it's at the whole record, whatever the fields are cal
     == ["parent: {wrong_digest}"]
 }
 
-// Its conversion skips a text that doesn't read, and may forget them all.
-data Lossy { zone: Name, hosts: List<Name> = [], signers: List<Text>, forgets: Bool = false }
-
-Lossy is ParentRecord {
-  name_servers_field = "hosts"
-  glue_field = "hosts"
-  ds_field = "signers"
-
-  fn as_parent(self) -> Parent {
-    Parent {
-      ..parent_of(),
-      ds: if @forgets { [] } else { @signers.filter_map(text => Ds.read(text)) },
-    }
-  }
-}
-
-const lossy = Lossy { zone: name_of("example.com"), signers: ["3613 15 2 ABC", wrong] }
-
-test "a DS that the conversion skips is reported, and the rest are still checked" {
-  expect report(lossy, child_of(keys: [key]))
-    == ["parent.signers: the conversion kept 1 of 2 DS records", "parent.signers: {wrong_digest}"]
-}
-
-test "so is a conversion that forgets them all" {
-  expect report(Lossy { ..lossy, forgets: true }, child_of(keys: [key]))
-    == ["parent.signers: the conversion kept 0 of 2 DS records"]
-}
-
-type Unlisted = distinct Lossy
-
-Unlisted is ParentRecord {
-  name_servers_field = "hosts"
-  glue_field = "hosts"
-
-  fn as_parent(self) -> Parent { @value.as_parent() }
-}
-
-test "nothing is counted if the record doesn't name its list" {
-  expect report(Unlisted(Lossy { ..lossy, forgets: true }), child_of(keys: [key])) == []
-}
-
-test "no other list is counted" {
-  hosts: List<Name> = [Name("ns.a.net"), Name("ns.b.net")]
-  expect report(Lossy { ..lossy, hosts, signers: [good] }, child_of(keys: [key])) == []
-}
-
 // Its conversion fills in a DS if it has none.
 data Request { zone: Name, hosts: List<Name>, dnssec: Dnssec? }
 data Dnssec { entries: List<Entry>, keys: List<DnsKey> }
@@ -286,174 +236,4 @@ test "a record may keep both kinds, and name a list inside an optional" {
 
   expect report(Request { ..request, dnssec: none }, child_of(keys: [key]))
     == ["parent.dnssec.entries: {wrong_digest}"]
-}
-
-data Nested { zone: Name, hosts: List<Name> = [], dnssec: Dnssec? }
-
-Nested is ParentRecord {
-  name_servers_field = "hosts"
-  glue_field = "hosts"
-  ds_field = "dnssec.entries"
-
-  fn as_parent(self) -> Parent { parent_of() }
-}
-
-test "a list inside an optional is counted, and has no items if it's absent" {
-  zone = Name("example.com")
-  dnssec = Dnssec { entries: [Entry { ds: ds_of(good) }], keys: [] }
-  expect report(Nested { zone, dnssec }, child_of(keys: [key]))
-    == ["parent.dnssec.entries: the conversion kept 0 of 1 DS records"]
-  expect report(Nested { zone, dnssec: none }, child_of(keys: [key])) == []
-}
-
-// These are drawn from few values, so that a DS often matches a key, or nearly does.
-table Flags | bits: u16 | allows_use: Bool {
-  zone      | 256       | true
-  signing   | 257       | true
-  all_other | 0xff7f    | true
-  revoked   | 385       | false
-  not_zone  | 1         | false
-}
-
-type Damage = tag | algorithm | digest_type | digest | size | other_zone | sha1 | long_sha1
-type Keeping = itself | text | skipped | another
-
-data DrawnKey { flags: Flags, has_bad_protocol: Bool, is_ecdsa: Bool, is_twin: Bool }
-data DrawnDs { key: DrawnKey, is_published: Bool, damage: Damage?, keeping: Keeping }
-data Drawn { has_bad_zone: Bool, records: List<DrawnDs>, spare_keys: List<DrawnKey> }
-
-// Twins have the same tag.
-fn DrawnKey.value(self) -> DnsKey {
-  DnsKey {
-    flags: @flags.bits,
-    protocol: if @has_bad_protocol { 2 } else { 3 },
-    algorithm: if @is_ecdsa { 13 } else { 15 },
-    public_key: if @is_twin { [1, 0, 2] } else { [2, 0, 1] },
-  }
-}
-
-fn DrawnDs.value(self) -> Ds {
-  zone = name_of(if @damage == :other_zone { "example.net" } else { "example.com" })
-  var ds = Ds.from_key(zone, @key.value()) else panic("a bad zone")
-  match @damage {
-    some(:tag) => ds.key_tag += 1
-    some(:algorithm) => ds.algorithm = if @key.is_ecdsa { 15 } else { 13 }
-    some(:digest_type) => ds.digest_type = 4
-    some(:digest) => ds.digest[31] = ~ds.digest[31]
-    some(:size) => ds.digest.push(0)
-    some(:sha1) => ds = Ds { ..ds, digest_type: 1, digest: ds.digest[..20] }
-    some(:long_sha1) => ds.digest_type = 1
-    some(:other_zone) | none => {}
-  }
-
-  ds
-}
-
-fn Drawn.zone(self) -> Name {
-  name_of(if @has_bad_zone { "a..com" } else { "example.com" })
-}
-
-fn Drawn.keys(self) -> List<DrawnKey> {
-  @spare_keys + @records.filter(it => it.is_published).map(it => it.key)
-}
-
-fn Drawn.parent(self) -> Parent {
-  Parent { ..parent_of(), zone: @zone(), ds: @records.map(it => it.value()) }
-}
-
-fn Drawn.child(self) -> Child { Child { ..child_of(), keys: @keys().map(it => it.value()) } }
-
-// This follows the ticket's words, and compares each DS with each key.
-fn Drawn.flaw_by_hand(self, ds: Ds) -> DsFlaw? {
-  if @matches_usable_key(ds) { return none }
-  if ds.digest_type == 1 {
-    if ds.digest.size != 20 { return :wrong_digest_size }
-
-    // It's passed over, unless that would leave nothing to judge its algorithm by.
-    peers = @parent().ds.filter(it => it.algorithm == ds.algorithm)
-    if peers.any(it => it.digest_type != 1 or it.digest.size != 20) { return none }
-  }
-
-  if ds.digest_type != 2 { return :unknown_digest_type }
-  if ds.digest.size != 32 { return :wrong_digest_size }
-  if @keys().any(it => Ds.from_key(@zone(), it.value()) == ds) { return :unusable_key }
-  for it in @keys() {
-    made = Ds.from_key(name_of("."), it.value()) else panic("a bad zone")
-    if made.key_tag == ds.key_tag and made.algorithm == ds.algorithm { return :wrong_digest }
-  }
-
-  is_rollover = @parent().ds.any(it => it.algorithm == ds.algorithm and @matches_usable_key(it))
-  if is_rollover { none } else { :missing_key }
-}
-
-fn Drawn.matches_usable_key(self, ds: Ds) -> Bool {
-  @keys().any(it => {
-    it.flags.allows_use and not it.has_bad_protocol and Ds.from_key(@zone(), it.value()) == ds
-  })
-}
-
-fn Drawn.expected(self, place_of: fn(Int) -> Text) -> List<Text> {
-  var lines = List<Text>()
-  for index, ds in @parent().ds {
-    if @flaw_by_hand(ds) is some(flaw) { lines.push("{place_of(index)} {flaw} {ds}") }
-  }
-
-  lines
-}
-
-// Any other problem that came after the first about a DS would show here.
-fn last_problems(parent: any ParentRecord, child: Child) -> List<Text> {
-  problems = delegation.check(parent, child)
-  first = problems.find_where(it => it.fault is :bad_ds(_, _)) else problems.size
-  problems[first..].map(it => {
-    if it.fault is :bad_ds(ds, flaw) { "{it.place} {flaw} {ds}" } else { "{it}" }
-  })
-}
-
-test "the DS problems are those that a check by hand finds" (drawn: Drawn) {
-  child = Child { ..drawn.child(), name_servers: [] }
-  expect last_problems(drawn.parent(), child) == drawn.expected(index => "parent.ds[{index}]")
-}
-
-type Signer = record(Frozen<Ds>) | text(Text) | hidden(Hidden)
-
-data Hidden { ds: Ds }
-data Keyring { zone: Name, hosts: List<Name> = [], signers: List<Signer>, parent: Parent }
-
-Hidden is Checked { skip ds }
-Keyring is Checked { skip parent }
-
-Keyring is ParentRecord {
-  name_servers_field = "hosts"
-  glue_field = "hosts"
-  ds_field = "signers"
-
-  fn as_parent(self) -> Parent { @parent }
-}
-
-fn DrawnDs.signer(self) -> Signer {
-  match @keeping {
-    :itself => :record(Frozen.of(@value()))
-    :text => :text(" {@value()}".lower_ascii())
-    :skipped => :hidden(Hidden { ds: @value() })
-    :another => :record(Frozen.of(Ds { ..@value(), digest: [] }))
-  }
-}
-
-test "so are their places in a record of one's own" (drawn: Drawn, has_spare_item: Bool) {
-  var signers = drawn.records.map(it => it.signer())
-  if has_spare_item { signers.push(:text(good)) }
-  keyring = Keyring { zone: drawn.zone(), signers, parent: drawn.parent() }
-  expect last_problems(keyring, drawn.child()) == drawn.expected(index => {
-    is_held = not has_spare_item and drawn.records[index].keeping is :itself | :text
-    if is_held { "parent.signers[{index}]" } else { "parent.signers" }
-  })
-}
-
-test "the DS records are judged too few by their count alone" (drawn: Drawn, items: List<DrawnDs>) {
-  parent = drawn.parent()
-  keyring = Keyring { zone: drawn.zone(), signers: items.map(it => it.signer()), parent }
-  problem = "parent.signers: the conversion kept {parent.ds.size} of {items.size} DS records"
-  expect report(keyring, drawn.child()).filter(line => line.contains("the conversion kept"))
-    == if parent.ds.size < items.size { [problem] } else { [] }
 }
