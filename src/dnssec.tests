@@ -21,12 +21,12 @@ test "white space may come anywhere in a key's base64" {
   expect "{key_of(text)}" == helpers.key
 }
 
-test "each number may be as large as its field holds, and has no commas" {
+test "each number in a DS or a key may be as large as its field holds, and has no commas" {
   expect "{ds_of("65535 255 255 00")}" == "65535 255 255 00"
   expect "{key_of("65535 255 255 AA==")}" == "65535 255 255 AA=="
 }
 
-test "anything but three decimal numbers that fit is refused" {
+test "a DS or a key has to begin with three decimal numbers that fit" {
   numbers = each(
     "",
     "3613 15",
@@ -60,11 +60,11 @@ test "a DS reads back from its text, unless its digest is empty" (ds: Ds) {
   expect Ds.read("{ds}") == if ds.digest.is_empty() { none } else { some(ds) }
 }
 
-test "so does a key" (key: DnsKey) {
+test "a key reads back from its text, unless its public key is empty" (key: DnsKey) {
   expect DnsKey.read("{key}") == if key.public_key.is_empty() { none } else { some(key) }
 }
 
-test "any text is read or refused" (start: Bool, rest: Text) {
+test "any text is read as a DS or a key, or is refused" (start: Bool, rest: Text) {
   text = if start { "1 2 3 {rest}" } else { rest }
   if Ds.read(text) is some(ds) { expect Ds.read("{ds}") == ds }
   if DnsKey.read(text) is some(key) { expect DnsKey.read("{key}") == key }
@@ -74,7 +74,7 @@ data Signing { ds: List<Ds>, keys: List<DnsKey> }
 
 Signing is json.Json, bytes.Bytes
 
-test "JSON has each as its text" {
+test "JSON has a DS and a key as their texts" {
   text = `{"ds":["` + helpers.good + `"],"keys":["` + helpers.key + `"]}`
   signing = Signing { ds: [ds_of(helpers.good)], keys: [key_of(helpers.key)] }
   expect json.decode<Signing>(text) == signing
@@ -83,7 +83,7 @@ test "JSON has each as its text" {
   expect json.decode<Signing>(text.replace("=", "")) fails json.Error { path: "keys[0]", .. }
 }
 
-test "whatever is saved as bytes reads back" (drawn: Signing) {
+test "any DS or key that's saved as bytes reads back" (drawn: Signing) {
   signing = Signing {
     ds: drawn.ds + [Ds { ..ds_of(helpers.good), digest: [] }],
     keys: drawn.keys + [DnsKey { ..key_of(helpers.key), public_key: [] }],

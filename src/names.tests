@@ -56,7 +56,7 @@ test "any name reads back from its text" (labels: List<Label>) {
   expect Name("{name}") == name
 }
 
-test "any text is read or refused" (text: Text) {
+test "any text is read as a name, or is refused" (text: Text) {
   if Name.read(text) is some(name) { expect Name("{name}") == name }
 }
 

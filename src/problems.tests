@@ -5,7 +5,7 @@ test "a problem shows each name that it speaks of" (fault: Fault) {
   expect names_of(fault).all(name => has_word(fault, spelling(name)))
 }
 
-test "so it does when the name has only empty labels, or none" {
+test "a problem shows a name that has only empty labels, or none" {
   name = Name.from_labels(List.filled(each(0..4), List<u8>()))
   other = Name("example.com")
   address = addr.Addr.v4(1)
@@ -34,7 +34,7 @@ test "a problem writes each of its numbers as plain digits" (fault: Fault) {
   expect numbers_of(fault).all(number => has_word(fault, "{number}"))
 }
 
-test "so it does for a large measure and large limits, in any unit" {
+test "a broken rule writes a large measure and large limits as plain digits, in any unit" {
   rule = Rule { unit: each(type_parts.Unit.all), min: each(none, 1000), max: each(none, 1_000_000) }
   fault = Fault.broken_rule(rule, each(999, 1000, Int.max_value()))
   expect numbers_of(fault).all(number => has_word(fault, "{number}"))

@@ -33,7 +33,7 @@ test "a host name has two labels or more, and the last isn't all digits" {
   expect report_when_agreed(parent_of(["B.NET.", "1.2.3.4a", "1.2-3", "-.-"])) == []
 }
 
-test "each of its labels has only letters, digits and hyphens" {
+test "a host name's labels have only letters, digits and hyphens" {
   byte = u8(each(0..256))
   server = each("a?.b.net", "a.b.?net").replace("?", "\\{Int(byte).zero_pad(3)}")
   is_allowed = "abcdefghijklmnopqrstuvwxyzABCDEFGHIJKLMNOPQRSTUVWXYZ0123456789-".bytes.has(byte)
@@ -113,12 +113,12 @@ test "one server doesn't pass for several, however it's spelled" {
   ]
 }
 
-test "a repeat needn't be next to the first" {
+test "a repeated name server needn't be next to the first" {
   expect report_when_agreed(parent_of(["a.b.net", "c.b.net", "a.b.net"]))
     == ["parent.name_servers[2]: a.b.net is listed more than once"]
 }
 
-test "glue may still be repeated" {
+test "glue may be repeated" {
   expect report_when_agreed(parent_of(["ns.example.com"], glue: ["192.0.2.1", "192.0.2.1"])) == []
 }
 
@@ -147,7 +147,7 @@ fn forms_of(text: Str) -> List<Text> {
   [text, "::ffff:{text}", "64:ff9b::{text}", "2002:{groups}::", "2002:{groups}:ffff::1"]
 }
 
-test "both ends of each IPv4 range are reported, however they're carried" {
+test "glue at either end of an unreachable IPv4 range is reported, however it's carried" {
   text = each(
     "0.0.0.0",
     "127.0.0.0",
@@ -162,7 +162,7 @@ test "both ends of each IPv4 range are reported, however they're carried" {
   for form in forms_of(text) { expect_glue(form, is_reported: true) }
 }
 
-test "their neighbors pass, as do private and documentation addresses" {
+test "glue just outside an unreachable IPv4 range passes, as does a private or documentation address" {
   text = each(
     "0.0.0.1",
     "126.255.255.255",
@@ -183,14 +183,14 @@ test "their neighbors pass, as do private and documentation addresses" {
 
 const ones = "ffff:ffff:ffff:ffff:ffff:ffff:ffff"
 
-test "both ends of each IPv6 range are reported" {
+test "glue at either end of an unreachable IPv6 range is reported" {
   expect_glue(
     each("::", "::1", "fe80::", "febf:{ones}", "ff00::", "ffff:{ones}"),
     is_reported: true,
   )
 }
 
-test "their neighbors pass, as does an IPv4 address that's carried in any other way" {
+test "glue just outside an unreachable IPv6 range passes, as does IPv4 that's carried in another way" {
   text = each(
     "::2",
     "0:0:0:1::1",
@@ -240,7 +240,7 @@ test "a DS that the conversion skips is reported, and the rest are still checked
     == ["parent.signers: the conversion kept 1 of 2 DS records", "parent.signers: {wrong_digest}"]
 }
 
-test "so is a conversion that forgets them all" {
+test "a conversion that forgets all the DS records is reported" {
   expect report(Lossy { ..lossy, forgets: true }, child_of(keys: [key]))
     == ["parent.signers: the conversion kept 0 of 2 DS records"]
 }
@@ -254,11 +254,11 @@ Unlisted is ParentRecord {
   fn as_parent(self) -> Parent { @value.as_parent() }
 }
 
-test "nothing is counted if the record doesn't name its list" {
+test "DS records aren't counted if the record doesn't name their list" {
   expect report(Unlisted(Lossy { ..lossy, forgets: true }), child_of(keys: [key])) == []
 }
 
-test "no other list is counted" {
+test "a conversion may drop items from any list but that of DS records" {
   hosts: List<Name> = [Name("ns.a.net"), Name("ns.b.net")]
   expect report(Lossy { ..lossy, hosts, signers: [good] }, child_of(keys: [key])) == []
 }
@@ -275,7 +275,7 @@ Nested is ParentRecord {
   fn as_parent(self) -> Parent { parent_of() }
 }
 
-test "a list inside an optional is counted, and has no items if it's absent" {
+test "a list of DS records inside an optional is counted, and has no items if it's absent" {
   zone = Name("example.com")
   dnssec = Dnssec { entries: [Entry { ds: ds_of(good) }] }
   expect report(Nested { zone, dnssec }, child_of(keys: [key]))
@@ -320,7 +320,7 @@ Detached is ParentRecord {
   fn as_parent(self) -> Parent { @parent }
 }
 
-test "the five kinds come in order, and a program can tell them apart" {
+test "the five kinds of defect come in order, and a program can tell them apart" {
   parent = Parent { ..parent_of(["@", "@"], glue: ["::"], zone: "a b"), ttl: -1 }
   hosts: List<Name> = [Name("@"), Name("ns.b.net")]
   detached = Detached { domain: Name("example.com"), hosts, signers: [""], parent }

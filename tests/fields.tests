@@ -61,7 +61,7 @@ test "the broken rules of any kind of field are those that a check by hand finds
   expect checked(entry) == entry_by_hand(entry, "it")
 }
 
-test "so are those of a variant that's checked alone" (refresh: Refresh) {
+test "the broken rules of a variant are those that a check by hand finds" (refresh: Refresh) {
   expect checked(refresh) == refresh_by_hand(refresh, "it")
 }
 

@@ -18,7 +18,7 @@ test "names that are kept as texts, and a time-to-live with no rule, are held to
   ])
 }
 
-test "each limit is itself allowed" {
+test "a converted name or time-to-live may be at DNS's limit" {
   longest = [63, 63, 63, 61].map(size => "x".repeat(size)).join(".")
   parent = Texts { ttl: 0, hosts: [longest] }
   child = Texts { ttl: 2_147_483_647, hosts: [longest] }
@@ -30,7 +30,7 @@ test "each limit is itself allowed" {
     ]
 }
 
-test "a name that no item holds is put at the whole field" {
+test "a bad name that no item holds is put at the whole field" {
   expect report(Texts { hosts: ["ns1", ""], suffix: ".b.net" }, child_of(["ns1.b.net"])) == [
     "parent.hosts: .b.net {empty_label}",
     "parent.hosts: the child doesn't list .b.net as a name server",
@@ -82,7 +82,7 @@ test "a rule on a text is another rule, and the child's Name excuses nothing in 
     ]
 }
 
-test "a name server's name isn't reported again for its addresses" {
+test "a name server's bad name isn't reported again for its addresses" {
   host = Host<Text> { name: "ns..example.com", addresses: [address, Addr.v4(0xc000_0202)] }
   order = Order<Text> { zone: "example.com", hosts: [host] }
   expect report(order, order) == [
@@ -91,7 +91,7 @@ test "a name server's name isn't reported again for its addresses" {
   ]
 }
 
-test "the time-to-live of glue is put at its host" {
+test "a bad time-to-live of glue is put at its host" {
   host = Host<Text> { name: "ns1.example.com", ttl: 2_147_483_648, addresses: [address] }
   order = Order<Text> { zone: "example.com", hosts: [host] }
   expect report(order, child_of([host.name], ["{address}"]))

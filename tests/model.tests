@@ -42,7 +42,7 @@ test "check agrees with the model on a registry's own records" (parent: Side, ch
   expect checked_as_own(parent, child) == model_of_own(parent, child)
 }
 
-test "so it does when those are nearly alike" (side: Side, entry: Entry) {
+test "check agrees with the model on own records that are nearly alike" (side: Side, entry: Entry) {
   longer = Side { ..side, servers: side.servers + [entry.host], entries: side.entries + [entry] }
   expect checked_as_own(side, side) == model_of_own(side, side)
   expect checked_as_own(side, longer) == model_of_own(side, longer)
@@ -122,7 +122,7 @@ test "a disagreement is at an item only if that holds its name" (parent: Drawn, 
     == model_of_listings(parent, child)
 }
 
-test "so it is when the sides differ only in addresses" (parent: Drawn, ips: List<Ip>) {
+test "an address problem is at an item only if that holds its name" (parent: Drawn, ips: List<Ip>) {
   var child = copy parent
   for i, ip in ips.first_items(child.entries.size) { child.entries[i].0.ip = ip }
 

@@ -52,7 +52,7 @@ Probe is ChildRecord {
   }
 }
 
-test "so does its own child record" {
+test "a registry's own child record has its own rules and places" {
   parent = parent_of(["ns.example.com"], ["192.0.2.1"])
   hosts = ["ns.example.com=192.0.2.1", "ns.example.com=192.0.2.2"].map(record_of)
   probe = Probe {
@@ -66,7 +66,7 @@ test "so does its own child record" {
     == ["child.serial", "child.apex", "child.ns[1]", "child.hosts[1]"]
 }
 
-test "if a converted list isn't as long as its field, its problems are at the whole field" {
+test "if a converted list is longer than its field, its problems are at the whole field" {
   host = Host { name: Name("a.host.net"), addresses: [addr.Addr.v4(1), addr.Addr.v4(2)] }
   order = Order { zone: Name("example.com"), hosts: [host] }
   expect report(order, child_of([])) == [
@@ -92,7 +92,7 @@ Survey is ChildRecord {
   }
 }
 
-test "so they are if it's shorter, or its field is absent" {
+test "if a converted list is shorter or its field is absent, its problems are at the whole field" {
   name_servers: List<Text> = ["", "a.host.net", "example.com"]
   survey = Survey { zone: Name("example.com"), name_servers, addresses: none }
   problems = delegation.check(parent_of(["example.com"], ["example.com=192.0.2.1"]), survey)

@@ -76,7 +76,7 @@ test "no DS matches for a zone that's beyond the limits" {
   ]
 }
 
-test "a program can tell the five problems apart" {
+test "a program can tell the five flaws of a DS apart" {
   parent = parent_of(ds: ["1 1 3 00", "1 1 2 00", of_revoked, wrong, other])
   expect delegation.check(parent, child_of(keys: [key, revoked])).map(problem => problem.fault) == [
     :bad_ds(parent.ds[0], :unknown_digest_type),
@@ -93,12 +93,12 @@ test "a SHA-1 DS of 20 bytes is passed over, whatever its digest" {
   expect report(parent_of(ds: [sha1, good]), child_of(keys: [key])) == []
 }
 
-test "so is the next key's" {
+test "the next key's SHA-1 DS is passed over, though the child doesn't have that key" {
   expect report(parent_of(ds: [good, old_ds, next, next_old]), child_of(keys: [key])) == []
   expect report(parent_of(ds: [good, next_old]), child_of(keys: [key])) == []
 }
 
-test "a SHA-1 digest of any other length is reported" {
+test "a SHA-1 digest that isn't 20 bytes is reported" {
   parent = parent_of(ds: [good, old_ds[..old_ds.size - 2], good.replace(" 2 ", " 1 ")])
   expect report(parent, child_of(keys: [key])) == [
     "parent.ds[1]: the DS for key 3613 has a digest length of 19, but that must be 20 bytes",
@@ -106,14 +106,14 @@ test "a SHA-1 digest of any other length is reported" {
   ]
 }
 
-test "it's the same kind of problem as for SHA-256, and each repeat has it" {
+test "each repeat of a SHA-1 DS that isn't 20 bytes has the flaw wrong_digest_size" {
   ds = Ds { ..ds_of(old_ds), digest: List.filled(each(0, 19, 21, 32), u8(0)) }
   parent = Parent { ..parent_of(), ds: [ds, ds] }
   expect delegation.check(parent, child_of(keys: [key])).map(problem => problem.fault)
     == [:bad_ds(ds, :wrong_digest_size), :bad_ds(ds, :wrong_digest_size)]
 }
 
-test "20 bytes don't let another type of digest through" {
+test "20 bytes don't let a digest through that isn't SHA-1" {
   parent = parent_of(ds: [good, old_ds.replace(" 1 ", " 2 "), old_ds.replace(" 1 ", " 4 ")])
   expect report(parent, child_of(keys: [key])) == [
     "parent.ds[1]: the DS for key 3613 has a digest length of 20, but that must be 32 bytes",
@@ -173,7 +173,7 @@ test "a problem is at the item that holds its DS as a text, or else at the whole
     == ["parent.signers: {wrong_digest}"]
 }
 
-test "a SHA-1 DS's problem is at its item too" {
+test "a SHA-1 DS's problem is at the item that holds it" {
   named = Named { zone: Name("example.com"), signers: [old_ds, good, "3613 15 1 00"] }
   expect report(named, child_of(keys: [key])) == [
     "parent.signers[2]: the DS for key 3613 has a digest length of 1, but that must be 20 bytes",
@@ -189,7 +189,7 @@ Unnamed is ParentRecord {
   fn as_parent(self) -> Parent { parent_of(ds: @ds.map(text => text[..])) }
 }
 
-test "if no list is named, it's at the whole record, whatever the fields are called" {
+test "if no list is named, a DS problem is at the whole record, whatever the fields are called" {
   expect report(Unnamed { zone: Name("example.com"), ds: [good, wrong] }, child_of(keys: [key]))
     == ["parent: {wrong_digest}"]
 }
@@ -220,7 +220,7 @@ Request is ChildRecord {
   fn as_child(self) -> Child { Child { ..child_of(), keys: @dnssec?.keys else [] } }
 }
 
-test "a record may keep both kinds, and name a list inside an optional" {
+test "a record may keep DS records and keys, and name a list inside an optional" {
   request = json.decode<Request>(
     `{"zone":"example.com","hosts":[],"dnssec":{"entries":[{"ds":"GOOD"},{"ds":"WRONG"}],"keys":["KEY"]}}`
       .replace("GOOD", good)

@@ -136,7 +136,10 @@ pub fn DrawnDs.signer(self) -> Signer {
   }
 }
 
-test "so are their places in a record of one's own" (drawn: Drawn, has_spare_item: Bool) {
+test "a DS problem's place in one's own record is the one that a check by hand finds" (
+  drawn: Drawn,
+  has_spare_item: Bool,
+) {
   var signers = drawn.records.map(it => it.signer())
   if has_spare_item { signers.push(:text(good)) }
   keyring = Keyring { zone: drawn.zone(), signers, parent: drawn.parent() }
