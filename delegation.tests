@@ -1,5 +1,5 @@
-// Compares the two sides of a delegation. Each other topic has a file in tests/.
-import ./tests/helpers { child_of, parent_of, report }
+// The comparison of the two sides, and the report as a whole. Other topics have files in tests/.
+import ./tests/helpers { child_of, key, name_of, parent_of, report, wrong, wrong_digest }
 
 test "order, the child's repeats, case and a final dot don't make name servers differ" {
   child = child_of(["B.Host.NET.", "a.host.net", "a.host.net"], zone: "EXAMPLE.com.")
@@ -117,4 +117,41 @@ test "a size is written without commas, as its limit is" {
   parent = Noted { zone: Name("example.com"), hosts: [Name("ns.b.net")], note: "x".repeat(2000) }
   expect report(parent, child_of(["ns.b.net"]))
     == ["parent.note: has 2000 bytes, but must have at most 1000"]
+}
+
+// Its conversion skips a DS that doesn't read.
+data Application { zone: Name, ttl: Int, hosts: List<Text>, signers: List<Text> }
+
+Application is Checked { ttl as [Rule.number(min: 300, max: 172_800)] }
+
+Application is ParentRecord {
+  name_servers_field = "hosts"
+  glue_field = "hosts"
+  ds_field = "signers"
+
+  fn as_parent(self) -> Parent {
+    ds = @signers.filter_map(text => Ds.read(text))
+    Parent { zone: @zone, ttl: @ttl, name_servers: @hosts.map(host => name_of(host)), ds }
+  }
+}
+
+test "broken rules come first, then DNS's limits, then defects, and last the disagreements" {
+  parent = Application {
+    zone: Name("example.com"),
+    ttl: 60,
+    hosts: ["ns.example.com", "a..net", "ns1", "A..net."],
+    signers: [wrong, "3613 15 2 ABC"],
+  }
+
+  expect report(parent, child_of(["ns.example.com", "ns1"], keys: [key])) == [
+    "parent.ttl: is 60, but must be 300 to 172800",
+    "parent.hosts[1]: a..net has a label of 0 bytes, but a label must have 1 to 63",
+    "parent.hosts[2]: ns1 isn't a host name",
+    "parent.hosts[3]: a..net is listed more than once",
+    "parent.signers: the conversion kept 1 of 2 DS records",
+    "parent.hosts[1]: the child doesn't list a..net as a name server",
+    "parent.hosts[3]: the child doesn't list a..net as a name server",
+    "parent.hosts[0]: ns.example.com is inside the zone, but has no glue",
+    "parent.signers: {wrong_digest}",
+  ]
 }

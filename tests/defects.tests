@@ -113,6 +113,22 @@ test "one server doesn't pass for several, however it's spelled" {
   ]
 }
 
+type Deduplicated = distinct Request
+
+Deduplicated is ParentRecord {
+  name_servers_field = "hosts"
+  glue_field = "hosts"
+
+  fn as_parent(self) -> Parent {
+    Parent { ..@value.as_parent(), name_servers: Set.of(@value.hosts).keys() }
+  }
+}
+
+test "a repeat that the conversion removes is no problem, though a rule has counted it" {
+  request = Request { zone: Name("example.com"), hosts: [Name("ns.b.net"), Name("NS.B.net.")] }
+  expect report(Deduplicated(request), child_of(keys: [key])) == []
+}
+
 test "a repeated name server needn't be next to the first" {
   expect report_when_agreed(parent_of(["a.b.net", "c.b.net", "a.b.net"]))
     == ["parent.name_servers[2]: a.b.net is listed more than once"]
@@ -132,6 +148,12 @@ test "glue that leads nowhere is reported, and still counts as glue" {
     == [unreachable(1, "127.0.0.1"), unreachable(3, "fe80::1"), unreachable(5, "2002:7f00:1::1")]
   expect report_when_agreed(parent_of(["ns.example.com"], glue: ["127.0.0.1"]))
     == [unreachable(0, "127.0.0.1")]
+}
+
+test "unreachable glue is reported with its own address, and not the IPv4 one that it carries" {
+  glue = ["::FFFF:7f00:1", "64:ff9b::169.254.0.1", "::ffff:192.0.2.1"]
+  expect report_when_agreed(parent_of(["ns.example.com"], glue: glue))
+    == [unreachable(0, "::ffff:127.0.0.1"), unreachable(1, "64:ff9b::a9fe:1")]
 }
 
 fn expect_glue(text: Str, is_reported: Bool) {
@@ -283,6 +305,26 @@ test "a list of DS records inside an optional is counted, and has no items if it
   expect report(Nested { zone, dnssec: none }, child_of(keys: [key])) == []
 }
 
+// Its conversion returns `parent`, whatever its other fields hold.
+data Detached { domain: Name, hosts: List<Name>, signers: List<Text>, parent: Parent }
+
+Detached is Checked { skip parent }
+
+Detached is ParentRecord {
+  zone_field = "domain"
+  name_servers_field = "hosts"
+  glue_field = "hosts"
+  ds_field = "signers"
+
+  fn as_parent(self) -> Parent { @parent }
+}
+
+test "a conversion that puts one DS in place of another isn't noticed" {
+  parent = parent_of(ds: [good])
+  detached = Detached { domain: parent.zone, hosts: parent.name_servers, signers: [wrong], parent }
+  expect report(detached, child_of(keys: [key])) == []
+}
+
 test "the DS records are judged too few by their count alone" (drawn: Drawn, items: List<DrawnDs>) {
   parent = drawn.parent()
   keyring = Keyring { zone: drawn.zone(), signers: items.map(it => it.signer()), parent }
@@ -304,20 +346,6 @@ test "the defects come before the disagreements, and hide none of them" {
     "child.name_servers[1]: the parent doesn't list ns2 as a name server",
     "parent.glue[0]: the glue for ns.b.net is extra, since that's outside the zone",
   ]
-}
-
-// Its conversion returns `parent`, whatever its other fields hold.
-data Detached { domain: Name, hosts: List<Name>, signers: List<Text>, parent: Parent }
-
-Detached is Checked { skip parent }
-
-Detached is ParentRecord {
-  zone_field = "domain"
-  name_servers_field = "hosts"
-  glue_field = "hosts"
-  ds_field = "signers"
-
-  fn as_parent(self) -> Parent { @parent }
 }
 
 test "the five kinds of defect come in order, and a program can tell them apart" {

@@ -1,7 +1,7 @@
 // What a conversion returns is held to DNS's own limits, however a record keeps it.
 import addr { Addr }
 import delegation { AddressRecord, Checked, Child, ChildRecord, Name, Parent, ParentRecord, Rule }
-import ./helpers { child_of, name_of, report }
+import ./helpers { address_of, child_of, name_of, report }
 import ./own_records { Host, Order, Texts }
 
 const empty_label = "has a label of 0 bytes, but a label must have 1 to 63"
@@ -96,6 +96,32 @@ test "a bad time-to-live of glue is put at its host" {
   order = Order<Text> { zone: "example.com", hosts: [host] }
   expect report(order, child_of([host.name], ["{address}"]))
     == ["parent.hosts[0]: has a time-to-live of 2147483648, but that must be 0 to 2147483647"]
+}
+
+data Glue { name: Name, ttl: Int, address: Addr }
+data Glued { zone: Name, name_servers: List<Name>, glue: List<Glue> }
+
+Glue is Checked { ttl as [Rule.number(min: 300, max: 172_800)] }
+
+Glued is ParentRecord {
+  fn as_parent(self) -> Parent {
+    glue = @glue.map(it => AddressRecord { name: it.name, ttl: it.ttl, address: it.address })
+    Parent { zone: @zone, ttl: 3600, name_servers: @name_servers, glue }
+  }
+}
+
+test "a glue type of one's own can have a tighter limit on its time-to-live" {
+  name = Name("ns.example.com")
+  glue: List<Glue> = [
+    Glue { name, ttl: 0, address: address_of("192.0.2.1") },
+    Glue { name, ttl: -1, address: address_of("192.0.2.2") },
+  ]
+
+  parent = Glued { zone: Name("example.com"), name_servers: [name], glue }
+  expect report(parent, child_of(["ns.example.com"], ["192.0.2.1", "192.0.2.2"])) == [
+    "parent.glue[0].ttl: is 0, but must be 300 to 172800",
+    "parent.glue[1].ttl: is -1, but must be 300 to 172800",
+  ]
 }
 
 test "a record's own rules are all that `check_fields` checks" {

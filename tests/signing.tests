@@ -140,6 +140,35 @@ test "an algorithm doesn't pass on SHA-1 alone" {
     == ["parent.ds[1]: {only_sha1}"]
 }
 
+test "a lone SHA-1 DS and a DS of an unknown type have the same flaw" {
+  parent = parent_of(ds: [good, old_ds, old_ds.replace(" 15 ", " 13 "), "3613 8 4 00"])
+  child = child_of(keys: [key])
+  expect report(parent, child) == [
+    "parent.ds[2]: {only_sha1}",
+    "parent.ds[3]: the DS for key 3613 has digest type 4, but only type 2 can be checked",
+  ]
+
+  expect delegation.check(parent, child).all(it => it.fault is :bad_ds(_, :unknown_digest_type))
+}
+
+data Message { parent: Parent }
+
+Message is Json
+
+test "a misspelled field in JSON turns the DS check off, unless it's decoded strictly" {
+  text = `{"parent":{"zone":"example.com","ttl":3600,"name_servers":["ns.b.net"],"DS":["WRONG"]}}`.replace(
+    "WRONG",
+    wrong,
+  )
+  child = child_of(keys: [key])
+  expect report(json.decode<Message>(text).parent, child) == []
+  expect json.decode_strict<Message>(text) fails json.Error { .. }
+
+  mended = text.replace(`"DS"`, `"ds"`)
+  expect report(json.decode<Message>(mended).parent, child) == ["parent.ds[0]: {wrong_digest}"]
+  expect json.decode_strict<Message>(mended) == json.decode<Message>(mended)
+}
+
 type Conversion = in_order | reversed | longer
 
 data Named {
