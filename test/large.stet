@@ -2,6 +2,7 @@
 // name were compared with every other.
 import addr { Addr }
 import delegation { AddressRecord, Child, Name, Parent, ParentRecord }
+import ./verdicts { count_at_items, exit_code, verdict }
 
 const count = 200_000
 
@@ -40,39 +41,51 @@ fn main() -> u8 {
   name_servers = records.map(record => record.name)
   parent = Parent { zone, ttl: 60, name_servers, glue: records }
   child = Child { zone, ttl: 60, name_servers: name_servers.reversed(), addresses: records }
+  exit_code(
+    sound(parent, child)
+      + without_glue(parent, child)
+      + all_glue_at_one_host(parent, child)
+      + bad_names(child)
+      + deep_name(child)
+  )
+}
 
-  when_sound = delegation.check(parent, child).size
-  without_glue = delegation.check(Parent { ..parent, glue: [] }, child).size
-  Console.print("{when_sound} problems, and {without_glue} without glue")
+fn sound(parent: Parent, child: Child) -> List<Bool> {
+  [verdict("problems in a sound delegation", delegation.check(parent, child).size, 0)]
+}
 
-  // The first host has every address, so the glue is as long as the hosts without lining up with
-  // them. Each other host lacks glue, and each other address is wrong and has no item of its own.
-  var hosts = name_servers.map(name => Host { name: "{name}", addresses: [] })
-  hosts[0].addresses = records.map(record => record.address)
-  problems = delegation.check(Request { zone, hosts }, child)
-  at_items = problems.count(problem => problem.place.steps.last() is some(:item(_)))
-  at_field = problems.size - at_items
-  Console.print("{at_items} problems at a host, and {at_field} at the whole list")
+fn without_glue(parent: Parent, child: Child) -> List<Bool> {
+  problems = delegation.check(Parent { ..parent, glue: [] }, child)
+  [verdict("problems without glue", problems.size, count)]
+}
 
-  // Each host has a bad name of its own, and the record has every other one as a Name too.
-  bad_hosts = List.filled_by(count, n => Host { name: "ns{n}..net", addresses: [] })
+// The first host has every address, so the glue is as long as the hosts without lining up with
+// them. Each other host lacks glue, and each other address is wrong and has no item of its own.
+fn all_glue_at_one_host(parent: Parent, child: Child) -> List<Bool> {
+  var hosts = parent.name_servers.map(name => Host { name: "{name}", addresses: [] })
+  hosts[0].addresses = parent.glue.map(record => record.address)
+  problems = delegation.check(Request { zone: parent.zone, hosts }, child)
+  at_items = count_at_items(problems)
+  [
+    verdict("problems at a host, when one has all the glue", at_items, count - 1),
+    verdict("problems at the whole list of hosts", problems.size - at_items, count - 1),
+  ]
+}
+
+// Each host has a bad name of its own, and the record has every other one as a Name too.
+fn bad_names(child: Child) -> List<Bool> {
+  hosts = List.filled_by(count, n => Host { name: "ns{n}..net", addresses: [] })
   aliases = List.filled_by(count / 2, n => Alias.name(Name("ns{2 * n}..net")))
-  beyond_limits = delegation.check(Request { zone, hosts: bad_hosts, aliases }, child)
+  found = delegation.check(Request { zone: child.zone, hosts, aliases }, child)
     .count(problem => problem.fault is :beyond_limit(_))
-  Console.print("{beyond_limits} names that only the conversion has beyond the limits")
+  [verdict("names that only the conversion has beyond the limits", found, count / 2)]
+}
 
-  // A very long name lies 100,000 levels down, so it mustn't be copied at each of them.
+// A very long name lies 100,000 levels down, so it mustn't be copied at each of them.
+fn deep_name(child: Child) -> List<Bool> {
   var alias = Alias.name(Name("a.".repeat(count)))
   for _ in 0..50_000 { alias = :group(Group { aliases: [alias] }) }
-  when_deep = delegation.check(Request { zone, hosts: [], aliases: [alias] }, child)
+  found = delegation.check(Request { zone: child.zone, hosts: [], aliases: [alias] }, child)
     .count(problem => problem.fault is :broken_rule(_, _) | :beyond_limit(_))
-  Console.print("{when_deep} problem with a name that's deep in the record")
-
-  is_right = when_sound == 0
-    and without_glue == count
-    and at_items == count - 1
-    and at_field == count - 1
-    and beyond_limits == count / 2
-    and when_deep == 1
-  if is_right { 0 } else { 1 }
+  [verdict("problems with a name that's deep in the record", found, 1)]
 }

@@ -2,6 +2,7 @@
 // were compared with all those before it.
 import addr { Addr }
 import delegation { AddressRecord, Child, Name, Parent, ParentRecord }
+import ./verdicts { count_at_items, exit_code, verdict }
 
 const count = 200_000
 
@@ -31,15 +32,13 @@ fn main() -> u8 {
   request = Request { zone, hosts, glue, signers: List.filled_by(count, n => "{n}") }
   child = Child { zone, ttl: 60, name_servers: glue.map(record => record.name), addresses: glue }
   problems = delegation.check(request, child)
-  at_items = problems.count(problem => problem.place.steps.last() is some(:item(_)))
-  Console.print("{problems.size} defects, and {at_items} of them at an item")
-
-  is_right = problems.count(problem => problem.fault is :invisible_byte(_)) == 1
-    and problems.count(problem => problem.fault is :not_a_host_name(_)) == count
-    and problems.count(problem => problem.fault is :repeated_name_server(_)) == count / 2
-    and problems.count(problem => problem.fault is :unreachable_glue(_, _)) == count
-    and problems.count(problem => problem.fault == :dropped_ds(0, count)) == 1
-    and at_items == 2 * count + count / 2
-    and problems.size == at_items + 2
-  if is_right { 0 } else { 1 }
+  exit_code([
+    verdict("zones with a space", problems.count(it => it.fault is :invisible_byte(_)), 1),
+    verdict("bad host names", problems.count(it => it.fault is :not_a_host_name(_)), count),
+    verdict("repeats", problems.count(it => it.fault is :repeated_name_server(_)), count / 2),
+    verdict("bad addresses", problems.count(it => it.fault is :unreachable_glue(_, _)), count),
+    verdict("dropped DS lists", problems.count(it => it.fault == :dropped_ds(0, count)), 1),
+    verdict("defects at an item", count_at_items(problems), 2 * count + count / 2),
+    verdict("problems in all", problems.size, 2 * count + count / 2 + 2),
+  ])
 }

@@ -1,6 +1,7 @@
 // Checks a delegation whose many keys all share a tag, which would take minutes if each DS were
 // compared with each key that has its tag.
 import delegation { Child, DnsKey, Ds, DsFlaw, Name, Parent, ParentRecord, Problem }
+import ./verdicts { count_at_items, exit_code, verdict }
 
 const count = 200_000
 
@@ -33,48 +34,57 @@ fn main() -> u8 {
   ds = keys.filter_map(key => Ds.from_key(zone, key))
   parent = Parent { zone, ttl: 60, name_servers, ds }
   child = Child { zone, ttl: 60, name_servers, keys: keys.reversed() }
-
-  tags = Set.of(ds.map(it => it.key_tag)).size
-  when_sound = delegation.check(parent, child).size
-  Console.print("{when_sound} problems with {ds.size} keys that have {tags} tag")
-
-  request = Request { zone, name_servers, signers: ds.map(it => "{it}") }
-  problems = delegation.check(request, Child { ..child, keys: keys[..count / 2] })
-  at_items = problems.count(problem => problem.place.steps.last() is some(:item(_)))
-  Console.print("{at_items} problems at a text, when the child has half of the keys")
-
-  // A very long zone mustn't be gone through for each key.
-  long_zone = Name("a.".repeat(count))
-  in_long_zone =
-    count_flaws(delegation.check(Parent { ..parent, zone: long_zone }, child), :wrong_digest)
-  Console.print("{in_long_zone} wrong digests in a very long zone")
-
-  // Nor must a very long key be hashed for each DS.
-  long_key = DnsKey { ..keys[0], public_key: List.filled(50 * count, u8(0)) }
-  long_ds = Ds.from_key(zone, long_key) else panic("a bad zone")
-  with_long_key = delegation.check(
-    Parent { ..parent, ds: List.filled(count, long_ds) },
-    Child { ..child, keys: [long_key] },
-  ).size
-  Console.print("{with_long_key} problems with a very long key")
-
-  // Nor must the whole list be searched for each SHA-1 DS.
-  sha1 = ds.map(it => Ds { ..it, digest_type: 1, digest: it.digest[..20] })
-  with_sha1 = delegation.check(Parent { ..parent, ds: sha1 + ds }, child).size
-  only_sha1 =
-    count_flaws(delegation.check(Parent { ..parent, ds: sha1 }, child), :unknown_digest_type)
-  Console.print(
-    "{with_sha1} problems with a SHA-1 DS for each key too, and {only_sha1} with no other"
+  exit_code(
+    sound(parent, child)
+      + half_the_keys(parent, child, keys)
+      + long_zone(parent, child)
+      + long_key(parent, child)
+      + with_sha1(parent, child)
   )
+}
 
-  is_right = ds.size == count
-    and tags == 1
-    and when_sound == 0
-    and at_items == count / 2
-    and count_flaws(problems, :wrong_digest) == count / 2
-    and in_long_zone == count
-    and with_long_key == 0
-    and with_sha1 == 0
-    and only_sha1 == count
-  if is_right { 0 } else { 1 }
+fn sound(parent: Parent, child: Child) -> List<Bool> {
+  [
+    verdict("DS records", parent.ds.size, count),
+    verdict("tags among them", Set.of(parent.ds.map(it => it.key_tag)).size, 1),
+    verdict("problems in a sound delegation", delegation.check(parent, child).size, 0),
+  ]
+}
+
+fn half_the_keys(parent: Parent, child: Child, keys: [DnsKey]) -> List<Bool> {
+  signers = parent.ds.map(it => "{it}")
+  request = Request { zone: parent.zone, name_servers: parent.name_servers, signers }
+  problems = delegation.check(request, Child { ..child, keys: keys[..count / 2] })
+  [
+    verdict("problems at a text, with half of the keys", count_at_items(problems), count / 2),
+    verdict("wrong digests with half of the keys", count_flaws(problems, :wrong_digest), count / 2),
+  ]
+}
+
+// A very long zone mustn't be gone through for each key.
+fn long_zone(parent: Parent, child: Child) -> List<Bool> {
+  problems = delegation.check(Parent { ..parent, zone: Name("a.".repeat(count)) }, child)
+  [verdict("wrong digests in a very long zone", count_flaws(problems, :wrong_digest), count)]
+}
+
+// A very long key mustn't be hashed for each DS.
+fn long_key(parent: Parent, child: Child) -> List<Bool> {
+  key = DnsKey { ..key_number(0), public_key: List.filled(50 * count, u8(0)) }
+  ds = Ds.from_key(parent.zone, key) else panic("a bad zone")
+  problems = delegation.check(
+    Parent { ..parent, ds: List.filled(count, ds) },
+    Child { ..child, keys: [key] },
+  )
+  [verdict("problems with a very long key", problems.size, 0)]
+}
+
+// The whole list mustn't be searched for each SHA-1 DS.
+fn with_sha1(parent: Parent, child: Child) -> List<Bool> {
+  sha1 = parent.ds.map(it => Ds { ..it, digest_type: 1, digest: it.digest[..20] })
+  beside = delegation.check(Parent { ..parent, ds: sha1 + parent.ds }, child)
+  alone = delegation.check(Parent { ..parent, ds: sha1 }, child)
+  [
+    verdict("problems with a SHA-1 DS for each key too", beside.size, 0),
+    verdict("unknown types with only SHA-1", count_flaws(alone, :unknown_digest_type), count),
+  ]
 }
