@@ -11,13 +11,19 @@ pub data Ds { key_tag: u16, algorithm: u8, digest_type: u8, digest: List<u8> }
 // A DNSKEY record.
 pub data DnsKey { flags: u16, protocol: u8, algorithm: u8, public_key: List<u8> }
 
-// The only kind of digest that's made or checked is SHA-256 (RFC 4509).
+// The only kind of digest that's made or checked is SHA-256 (RFC 4509). A SHA-1 one is only
+// measured.
+pub const sha1_type: u8 = 1
 pub const sha256_type: u8 = 2
+
+const sha1_size = 20
 pub const sha256_size = 32
 
-// A SHA-1 digest is only measured.
-pub const sha1_type: u8 = 1
-pub const sha1_size = 20
+// How many bytes a digest of this type has, or none for a type that the package doesn't know.
+pub fn digest_size(digest_type: u8) -> Int? {
+  if digest_type == sha1_type { return sha1_size }
+  if digest_type == sha256_type { sha256_size } else { none }
+}
 
 // Returns the DS that a parent would publish for this zone's key, or none if the zone is beyond
 // DNS's limits.

@@ -1,6 +1,6 @@
 // What a check reports.
 import addr { Addr }
-import ./dnssec { Ds, sha1_size, sha1_type, sha256_size }
+import ./dnssec { Ds, digest_size, sha256_size }
 import ./fields { Subject }
 import ./limits { Breach }
 import ./names { Name }
@@ -103,7 +103,8 @@ fn ds_complaint(ds: Ds, flaw: DsFlaw) -> Text {
     :unknown_digest_type =>
       "the DS for key {tag} has digest type {ds.digest_type}, but only type 2 can be checked"
     :wrong_digest_size => {
-      size = if ds.digest_type == sha1_type { sha1_size } else { sha256_size }
+      // Only a fault that's built by hand can have this flaw for a type that has no size.
+      size = digest_size(ds.digest_type) else sha256_size
       "the DS for key {tag} has a digest length of {ds.digest.size}, but that must be {size} bytes"
     }
     :unusable_key => "the child's key {tag} is revoked or isn't a zone key"

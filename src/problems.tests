@@ -40,6 +40,13 @@ test "a broken rule writes a large measure and large limits as plain digits, in 
   expect numbers_of(fault).all(number => has_word(fault, "{number}"))
 }
 
+test "a digest of the wrong size is told to have 20 bytes for SHA-1, and otherwise 32" {
+  ds = Ds { key_tag: 1, algorithm: 1, digest_type: u8(each(0..256)), digest: [] }
+  size = if ds.digest_type == 1 { 20 } else { 32 }
+  expect "{Fault.bad_ds(ds, :wrong_digest_size)}"
+    == "the DS for key 1 has a digest length of 0, but that must be {size} bytes"
+}
+
 fn numbers_of(fault: Fault) -> List<Int> {
   match fault {
     :broken_rule(rule, found) => [some(found), rule.min, rule.max].filter_map(number => number)

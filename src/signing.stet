@@ -1,11 +1,12 @@
 // Judges the parent's DS records against the child's keys.
-import ./dnssec { DnsKey, Ds, is_made_from, sha1_size, sha1_type, sha256_size, sha256_type, tag_of }
+import ./dnssec { DnsKey, Ds, digest_size, is_made_from, sha1_type, sha256_type, tag_of }
 import ./limits { is_within_limits }
 import ./names { Name }
 
 // What's wrong with a DS that matches no usable key. It has the first of these that applies.
 pub type DsFlaw =
-  // Its digest type isn't 1 or 2, or all the DS records with its algorithm are SHA-1 of 20 bytes.
+  // It isn't a SHA-256 DS, so it can't be checked. A SHA-1 one has this only if it has 20 bytes,
+  // and its algorithm has no other kind of DS.
   | unknown_digest_type
   // Its digest isn't 20 bytes for SHA-1, or 32 for SHA-256.
   | wrong_digest_size
@@ -62,8 +63,8 @@ pub type Signing {
   of_other_keys: Set<Ds>,
   tags_and_algorithms: Set<(u16, u8)>,
   matched_algorithms: Set<u8>,
-  // Each of these has a DS that matches a usable key, or else one that's reported.
-  checked_algorithms: Set<u8>,
+  // Each of these has a DS that isn't a well-formed SHA-1 one.
+  algorithms_with_other_ds: Set<u8>,
 }
 
 pub fn Signing.new(zone: Name, records: [Ds], keys: [DnsKey]) -> Signing {
@@ -74,7 +75,7 @@ pub fn Signing.new(zone: Name, records: [Ds], keys: [DnsKey]) -> Signing {
   of_other_keys = made_from(zone, keys.filter(key => not is_usable(key)))
   tags_and_algorithms = Set.of(keys.map(key => (key.tag(), key.algorithm)))
   matched_algorithms = Set.of(matched.map(ds => ds.algorithm))
-  checked_algorithms =
+  algorithms_with_other_ds =
     Set.of(records.filter_map(ds => if is_well_formed_sha1(ds) { none } else { ds.algorithm }))
 
   prove every ds: Ds { of_usable_keys.has(ds) == matches_usable_key(ds, zone, keys) }
@@ -92,20 +93,14 @@ pub fn Signing.new(zone: Name, records: [Ds], keys: [DnsKey]) -> Signing {
     of_other_keys,
     tags_and_algorithms,
     matched_algorithms,
-    checked_algorithms,
+    algorithms_with_other_ds,
   }
 }
 
 pub fn Signing.flaw(self, ds: Ds) -> DsFlaw? {
-  if @of_usable_keys.has(ds) { return none }
-  if is_well_formed_sha1(ds) {
-    // If all of an algorithm's DS records were passed over, it could pass without a match.
-    return if @checked_algorithms.has(ds.algorithm) { none } else { :unknown_digest_type }
-  }
-
-  if ds.digest_type == sha1_type { return :wrong_digest_size }
+  if @of_usable_keys.has(ds) or @passes_over(ds) { return none }
+  if has_wrong_size(ds) { return :wrong_digest_size }
   if ds.digest_type != sha256_type { return :unknown_digest_type }
-  if ds.digest.size != sha256_size { return :wrong_digest_size }
   if @of_other_keys.has(ds) { return :unusable_key }
   if @tags_and_algorithms.has((ds.key_tag, ds.algorithm)) { return :wrong_digest }
 
@@ -113,8 +108,16 @@ pub fn Signing.flaw(self, ds: Ds) -> DsFlaw? {
   if @matched_algorithms.has(ds.algorithm) { none } else { :missing_key }
 }
 
-fn is_well_formed_sha1(ds: Ds) -> Bool {
-  ds.digest_type == sha1_type and ds.digest.size == sha1_size
+// A SHA-1 digest can't be checked, so its algorithm has to be judged by some other DS. If all of an
+// algorithm's DS records were passed over, it could pass without a match.
+fn Signing.passes_over(self, ds: Ds) -> Bool {
+  is_well_formed_sha1(ds) and @algorithms_with_other_ds.has(ds.algorithm)
+}
+
+fn is_well_formed_sha1(ds: Ds) -> Bool { ds.digest_type == sha1_type and not has_wrong_size(ds) }
+
+fn has_wrong_size(ds: Ds) -> Bool {
+  digest_size(ds.digest_type) is some(size) and ds.digest.size != size
 }
 
 fn made_from(zone: Name, keys: [DnsKey]) -> Set<Ds> {
