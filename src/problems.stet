@@ -2,7 +2,7 @@
 import addr { Addr }
 import ./dnssec { Ds, digest_size, sha256_size }
 import ./fields { Subject }
-import ./limits { Breach }
+import ./limits { Breach, label_rule, name_rule, ttl_rule }
 import ./names { Name }
 import ./places { Place }
 import ./rules { Rule }
@@ -63,16 +63,19 @@ pub Problem is Shown {
   fn text(self) -> Text { "{@place}: {@fault}" }
 }
 
+const name_sizes = name_rule.allowed()
+const label_sizes = label_rule.allowed()
+const ttl_range = ttl_rule.allowed()
+
 pub Fault is Shown {
   fn text(self) -> Text {
     match self {
       :broken_rule(rule, found) => rule.complaint(found)
       :beyond_limit(:long_name(name, size)) =>
-        "{visible(name)} has {size} bytes, but a name must have at most 255"
+        "{visible(name)} has {size} bytes, but a name must have {name_sizes}"
       :beyond_limit(:bad_label(name, size)) =>
-        "{visible(name)} has a label of {size} bytes, but a label must have 1 to 63"
-      :beyond_limit(:bad_ttl(ttl)) =>
-        "has a time-to-live of {ttl}, but that must be 0 to 2147483647"
+        "{visible(name)} has a label of {size} bytes, but a label must have {label_sizes}"
+      :beyond_limit(:bad_ttl(ttl)) => "has a time-to-live of {ttl}, but that must be {ttl_range}"
       :invisible_byte(zone) => "{visible(zone)} has a byte that isn't visible ASCII"
       :not_a_host_name(name) => "{visible(name)} isn't a host name"
       :repeated_name_server(name) => "{visible(name)} is listed more than once"

@@ -52,20 +52,23 @@ pub spec fn is_beyond(rule: Rule, measure: Int) -> Bool {
 
 // Says how a measure breaks the rule, as in "has 64 bytes, but must have 1 to 63".
 pub fn Rule.complaint(self, measure: Int) -> Text {
-  allowed = match (@min, @max) {
-    (some(least), some(most)) => "{least} to {most}"
-    (some(least), none) => "at least {least}"
-    (none, some(most)) => "at most {most}"
-    (none, none) => "any number"
-  }
-
   noun = match @unit {
-    :number => return "is {measure}, but must be {allowed}"
+    :number => return "is {measure}, but must be {@allowed()}"
     :bytes => "byte"
     :characters => "character"
     :items => "item"
   }
 
   ending = if measure == 1 { "" } else { "s" }
-  "has {measure} {noun}{ending}, but must have {allowed}"
+  "has {measure} {noun}{ending}, but must have {@allowed()}"
+}
+
+// Says what the rule allows, as in "1 to 63".
+internal fn Rule.allowed(self) -> Text {
+  match (@min, @max) {
+    (some(least), some(most)) => "{least} to {most}"
+    (some(least), none) => "at least {least}"
+    (none, some(most)) => "at most {most}"
+    (none, none) => "any number"
+  }
 }
