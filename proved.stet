@@ -10,7 +10,7 @@ import ./delegation {
   AddressRecord, Breach, Checked, Child, ChildRecord, DnsKey, Ds, DsFlaw, Fault, Label, Name,
   Parent, ParentRecord, Place, Problem, Rule, Step, check, check_fields,
 }
-import ./src/agreement { disagreements, gives, is_fault, subjects }
+import ./src/agreement { disagreements, gives, has_disagreement, subjects }
 import ./src/conversions { has_breach, has_name_with, is_at, is_left_out }
 import ./src/defects {
   can_name_a_host, defects, has_defect, is_repeat, is_visible_ascii, leads_nowhere, times_due,
@@ -114,22 +114,23 @@ pub proof fn only_a_consistent_delegation_passes(parent: Parent, child: Child) {
   if every problem in check(parent, child) {
     problem.fault is :broken_rule(_, _) or is_defect(problem.fault)
   } {
-    faultless_is_consistent(parent, child)
+    agreeing_sides_are_consistent(parent, child)
   }
 }
 
 // A disagreement is reported once at each entry that has it, and nowhere else.
 pub proof fn each_disagreement_is_reported_once(parent: Parent, child: Child, problem: Problem) {
   require problem.fault is not :broken_rule(_, _), not is_defect(problem.fault)
-  claim check(parent, child).count_of(problem)
-    == Int(is_fault(parent, child, problem.fault) and points_at_its_subject(parent, child, problem))
+  claim check(parent, child).count_of(problem) == Int(
+    has_disagreement(parent, child, problem.fault) and points_at_its_subject(parent, child, problem)
+  )
 
   nothing_is_beyond_a_limit(parent, child)
   prove check(parent, child).count_of(problem)
     == disagreements(parent, child, parent_layout(parent), child_layout(child)).count_of(problem)
   prove subjects(parent, child, parent_layout(parent), child_layout(child), problem)
         == Int(points_at_its_subject(parent, child, problem))
-      or not is_fault(parent, child, problem.fault) by {
+      or not has_disagreement(parent, child, problem.fault) by {
     cases problem.fault
   }
 }
@@ -178,7 +179,7 @@ pub proof fn only_consistent_own_records_pass<P: ParentRecord, C: ChildRecord>(
 
   if check(parent, child) returns problems {
     if every problem in problems { not is_disagreement(problem.fault) } {
-      faultless_is_consistent(parent.as_parent(), child.as_child())
+      agreeing_sides_are_consistent(parent.as_parent(), child.as_child())
     }
   }
 }
@@ -191,7 +192,7 @@ pub proof fn own_records_report_each_disagreement_once<P: ParentRecord, C: Child
   require is_disagreement(problem.fault)
   claim if check(parent, child) returns problems {
     problems.count_of(problem)
-      == if is_fault(parent.as_parent(), child.as_child(), problem.fault) {
+      == if has_disagreement(parent.as_parent(), child.as_child(), problem.fault) {
         subjects(
           parent.as_parent(),
           child.as_child(),
@@ -459,35 +460,35 @@ spec fn is_new(record: any Checked, broken: [Problem], side: Side, breach: Breac
   has_breach(side, breach) and not is_left_out(record, broken, breach)
 }
 
-proof fn faultless_is_consistent(parent: Parent, child: Child) {
-  require every fault: Fault { not is_fault(parent, child, fault) }
+proof fn agreeing_sides_are_consistent(parent: Parent, child: Child) {
+  require every fault: Fault { not has_disagreement(parent, child, fault) }
   claim is_consistent(parent, child)
 
   // Each way to be inconsistent has a fault.
-  prove not is_fault(parent, child, :different_zone(parent.zone, child.zone))
-  prove not is_fault(parent, child, :no_name_servers)
+  prove not has_disagreement(parent, child, :different_zone(parent.zone, child.zone))
+  prove not has_disagreement(parent, child, :no_name_servers)
   prove every server in parent.name_servers {
-    not is_fault(parent, child, :not_listed_by_child(server))
-      and not is_fault(parent, child, :missing_glue(server))
+    not has_disagreement(parent, child, :not_listed_by_child(server))
+      and not has_disagreement(parent, child, :missing_glue(server))
   }
 
   prove every server in child.name_servers {
-    not is_fault(parent, child, :not_listed_by_parent(server))
+    not has_disagreement(parent, child, :not_listed_by_parent(server))
   }
 
   prove every glue in parent.glue {
-    not is_fault(parent, child, :extra_glue(glue.name))
-      and not is_fault(parent, child, :unused_glue(glue.name))
-      and not is_fault(parent, child, :glue_not_in_child(glue.name, glue.address))
+    not has_disagreement(parent, child, :extra_glue(glue.name))
+      and not has_disagreement(parent, child, :unused_glue(glue.name))
+      and not has_disagreement(parent, child, :glue_not_in_child(glue.name, glue.address))
   }
 
   prove every record in child.addresses {
-    not is_fault(parent, child, :address_not_in_glue(record.name, record.address))
+    not has_disagreement(parent, child, :address_not_in_glue(record.name, record.address))
   }
 
   prove every ds in parent.ds {
     if flaw_of(ds, parent.zone, parent.ds, child.keys) is some(flaw) {
-      not is_fault(parent, child, :bad_ds(ds, flaw))
+      not has_disagreement(parent, child, :bad_ds(ds, flaw))
     }
   }
 }
@@ -521,7 +522,7 @@ spec fn is_consistent(parent: Parent, child: Child) -> Bool {
         or is_spare_sha1(parent, child, ds)
     })
     and every server in parent.name_servers {
-      if server.is_inside(parent.zone) { is_reachable(parent, child, server) }
+      if server.is_inside(parent.zone) { has_complete_glue(parent, child, server) }
     }
 }
 
@@ -541,7 +542,7 @@ spec fn is_spare_sha1(parent: Parent, child: Child, ds: Ds) -> Bool {
 }
 
 // The server has glue, with every address that the child gives it.
-spec fn is_reachable(parent: Parent, child: Child, server: Name) -> Bool {
+spec fn has_complete_glue(parent: Parent, child: Child, server: Name) -> Bool {
   (any glue in parent.glue { glue.name == server }) and every record in child.addresses {
     if record.name == server { gives(parent.glue, server, record.address) }
   }

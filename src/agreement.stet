@@ -6,17 +6,20 @@ import ./problems { Fault, Problem, reports }
 import ./records { AddressRecord, Child, Layout, Parent }
 import ./signing { Signing, flaw_of }
 
-// Returns all that's wrong with a delegation, apart from its field rules and DNS's limits.
+// Returns each way in which the two sides disagree, or the parent's glue doesn't fit its servers.
 pub fn disagreements(
   parent: Parent,
   child: Child,
   in_parent: Layout<any Checked>,
   in_child: Layout<any Checked>,
 ) -> List<Problem> {
-  claim every fault: Fault { reports(result, fault) == is_fault(parent, child, fault) }
+  claim every fault: Fault {
+    reports(result, fault) == has_disagreement(parent, child, fault)
+  }
+
   claim every problem: Problem {
     result.count_of(problem)
-      == if is_fault(parent, child, problem.fault) {
+      == if has_disagreement(parent, child, problem.fault) {
         subjects(parent, child, in_parent, in_child, problem)
       } else {
         0
@@ -30,12 +33,12 @@ pub fn disagreements(
     + ds_problems(parent, child, in_parent)
 }
 
-pub spec fn is_fault(parent: Parent, child: Child, fault: Fault) -> Bool {
+pub spec fn has_disagreement(parent: Parent, child: Child, fault: Fault) -> Bool {
   (fault == :different_zone(parent.zone, child.zone) and parent.zone != child.zone)
-    or is_name_server_fault(parent, child, fault)
-    or is_glue_fault(parent, fault)
-    or is_address_fault(parent, child, fault)
-    or is_ds_fault(parent, child, fault)
+    or has_name_server_disagreement(parent, child, fault)
+    or has_glue_disagreement(parent, fault)
+    or has_address_disagreement(parent, child, fault)
+    or has_ds_disagreement(parent, child, fault)
 }
 
 // How many things at the problem's place are what its fault speaks of. A fault is reported once for
@@ -125,12 +128,12 @@ fn name_server_problems(
   in_child: Layout<any Checked>,
 ) -> List<Problem> {
   claim every fault: Fault {
-    reports(result, fault) == is_name_server_fault(parent, child, fault)
+    reports(result, fault) == has_name_server_disagreement(parent, child, fault)
   }
 
   claim every problem: Problem {
     result.count_of(problem)
-      == if is_name_server_fault(parent, child, problem.fault) {
+      == if has_name_server_disagreement(parent, child, problem.fault) {
         subjects(parent, child, in_parent, in_child, problem)
       } else {
         0
@@ -156,7 +159,7 @@ fn name_server_problems(
   problems
 }
 
-spec fn is_name_server_fault(parent: Parent, child: Child, fault: Fault) -> Bool {
+spec fn has_name_server_disagreement(parent: Parent, child: Child, fault: Fault) -> Bool {
   match fault {
     :no_name_servers => parent.name_servers.size == 0
     :not_listed_by_child(name) => parent.name_servers.has(name) and not child.name_servers.has(name)
@@ -167,10 +170,13 @@ spec fn is_name_server_fault(parent: Parent, child: Child, fault: Fault) -> Bool
 }
 
 fn glue_problems(parent: Parent, in_parent: Layout<any Checked>) -> List<Problem> {
-  claim every fault: Fault { reports(result, fault) == is_glue_fault(parent, fault) }
+  claim every fault: Fault {
+    reports(result, fault) == has_glue_disagreement(parent, fault)
+  }
+
   claim every problem: Problem {
     result.count_of(problem)
-      == if is_glue_fault(parent, problem.fault) {
+      == if has_glue_disagreement(parent, problem.fault) {
         parent_subjects(parent, in_parent, problem)
       } else {
         0
@@ -196,7 +202,7 @@ fn glue_problems(parent: Parent, in_parent: Layout<any Checked>) -> List<Problem
   missing + needless
 }
 
-spec fn is_glue_fault(parent: Parent, fault: Fault) -> Bool {
+spec fn has_glue_disagreement(parent: Parent, fault: Fault) -> Bool {
   match fault {
     :missing_glue(name) => needs_glue(parent, name) and not has_glue(parent, name)
     :extra_glue(name) => has_glue(parent, name) and not name.is_inside(parent.zone)
@@ -223,12 +229,12 @@ fn address_problems(
   in_child: Layout<any Checked>,
 ) -> List<Problem> {
   claim every fault: Fault {
-    reports(result, fault) == is_address_fault(parent, child, fault)
+    reports(result, fault) == has_address_disagreement(parent, child, fault)
   }
 
   claim every problem: Problem {
     result.count_of(problem)
-      == if is_address_fault(parent, child, problem.fault) {
+      == if has_address_disagreement(parent, child, problem.fault) {
         subjects(parent, child, in_parent, in_child, problem)
       } else {
         0
@@ -252,7 +258,7 @@ fn address_problems(
 
   prove every problem: Problem {
     only_in_parent.count_of(problem)
-      == if is_address_fault(parent, child, problem.fault) {
+      == if has_address_disagreement(parent, child, problem.fault) {
         parent_subjects(parent, in_parent, problem)
       } else {
         0
@@ -269,7 +275,7 @@ fn address_problems(
 
   prove every problem: Problem {
     only_in_child.count_of(problem)
-      == if is_address_fault(parent, child, problem.fault) {
+      == if has_address_disagreement(parent, child, problem.fault) {
         child_subjects(child, in_child, problem)
       } else {
         0
@@ -287,7 +293,7 @@ fn address_set(records: [AddressRecord]) -> Set<(Name, Addr)> {
   Set.of(records.map(record => (record.name, record.address)))
 }
 
-spec fn is_address_fault(parent: Parent, child: Child, fault: Fault) -> Bool {
+spec fn has_address_disagreement(parent: Parent, child: Child, fault: Fault) -> Bool {
   match fault {
     :glue_not_in_child(name, address) => needs_glue(parent, name)
       and gives(parent.glue, name, address)
@@ -305,10 +311,13 @@ pub spec fn gives(records: [AddressRecord], name: Name, address: Addr) -> Bool {
 }
 
 fn ds_problems(parent: Parent, child: Child, in_parent: Layout<any Checked>) -> List<Problem> {
-  claim every fault: Fault { reports(result, fault) == is_ds_fault(parent, child, fault) }
+  claim every fault: Fault {
+    reports(result, fault) == has_ds_disagreement(parent, child, fault)
+  }
+
   claim every problem: Problem {
     result.count_of(problem)
-      == if is_ds_fault(parent, child, problem.fault) {
+      == if has_ds_disagreement(parent, child, problem.fault) {
         parent_subjects(parent, in_parent, problem)
       } else {
         0
@@ -324,7 +333,7 @@ fn ds_problems(parent: Parent, child: Child, in_parent: Layout<any Checked>) -> 
   })
 }
 
-spec fn is_ds_fault(parent: Parent, child: Child, fault: Fault) -> Bool {
+spec fn has_ds_disagreement(parent: Parent, child: Child, fault: Fault) -> Bool {
   fault is :bad_ds(ds, flaw)
     and parent.ds.has(ds)
     and flaw_of(ds, parent.zone, parent.ds, child.keys) == flaw

@@ -72,29 +72,29 @@ pub Fault is Shown {
     match self {
       :broken_rule(rule, found) => rule.complaint(found)
       :beyond_limit(:long_name(name, size)) =>
-        "{visible(name)} has {size} bytes, but a name must have {name_sizes}"
+        "{mention(name)} has {size} bytes, but a name must have {name_sizes}"
       :beyond_limit(:bad_label(name, size)) =>
-        "{visible(name)} has a label of {size} bytes, but a label must have {label_sizes}"
+        "{mention(name)} has a label of {size} bytes, but a label must have {label_sizes}"
       :beyond_limit(:bad_ttl(ttl)) => "has a time-to-live of {ttl}, but that must be {ttl_range}"
-      :invisible_byte(zone) => "{visible(zone)} has a byte that isn't visible ASCII"
-      :not_a_host_name(name) => "{visible(name)} isn't a host name"
-      :repeated_name_server(name) => "{visible(name)} is listed more than once"
+      :invisible_byte(zone) => "{mention(zone)} has a byte that isn't visible ASCII"
+      :not_a_host_name(name) => "{mention(name)} isn't a host name"
+      :repeated_name_server(name) => "{mention(name)} is listed more than once"
       :unreachable_glue(name, address) =>
-        "the glue for {visible(name)} has the address {address}, which can't be reached"
+        "the glue for {mention(name)} has the address {address}, which can't be reached"
       :dropped_ds(kept, listed) => "the conversion kept {kept} of {listed} DS records"
       :different_zone(parent, child) =>
-        "is {visible(child)}, but the parent delegates {visible(parent)}"
+        "is {mention(child)}, but the parent delegates {mention(parent)}"
       :no_name_servers => "has no name server"
-      :not_listed_by_child(name) => "the child doesn't list {visible(name)} as a name server"
-      :not_listed_by_parent(name) => "the parent doesn't list {visible(name)} as a name server"
-      :missing_glue(name) => "{visible(name)} is inside the zone, but has no glue"
-      :extra_glue(name) => "the glue for {visible(name)} is extra, since that's outside the zone"
+      :not_listed_by_child(name) => "the child doesn't list {mention(name)} as a name server"
+      :not_listed_by_parent(name) => "the parent doesn't list {mention(name)} as a name server"
+      :missing_glue(name) => "{mention(name)} is inside the zone, but has no glue"
+      :extra_glue(name) => "the glue for {mention(name)} is extra, since that's outside the zone"
       :unused_glue(name) =>
-        "the glue for {visible(name)} is unused, since the parent doesn't list that server"
+        "the glue for {mention(name)} is unused, since the parent doesn't list that server"
       :glue_not_in_child(name, address) =>
-        "the child doesn't give {visible(name)} the address {address}"
+        "the child doesn't give {mention(name)} the address {address}"
       :address_not_in_glue(name, address) =>
-        "the glue for {visible(name)} lacks the address {address}"
+        "the glue for {mention(name)} lacks the address {address}"
       :bad_ds(ds, flaw) => ds_complaint(ds, flaw)
     }
   }
@@ -117,7 +117,7 @@ fn ds_complaint(ds: Ds, flaw: DsFlaw) -> Text {
 }
 
 // The blank name prints as nothing, which would leave a gap in a sentence.
-fn visible(name: Name) -> Text {
+fn mention(name: Name) -> Text {
   text = "{name}"
   if text.is_empty() { `""` } else { text }
 }
