@@ -1,6 +1,7 @@
 // The delegation's own logic: whether the parent and the child agree.
 import addr { Addr }
-import ./fields { Checked, ListField }
+import ./entries { count_at, problems_in }
+import ./fields { Checked }
 import ./names { Name }
 import ./problems { Fault, Problem, reports }
 import ./records { AddressRecord, Child, Layout, Parent }
@@ -84,36 +85,6 @@ spec fn child_subjects(child: Child, layout: Layout<any Checked>, problem: Probl
     )
     else => 0
   }
-}
-
-// Counts the subjects that a problem's place stands for, among the entries that were made from a
-// record's list. The whole field stands for each entry that no item does.
-pub spec fn count_at<T: Exact>(
-  entries: [T],
-  list: ListField<any Checked>,
-  problem: Problem,
-  is_subject: fn(T) -> Bool,
-) -> Int {
-  if problem.place == list.place {
-    return range_list(0, entries.size).count(index => {
-      is_subject(entries[index]) and not has_item(list, index, entries.size, problem.fault)
-    })
-  }
-
-  Int(
-    problem.place.steps.last() is some(:item(index))
-      and 0 <= index < entries.size
-      and problem.place.steps == list.place.steps + [:item(index)]
-      and is_subject(entries[index])
-      and has_item(list, index, entries.size, problem.fault)
-  )
-}
-
-// Whether the entry at this index, one of `count`, has an item that its fault belongs at.
-spec fn has_item(list: ListField<any Checked>, index: Int, count: Int, fault: Fault) -> Bool {
-  count == list.size
-    and fault.subject() is some(subject)
-    and Checked.item_holds(list.record, list.path, index, subject)
 }
 
 fn zone_problems(parent: Parent, child: Child, in_child: Layout<any Checked>) -> List<Problem> {
@@ -337,51 +308,4 @@ spec fn has_ds_disagreement(parent: Parent, child: Child, fault: Fault) -> Bool 
   fault is :bad_ds(ds, flaw)
     and parent.ds.has(ds)
     and flaw_of(ds, parent.zone, parent.ds, child.keys) == flaw
-}
-
-// Returns a problem for each item that has a fault, at its place in the list or at the whole list.
-pub fn problems_in<T>(
-  items: [T],
-  list: ListField<any Checked>,
-  fault_of: fn(T) -> Fault?,
-) -> List<Problem> {
-  claim every fault: Fault {
-    reports(result, fault) == any item in items { fault_of(item) == fault }
-  }
-
-  claim every problem: Problem {
-    result.count_of(problem)
-      == count_at(items, list, problem, item => fault_of(item) == problem.fault)
-  }
-
-  var problems = List<Problem>()
-  for index, item in items {
-    invariant every problem: Problem {
-      problems.count_of(problem)
-        == if problem.place == list.place {
-          range_list(0, index).count(at => {
-            fault_of(items[at]) == problem.fault
-              and not has_item(list, at, items.size, problem.fault)
-          })
-        } else {
-          Int(
-            problem.place.steps.last() is some(:item(at))
-              and 0 <= at < index
-              and problem.place.steps == list.place.steps + [:item(at)]
-              and fault_of(items[at]) == problem.fault
-              and has_item(list, at, items.size, problem.fault)
-          )
-        }
-    }
-
-    if fault_of(item) is some(fault) {
-      is_at_item = fault.subject() is some(subject) and list.is_at_item(index, items.size, subject)
-      problems.push(Problem {
-        place: if is_at_item { list.place.item(index) } else { list.place },
-        fault,
-      })
-    }
-  }
-
-  problems
 }

@@ -1,8 +1,8 @@
 // Holds what a record's conversion returns to DNS's own limits.
-import ./fields { Checked, ListField }
+import ./entries { entry_place, entry_steps }
+import ./fields { Checked }
 import ./limits { Breach, is_name_breach, is_ttl_breach, name_breaches, ttl_breaches }
-import ./names { Name }
-import ./places { Place, Step }
+import ./places { Place }
 import ./problems { Problem }
 import ./records { Layout, Side }
 
@@ -70,17 +70,13 @@ pub spec fn is_at(side: Side, layout: Layout<any Checked>, place: Place, breach:
     or (place == layout.whole and is_ttl_breach(side.ttl, breach))
     or (any index, server in side.name_servers {
       is_name_breach(server, breach)
-        and place.steps == entry_steps(layout.name_servers, index, side.name_servers.size, server)
+        and place.steps
+          == entry_steps(layout.name_servers, index, side.name_servers.size, :name(server))
     })
     or any index, it in side.addresses {
       (is_name_breach(it.name, breach) or is_ttl_breach(it.ttl, breach))
-        and place.steps == entry_steps(layout.addresses, index, side.addresses.size, it.name)
+        and place.steps == entry_steps(layout.addresses, index, side.addresses.size, :name(it.name))
     }
-}
-
-spec fn entry_steps(list: ListField<any Checked>, index: Int, count: Int, name: Name) -> [Step] {
-  has_item = count == list.size and Checked.item_holds(list.record, list.path, index, :name(name))
-  if has_item { list.place.steps + [:item(index)] } else { list.place.steps }
 }
 
 // Nothing says which field a converted value came from, so this goes by the value alone.
@@ -133,7 +129,7 @@ fn placed_breaches(side: Side, layout: Layout<any Checked>) -> List<(Place, Brea
     }
 
     placed += name_breaches(server).map(breach => {
-      (entry_place(layout.name_servers, index, side.name_servers.size, server), breach)
+      (entry_place(layout.name_servers, index, side.name_servers.size, :name(server)), breach)
     })
   }
 
@@ -145,14 +141,9 @@ fn placed_breaches(side: Side, layout: Layout<any Checked>) -> List<(Place, Brea
     }
 
     placed += (name_breaches(record.name) + ttl_breaches(record.ttl)).map(breach => {
-      (entry_place(layout.addresses, index, side.addresses.size, record.name), breach)
+      (entry_place(layout.addresses, index, side.addresses.size, :name(record.name)), breach)
     })
   }
 
   placed
-}
-
-// Where a disagreement about this entry, which is one of `count`, would be put.
-fn entry_place(list: ListField<any Checked>, index: Int, count: Int, name: Name) -> Place {
-  if list.is_at_item(index, count, :name(name)) { list.place.item(index) } else { list.place }
 }

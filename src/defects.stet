@@ -1,6 +1,7 @@
 // What would break a delegation even if the child agreed with it. Only the parent's side is judged.
 import addr { Addr }
-import ./agreement { count_at, gives, problems_in }
+import ./agreement { gives }
+import ./entries { count_at, problems_in }
 import ./fields { Checked }
 import ./limits { is_sound_name, is_within_limits }
 import ./names { Label, Name }

@@ -119,11 +119,9 @@ pub fn list_field<R: Checked>(record: R, root: Str, path: [Step]) -> ListField<R
   ListField { record, path, place: Place.at(root, path), size: Checked.size_at(record, path) }
 }
 
-// Whether a problem with this subject belongs at the item that has its entry's index, where `count`
-// entries were made from the field. A conversion may drop, add or move entries, so neither the
-// index nor an equal count shows that the entry came from that item.
-pub fn ListField.is_at_item(self, index: Int, count: Int, subject: Subject) -> Bool {
-  count == @size and Checked.item_holds(@record, @path, index, subject)
+// Whether the list has an item at this index which holds the subject.
+pub fn ListField.item_holds(self, index: Int, subject: Subject) -> Bool {
+  Checked.item_holds(@record, @path, index, subject)
 }
 
 // Holds the path to the value that's being checked, and what has been found so far.

@@ -183,7 +183,7 @@ test "a list can be named by the place where the walk finds it" (counts: List<[u
     expect list.place == broken.place and list.size == broken.found
     for index in 0..4 {
       for number in 0..4 {
-        expect list.is_at_item(index, list.size, :name(numbered(number)))
+        expect list.item_holds(index, :name(numbered(number)))
           == (index == number and index < list.size)
       }
     }
