@@ -10,16 +10,16 @@ import ./delegation {
   AddressRecord, Breach, Checked, Child, ChildRecord, DnsKey, Ds, DsFlaw, Fault, Label, Name,
   Parent, ParentRecord, Place, Problem, Rule, Step, check, check_fields,
 }
-import ./src/agreement { disagreements, gives, has_disagreement, subjects }
+import ./src/agreement { disagreements, has_disagreement }
 import ./src/conversions { has_breach, has_name_with, is_at, is_left_out }
-import ./src/defects {
-  can_name_a_host, defects, has_defect, is_repeat, is_visible_ascii, leads_nowhere, times_due,
-}
+import ./src/defects { can_name_a_host, defects, has_defect, is_visible_ascii, leads_nowhere }
+import ./src/entries { entry_steps }
 import ./src/fields { BrokenRule, is_due }
 import ./src/limits { is_name_breach, is_ttl_breach, label_rule, name_rule, ttl_rule }
 import ./src/names { pieces, spelled_labels }
 import ./src/problems { reports }
-import ./src/records { Side, child_layout, child_side, parent_layout, parent_side }
+import ./src/records { Side, child_layout, child_side, gives, parent_layout, parent_side }
+import ./src/reporting { is_repeat, parent_subjects, subjects }
 import ./src/signing { flaw_of, has_key_for, has_match, matches_usable_key }
 
 // No text makes the reading of a name, a DS or a key panic or hang, and no problem its printing.
@@ -278,7 +278,11 @@ pub proof fn own_records_report_each_defect_once<P: ParentRecord, C: ChildRecord
     reports(problems, problem.fault)
         == has_defect(parent.as_parent(), parent_layout(parent), problem.fault)
       and problems.count_of(problem)
-        == times_due(parent.as_parent(), parent_layout(parent), problem)
+        == if has_defect(parent.as_parent(), parent_layout(parent), problem.fault) {
+          parent_subjects(parent.as_parent(), parent_layout(parent), problem)
+        } else {
+          0
+        }
   }
 }
 
@@ -286,6 +290,29 @@ pub proof fn own_records_report_each_defect_once<P: ParentRecord, C: ChildRecord
 pub proof fn each_defect_is_reported_once(parent: Parent, child: Child, problem: Problem) {
   require is_defect(problem.fault)
   claim check(parent, child).count_of(problem) == Int(points_at_a_defect(parent, problem))
+
+  entries_of_a_parent_have_their_items(parent)
+  prove check(parent, child).count_of(problem)
+    == defects(parent, parent_layout(parent)).count_of(problem)
+  prove if has_defect(parent, parent_layout(parent), problem.fault) {
+    parent_subjects(parent, parent_layout(parent), problem)
+      == Int(points_at_a_defect(parent, problem))
+  } by {
+    cases problem.fault
+  }
+}
+
+proof fn entries_of_a_parent_have_their_items(parent: Parent) {
+  spec layout = parent_layout(parent)
+  claim every i, name in parent.name_servers {
+    entry_steps(layout.name_servers, i, parent.name_servers.size, :name(name))
+      == [:field("parent"), :field("name_servers"), :item(i)]
+  }
+
+  claim every i, glue in parent.glue {
+    entry_steps(layout.addresses, i, parent.glue.size, :name(glue.name))
+      == [:field("parent"), :field("glue"), :item(i)]
+  }
 }
 
 // Agreeing with the child doesn't get a name server through that no host can be called.

@@ -39,6 +39,10 @@ pub proof fn nobody_is_sent_to_the_wrong_host(
       else => false
     }
   }
+
+  prove if check(parent, child).has(problem) {
+    subjects(parent.parent, child.child, parent_layout(parent), child_layout(child), problem) > 0
+  }
 }
 
 // Nor is a name that's beyond DNS's limits put at a host that doesn't hold it.

@@ -1,10 +1,11 @@
 // The delegation's own logic: whether the parent and the child agree.
 import addr { Addr }
-import ./entries { count_at, problems_in }
+import ./entries { problems_in }
 import ./fields { Checked }
 import ./names { Name }
-import ./problems { Fault, Problem, reports }
-import ./records { AddressRecord, Child, Layout, Parent }
+import ./problems { Fault, Problem }
+import ./records { AddressRecord, Child, Layout, Parent, gives }
+import ./reporting { parent_subjects, reports_exactly, subjects }
 import ./signing { Signing, flaw_of }
 
 // Returns each way in which the two sides disagree, or the parent's glue doesn't fit its servers.
@@ -14,77 +15,17 @@ pub fn disagreements(
   in_parent: Layout<any Checked>,
   in_child: Layout<any Checked>,
 ) -> List<Problem> {
-  claim every fault: Fault {
-    reports(result, fault) == has_disagreement(parent, child, fault)
-  }
-
-  claim every problem: Problem {
-    result.count_of(problem)
-      == if has_disagreement(parent, child, problem.fault) {
-        subjects(parent, child, in_parent, in_child, problem)
-      } else {
-        0
-      }
-  }
+  claim reports_exactly(
+    result,
+    fault => has_disagreement(parent, child, fault),
+    problem => subjects(parent, child, in_parent, in_child, problem),
+  )
 
   zone_problems(parent, child, in_child)
     + name_server_problems(parent, child, in_parent, in_child)
     + glue_problems(parent, in_parent)
     + address_problems(parent, child, in_parent, in_child)
     + ds_problems(parent, child, in_parent)
-}
-
-pub spec fn has_disagreement(parent: Parent, child: Child, fault: Fault) -> Bool {
-  (fault == :different_zone(parent.zone, child.zone) and parent.zone != child.zone)
-    or has_name_server_disagreement(parent, child, fault)
-    or has_glue_disagreement(parent, fault)
-    or has_address_disagreement(parent, child, fault)
-    or has_ds_disagreement(parent, child, fault)
-}
-
-// How many things at the problem's place are what its fault speaks of. A fault is reported once for
-// each.
-pub spec fn subjects(
-  parent: Parent,
-  child: Child,
-  in_parent: Layout<any Checked>,
-  in_child: Layout<any Checked>,
-  problem: Problem,
-) -> Int {
-  parent_subjects(parent, in_parent, problem) + child_subjects(child, in_child, problem)
-}
-
-spec fn parent_subjects(parent: Parent, layout: Layout<any Checked>, problem: Problem) -> Int {
-  match problem.fault {
-    :no_name_servers => Int(problem.place == layout.name_servers.place)
-    :not_listed_by_child(name) | :missing_glue(name) =>
-      count_at(parent.name_servers, layout.name_servers, problem, it => it == name)
-    :extra_glue(name) | :unused_glue(name) =>
-      count_at(parent.glue, layout.addresses, problem, it => it.name == name)
-    :glue_not_in_child(name, address) => count_at(
-      parent.glue,
-      layout.addresses,
-      problem,
-      it => it.name == name and it.address == address,
-    )
-    :bad_ds(ds, _) => count_at(parent.ds, layout.ds, problem, it => it == ds)
-    else => 0
-  }
-}
-
-spec fn child_subjects(child: Child, layout: Layout<any Checked>, problem: Problem) -> Int {
-  match problem.fault {
-    :different_zone(_, _) => Int(problem.place == layout.zone)
-    :not_listed_by_parent(name) =>
-      count_at(child.name_servers, layout.name_servers, problem, it => it == name)
-    :address_not_in_glue(name, address) => count_at(
-      child.addresses,
-      layout.addresses,
-      problem,
-      it => it.name == name and it.address == address,
-    )
-    else => 0
-  }
 }
 
 fn zone_problems(parent: Parent, child: Child, in_child: Layout<any Checked>) -> List<Problem> {
@@ -98,18 +39,11 @@ fn name_server_problems(
   in_parent: Layout<any Checked>,
   in_child: Layout<any Checked>,
 ) -> List<Problem> {
-  claim every fault: Fault {
-    reports(result, fault) == has_name_server_disagreement(parent, child, fault)
-  }
-
-  claim every problem: Problem {
-    result.count_of(problem)
-      == if has_name_server_disagreement(parent, child, problem.fault) {
-        subjects(parent, child, in_parent, in_child, problem)
-      } else {
-        0
-      }
-  }
+  claim reports_exactly(
+    result,
+    fault => has_name_server_disagreement(parent, child, fault),
+    problem => subjects(parent, child, in_parent, in_child, problem),
+  )
 
   parent_servers = Set.of(parent.name_servers)
   child_servers = Set.of(child.name_servers)
@@ -130,29 +64,12 @@ fn name_server_problems(
   problems
 }
 
-spec fn has_name_server_disagreement(parent: Parent, child: Child, fault: Fault) -> Bool {
-  match fault {
-    :no_name_servers => parent.name_servers.size == 0
-    :not_listed_by_child(name) => parent.name_servers.has(name) and not child.name_servers.has(name)
-    :not_listed_by_parent(name) =>
-      child.name_servers.has(name) and not parent.name_servers.has(name)
-    else => false
-  }
-}
-
 fn glue_problems(parent: Parent, in_parent: Layout<any Checked>) -> List<Problem> {
-  claim every fault: Fault {
-    reports(result, fault) == has_glue_disagreement(parent, fault)
-  }
-
-  claim every problem: Problem {
-    result.count_of(problem)
-      == if has_glue_disagreement(parent, problem.fault) {
-        parent_subjects(parent, in_parent, problem)
-      } else {
-        0
-      }
-  }
+  claim reports_exactly(
+    result,
+    fault => has_glue_disagreement(parent, fault),
+    problem => parent_subjects(parent, in_parent, problem),
+  )
 
   servers = Set.of(parent.name_servers)
   glued = Set.of(parent.glue.map(record => record.name))
@@ -173,6 +90,91 @@ fn glue_problems(parent: Parent, in_parent: Layout<any Checked>) -> List<Problem
   missing + needless
 }
 
+// Compares the addresses of the name servers that need glue and have some. Glue that's missing,
+// extra or unused has been reported as that already.
+fn address_problems(
+  parent: Parent,
+  child: Child,
+  in_parent: Layout<any Checked>,
+  in_child: Layout<any Checked>,
+) -> List<Problem> {
+  claim reports_exactly(
+    result,
+    fault => has_address_disagreement(parent, child, fault),
+    problem => subjects(parent, child, in_parent, in_child, problem),
+  )
+
+  glued = Set.of(parent.glue.map(record => record.name))
+  compared = Set.of(
+    parent.name_servers.filter(server => server.is_inside(parent.zone) and glued.has(server))
+  )
+  parent_addresses = address_set(parent.glue)
+  child_addresses = address_set(child.addresses)
+
+  only_in_parent = problems_in(parent.glue, in_parent.addresses, record => {
+    if not compared.has(record.name) or child_addresses.has((record.name, record.address)) {
+      return none
+    }
+
+    :glue_not_in_child(record.name, record.address)
+  })
+
+  only_in_child = problems_in(child.addresses, in_child.addresses, record => {
+    if not compared.has(record.name) or parent_addresses.has((record.name, record.address)) {
+      return none
+    }
+
+    :address_not_in_glue(record.name, record.address)
+  })
+
+  only_in_parent + only_in_child
+}
+
+fn address_set(records: [AddressRecord]) -> Set<(Name, Addr)> {
+  claim every name: Name {
+    every address: Addr { result.has((name, address)) == gives(records, name, address) }
+  }
+
+  Set.of(records.map(record => (record.name, record.address)))
+}
+
+fn ds_problems(parent: Parent, child: Child, in_parent: Layout<any Checked>) -> List<Problem> {
+  claim reports_exactly(
+    result,
+    fault => has_ds_disagreement(parent, child, fault),
+    problem => parent_subjects(parent, in_parent, problem),
+  )
+
+  // This saves hashing the keys.
+  if parent.ds.is_empty() { return [] }
+
+  signing = Signing(parent.zone, parent.ds, child.keys)
+  problems_in(parent.ds, in_parent.ds, ds => {
+    if signing.flaw(ds) is some(flaw) { :bad_ds(ds, flaw) } else { none }
+  })
+}
+
+// The rest is what the claims mean by a disagreement. It shares no code with the search above,
+// apart from `is_inside`.
+
+pub spec fn has_disagreement(parent: Parent, child: Child, fault: Fault) -> Bool {
+  (fault == :different_zone(parent.zone, child.zone) and parent.zone != child.zone)
+    or has_name_server_disagreement(parent, child, fault)
+    or has_glue_disagreement(parent, fault)
+    or has_address_disagreement(parent, child, fault)
+    or has_ds_disagreement(parent, child, fault)
+}
+
+spec fn has_name_server_disagreement(parent: Parent, child: Child, fault: Fault) -> Bool {
+  match fault {
+    :no_name_servers => parent.name_servers.size == 0
+    :not_listed_by_child(name) => parent.name_servers.has(name) and not child.name_servers.has(name)
+    :not_listed_by_parent(name) =>
+      child.name_servers.has(name) and not parent.name_servers.has(name)
+    else => false
+  }
+}
+
 spec fn has_glue_disagreement(parent: Parent, fault: Fault) -> Bool {
   match fault {
     :missing_glue(name) => needs_glue(parent, name) and not has_glue(parent, name)
@@ -191,79 +193,6 @@ spec fn has_glue(parent: Parent, name: Name) -> Bool {
   any record in parent.glue { record.name == name }
 }
 
-// Compares the addresses of the name servers that need glue and have some. Glue that's missing,
-// extra or unused has been reported as that already.
-fn address_problems(
-  parent: Parent,
-  child: Child,
-  in_parent: Layout<any Checked>,
-  in_child: Layout<any Checked>,
-) -> List<Problem> {
-  claim every fault: Fault {
-    reports(result, fault) == has_address_disagreement(parent, child, fault)
-  }
-
-  claim every problem: Problem {
-    result.count_of(problem)
-      == if has_address_disagreement(parent, child, problem.fault) {
-        subjects(parent, child, in_parent, in_child, problem)
-      } else {
-        0
-      }
-  }
-
-  glued = Set.of(parent.glue.map(record => record.name))
-  compared = Set.of(
-    parent.name_servers.filter(server => server.is_inside(parent.zone) and glued.has(server))
-  )
-  parent_addresses = address_set(parent.glue)
-  child_addresses = address_set(child.addresses)
-
-  only_in_parent = problems_in(parent.glue, in_parent.addresses, record => {
-    if not compared.has(record.name) or child_addresses.has((record.name, record.address)) {
-      return none
-    }
-
-    :glue_not_in_child(record.name, record.address)
-  })
-
-  prove every problem: Problem {
-    only_in_parent.count_of(problem)
-      == if has_address_disagreement(parent, child, problem.fault) {
-        parent_subjects(parent, in_parent, problem)
-      } else {
-        0
-      }
-  }
-
-  only_in_child = problems_in(child.addresses, in_child.addresses, record => {
-    if not compared.has(record.name) or parent_addresses.has((record.name, record.address)) {
-      return none
-    }
-
-    :address_not_in_glue(record.name, record.address)
-  })
-
-  prove every problem: Problem {
-    only_in_child.count_of(problem)
-      == if has_address_disagreement(parent, child, problem.fault) {
-        child_subjects(child, in_child, problem)
-      } else {
-        0
-      }
-  }
-
-  only_in_parent + only_in_child
-}
-
-fn address_set(records: [AddressRecord]) -> Set<(Name, Addr)> {
-  claim every name: Name {
-    every address: Addr { result.has((name, address)) == gives(records, name, address) }
-  }
-
-  Set.of(records.map(record => (record.name, record.address)))
-}
-
 spec fn has_address_disagreement(parent: Parent, child: Child, fault: Fault) -> Bool {
   match fault {
     :glue_not_in_child(name, address) => needs_glue(parent, name)
@@ -275,33 +204,6 @@ spec fn has_address_disagreement(parent: Parent, child: Child, fault: Fault) -> 
       and not gives(parent.glue, name, address)
     else => false
   }
-}
-
-pub spec fn gives(records: [AddressRecord], name: Name, address: Addr) -> Bool {
-  any record in records { record.name == name and record.address == address }
-}
-
-fn ds_problems(parent: Parent, child: Child, in_parent: Layout<any Checked>) -> List<Problem> {
-  claim every fault: Fault {
-    reports(result, fault) == has_ds_disagreement(parent, child, fault)
-  }
-
-  claim every problem: Problem {
-    result.count_of(problem)
-      == if has_ds_disagreement(parent, child, problem.fault) {
-        parent_subjects(parent, in_parent, problem)
-      } else {
-        0
-      }
-  }
-
-  // This saves hashing the keys.
-  if parent.ds.is_empty() { return [] }
-
-  signing = Signing(parent.zone, parent.ds, child.keys)
-  problems_in(parent.ds, in_parent.ds, ds => {
-    if signing.flaw(ds) is some(flaw) { :bad_ds(ds, flaw) } else { none }
-  })
 }
 
 spec fn has_ds_disagreement(parent: Parent, child: Child, fault: Fault) -> Bool {

@@ -1,64 +1,26 @@
 // What would break a delegation even if the child agreed with it. Only the parent's side is judged.
 import addr { Addr }
-import ./agreement { gives }
-import ./entries { count_at, problems_in }
+import ./entries { entry_place, problems_in }
 import ./fields { Checked }
 import ./limits { is_sound_name, is_within_limits }
 import ./names { Label, Name }
-import ./problems { Fault, Problem, reports }
-import ./records { Layout, Parent }
+import ./problems { Fault, Problem }
+import ./records { Layout, Parent, gives }
+import ./reporting { is_repeat, parent_subjects, repeats_at, reports_exactly }
 
 // Returns the defects of what the parent's record converts to.
 pub fn defects(parent: Parent, layout: Layout<any Checked>) -> List<Problem> {
-  claim every fault: Fault { reports(result, fault) == has_defect(parent, layout, fault) }
-  claim every problem: Problem {
-    result.count_of(problem) == times_due(parent, layout, problem)
-  }
+  claim reports_exactly(
+    result,
+    fault => has_defect(parent, layout, fault),
+    problem => parent_subjects(parent, layout, problem),
+  )
 
   zone_defects(parent, layout)
     + host_name_defects(parent, layout)
     + repeat_defects(parent, layout)
     + glue_defects(parent, layout)
     + ds_defects(parent, layout)
-}
-
-pub spec fn has_defect(parent: Parent, layout: Layout<any Checked>, fault: Fault) -> Bool {
-  servers = parent.name_servers
-  match fault {
-    :invisible_byte(zone) =>
-      zone == parent.zone and is_sound_name(zone) and not is_visible_ascii(zone)
-    :not_a_host_name(name) =>
-      servers.has(name) and is_sound_name(name) and not can_name_a_host(name)
-    :repeated_name_server(name) => any index in 0..servers.size { is_repeat(servers, index, name) }
-    :unreachable_glue(name, address) => gives(parent.glue, name, address) and leads_nowhere(address)
-    :dropped_ds(kept, listed) =>
-      kept == parent.ds.size and listed == layout.ds.size and kept < listed
-    else => false
-  }
-}
-
-// A defect is reported once for each thing at the problem's place that has it.
-pub spec fn times_due(parent: Parent, layout: Layout<any Checked>, problem: Problem) -> Int {
-  if not has_defect(parent, layout, problem.fault) { return 0 }
-  servers = parent.name_servers
-  match problem.fault {
-    :invisible_byte(_) => Int(problem.place == layout.zone)
-    :not_a_host_name(name) => count_at(servers, layout.name_servers, problem, it => it == name)
-    :repeated_name_server(name) => count_at(
-      range_list(0, servers.size),
-      layout.name_servers,
-      problem,
-      index => is_repeat(servers, index, name),
-    )
-    :unreachable_glue(name, address) => count_at(
-      parent.glue,
-      layout.addresses,
-      problem,
-      it => it.name == name and it.address == address,
-    )
-    :dropped_ds(_, _) => Int(problem.place == layout.ds.place)
-    else => 0
-  }
 }
 
 fn zone_defects(parent: Parent, layout: Layout<any Checked>) -> List<Problem> {
@@ -73,21 +35,12 @@ fn is_visible(name: Name) -> Bool {
   name.labels.all(label => label.all(byte => byte is '!'..='~'))
 }
 
-pub spec fn is_visible_ascii(name: Name) -> Bool {
-  every label in name.labels {
-    every byte in label { 33 <= byte <= 126 }
-  }
-}
-
 fn host_name_defects(parent: Parent, layout: Layout<any Checked>) -> List<Problem> {
-  claim every fault: Fault {
-    reports(result, fault) == (fault is :not_a_host_name(_) and has_defect(parent, layout, fault))
-  }
-
-  claim every problem: Problem {
-    result.count_of(problem)
-      == if problem.fault is :not_a_host_name(_) { times_due(parent, layout, problem) } else { 0 }
-  }
+  claim reports_exactly(
+    result,
+    fault => fault is :not_a_host_name(_) and has_defect(parent, layout, fault),
+    problem => parent_subjects(parent, layout, problem),
+  )
 
   problems_in(parent.name_servers, layout.name_servers, server => {
     if is_host_name(server) or not is_within_limits(server) { return none }
@@ -108,65 +61,39 @@ fn is_host_label(label: Label) -> Bool {
   label.all(byte => byte.is_letter() or byte.is_digit() or byte == '-')
 }
 
-pub spec fn can_name_a_host(name: Name) -> Bool {
-  name.labels.size >= 2
-    and (every label in name.labels {
-      every byte in label { byte is 'a'..='z' | 'A'..='Z' | '0'..='9' | '-' }
-    })
-    and any byte in name.labels[name.labels.size - 1] { byte is not '0'..='9' }
-}
-
 fn repeat_defects(parent: Parent, layout: Layout<any Checked>) -> List<Problem> {
-  claim every fault: Fault {
-    reports(result, fault)
-      == (fault is :repeated_name_server(_) and has_defect(parent, layout, fault))
-  }
+  claim reports_exactly(
+    result,
+    fault => fault is :repeated_name_server(_) and has_defect(parent, layout, fault),
+    problem => parent_subjects(parent, layout, problem),
+  )
 
-  claim every problem: Problem {
-    result.count_of(problem)
-      == if problem.fault is :repeated_name_server(_) {
-        times_due(parent, layout, problem)
-      } else {
-        0
-      }
-  }
+  // This can't use `problems_in`, which judges each entry without regard to those before it.
+  servers = parent.name_servers
+  var seen = Set<read Name>(), problems = List<Problem>()
+  for index, server in servers {
+    invariant every name: Name { seen.has(name) == servers[..index].has(name) }
+    invariant reports_exactly(
+      problems,
+      fault => fault is :repeated_name_server(name) and has_repeat(servers, index, name),
+      problem => repeats_at(servers, index, layout.name_servers, problem),
+    )
 
-  var seen = Set<read Name>(), faults = List<Fault?>()
-  for index, server in parent.name_servers {
-    invariant every name: Name { seen.has(name) == parent.name_servers[..index].has(name) }
-    invariant faults.size == index
-    invariant every at in 0..index {
-      every fault: Fault {
-        (faults[at] == fault)
-          == (fault is :repeated_name_server(name) and is_repeat(parent.name_servers, at, name))
-      }
+    if not seen.add(server) {
+      place = entry_place(layout.name_servers, index, servers.size, :name(server))
+      problems.push(Problem { place, fault: :repeated_name_server(server) })
     }
-
-    faults.push(if seen.add(server) { none } else { :repeated_name_server(server) })
   }
 
-  problems_in(faults, layout.name_servers, fault => fault)
-}
-
-// Whether the name is at this index, and also before it.
-pub spec fn is_repeat(servers: [Name], index: Int, name: Name) -> Bool {
-  servers.get(index) == name and servers[..index].has(name)
+  problems
 }
 
 fn glue_defects(parent: Parent, layout: Layout<any Checked>) -> List<Problem> {
-  claim every fault: Fault {
-    reports(result, fault)
-      == (fault is :unreachable_glue(_, _) and has_defect(parent, layout, fault))
-  }
-
-  claim every problem: Problem {
-    result.count_of(problem)
-      == if problem.fault is :unreachable_glue(_, _) {
-        times_due(parent, layout, problem)
-      } else {
-        0
-      }
-  }
+  claim reports_exactly(
+    result,
+    fault => fault is :unreachable_glue(_, _) and has_defect(parent, layout, fault),
+    problem => parent_subjects(parent, layout, problem),
+  )
 
   problems_in(parent.glue, layout.addresses, record => {
     if is_unreachable(record.address) {
@@ -190,6 +117,48 @@ fn is_unreachable(address: Addr) -> Bool {
   unreachable_nets.any(net => net.contains_exact(destination))
 }
 
+// If the record names no list for its DS records, that list's size is 0, so nothing is reported.
+fn ds_defects(parent: Parent, layout: Layout<any Checked>) -> List<Problem> {
+  if parent.ds.size >= layout.ds.size { return [] }
+  [Problem { place: layout.ds.place, fault: :dropped_ds(parent.ds.size, layout.ds.size) }]
+}
+
+// The rest is what the claims mean by a defect. It shares no code with the search above.
+
+pub spec fn has_defect(parent: Parent, layout: Layout<any Checked>, fault: Fault) -> Bool {
+  servers = parent.name_servers
+  match fault {
+    :invisible_byte(zone) =>
+      zone == parent.zone and is_sound_name(zone) and not is_visible_ascii(zone)
+    :not_a_host_name(name) =>
+      servers.has(name) and is_sound_name(name) and not can_name_a_host(name)
+    :repeated_name_server(name) => has_repeat(servers, servers.size, name)
+    :unreachable_glue(name, address) => gives(parent.glue, name, address) and leads_nowhere(address)
+    :dropped_ds(kept, listed) =>
+      kept == parent.ds.size and listed == layout.ds.size and kept < listed
+    else => false
+  }
+}
+
+pub spec fn is_visible_ascii(name: Name) -> Bool {
+  every label in name.labels {
+    every byte in label { 33 <= byte <= 126 }
+  }
+}
+
+pub spec fn can_name_a_host(name: Name) -> Bool {
+  name.labels.size >= 2
+    and (every label in name.labels {
+      every byte in label { byte is 'a'..='z' | 'A'..='Z' | '0'..='9' | '-' }
+    })
+    and any byte in name.labels[name.labels.size - 1] { byte is not '0'..='9' }
+}
+
+// Whether the name is listed twice among the first `done` servers.
+spec fn has_repeat(servers: [Name], done: Int, name: Name) -> Bool {
+  any index in 0..done { is_repeat(servers, index, name) }
+}
+
 pub spec fn leads_nowhere(address: Addr) -> Bool {
   match address {
     :v4(bits) => ipv4_leads_nowhere(bits)
@@ -208,10 +177,4 @@ spec fn ipv4_leads_nowhere(bits: u32) -> Bool {
   first = bits >> 24
   second = (bits >> 16) % 256
   bits == 0 or first == 127 or (first == 169 and second == 254) or 224 <= first <= 239
-}
-
-// If the record names no list for its DS records, that list's size is 0, so nothing is reported.
-fn ds_defects(parent: Parent, layout: Layout<any Checked>) -> List<Problem> {
-  if parent.ds.size >= layout.ds.size { return [] }
-  [Problem { place: layout.ds.place, fault: :dropped_ds(parent.ds.size, layout.ds.size) }]
 }

@@ -64,6 +64,9 @@ pub spec fn entry_steps(
   count: Int,
   subject: Subject?,
 ) -> [Step] {
+  // Most proofs don't need to look inside, and are far slower if they do.
+  opaque
+
   has_item = count == list.size
     and subject is some(it)
     and Checked.item_holds(list.record, list.path, index, it)

@@ -9,6 +9,10 @@ import ./places { Place, Step }
 // An A or AAAA record.
 pub data AddressRecord { name: Name, ttl: Int, address: Addr }
 
+pub spec fn gives(records: [AddressRecord], name: Name, address: Addr) -> Bool {
+  any record in records { record.name == name and record.address == address }
+}
+
 // What the parent zone would publish. `ttl` is that of the name-server records, in seconds.
 pub data Parent {
   zone: Name,
