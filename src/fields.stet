@@ -497,54 +497,39 @@ Text is Checked {
   }
 }
 
-Int is Checked {
-  units = [:number]
+// The integer types that a rule can limit. A u64 may not fit in the Int that a problem holds.
+trait Integer { as_int(self) -> Int uses nothing }
 
-  spec fn measure_at(self, rules: [Rule], path: [Step], rule: Rule) -> Int? {
-    measure_here(rules, path, rule, :number, self)
-  }
-
-  fn inspect(self, rules: [Rule], edit walk: Walk) { walk.measure(rules, :number, self) }
+Int is Integer {
+  fn as_int(self) -> Int { self }
 }
 
-i32 is Checked {
-  units = [:number]
-
-  spec fn measure_at(self, rules: [Rule], path: [Step], rule: Rule) -> Int? {
-    measure_here(rules, path, rule, :number, self)
-  }
-
-  fn inspect(self, rules: [Rule], edit walk: Walk) { walk.measure(rules, :number, self) }
+i32 is Integer {
+  fn as_int(self) -> Int { self }
 }
 
-u32 is Checked {
-  units = [:number]
-
-  spec fn measure_at(self, rules: [Rule], path: [Step], rule: Rule) -> Int? {
-    measure_here(rules, path, rule, :number, self)
-  }
-
-  fn inspect(self, rules: [Rule], edit walk: Walk) { walk.measure(rules, :number, self) }
+u32 is Integer {
+  fn as_int(self) -> Int { self }
 }
 
-u16 is Checked {
-  units = [:number]
-
-  spec fn measure_at(self, rules: [Rule], path: [Step], rule: Rule) -> Int? {
-    measure_here(rules, path, rule, :number, self)
-  }
-
-  fn inspect(self, rules: [Rule], edit walk: Walk) { walk.measure(rules, :number, self) }
+u16 is Integer {
+  fn as_int(self) -> Int { self }
 }
 
-u8 is Checked {
+u8 is Integer {
+  fn as_int(self) -> Int { self }
+}
+
+every Integer is Checked {
   units = [:number]
 
   spec fn measure_at(self, rules: [Rule], path: [Step], rule: Rule) -> Int? {
-    measure_here(rules, path, rule, :number, self)
+    measure_here(rules, path, rule, :number, Integer.as_int(self))
   }
 
-  fn inspect(self, rules: [Rule], edit walk: Walk) { walk.measure(rules, :number, self) }
+  fn inspect(self, rules: [Rule], edit walk: Walk) {
+    walk.measure(rules, :number, Integer.as_int(self))
+  }
 }
 
 // No rule applies to these, but a record may hold them.
