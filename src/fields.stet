@@ -1,4 +1,7 @@
 // Goes through any record, and checks the rules that are declared on its fields.
+
+part fields/breaches, fields/named_lists, fields/search
+
 import addr { Addr }
 import time
 import type_parts { Optional, Refused, Unit }
@@ -39,7 +42,6 @@ pub trait Checked reads {
   internal holds(self, _subject: Subject) -> Bool uses nothing { false }
 
   // The breaches of each Name that's checked in the value. `inspect` reports those as broken rules.
-  // Join these lists with `append`, since `+=` would copy each name at every level of the record.
   internal breaches_in_names(self) -> List<Breach> uses nothing { [] }
 
   // What a rule measures at the end of this path, or none if the rule doesn't apply there. `rules`
@@ -53,9 +55,6 @@ pub trait Checked reads {
   // have to prove it for their own records, and that fails on one with many fields.
   internal inspect(self, rules: [Rule], edit walk: Walk) uses nothing
 }
-
-// What a problem with one entry of a list speaks of.
-pub type Subject = name(read Name) | ds(read Ds)
 
 // The walk has gained each rule that's broken in the value, once, and is back where it was.
 spec fn adds_what_is_due(value: any Checked, rules: [Rule], before: Walk, after: Walk) -> Bool {
@@ -93,37 +92,6 @@ pub fn broken_rules(record: any Checked, root: Str) -> List<BrokenRule> {
   walk.broken
 }
 
-// Returns the steps that lead to a field of R, such as "zone" or "dns.zone".
-pub fn field_path<R: Checked>(root: Str, field: Str) -> List<Step> fails Refused {
-  path = field.split('.').map(name => Step.field(name))
-  if R.units_at(path) is not none { return path }
-  fail Refused {
-    message: "The {root} record has no field `{field}`. Name the right one in its line.",
-  }
-}
-
-// The same for a field that has to be a list, since problems are reported at its items.
-pub fn list_path<R: Checked>(root: Str, field: Str) -> List<Step> fails Refused {
-  path = field_path<R>(root, field)
-  if R.units_at(path) is some(units) and units.has(:items) { return path }
-  fail Refused {
-    message: "The {root} record's field `{field}` isn't a list. Name the right one in its line.",
-  }
-}
-
-// A record's field that holds a list, and how many items it has.
-pub data ListField<R: Checked> { record: read R, path: [Step], place: Place, size: Int }
-
-// Finds the record's list at a path that `list_path` gave.
-pub fn list_field<R: Checked>(record: R, root: Str, path: [Step]) -> ListField<R> {
-  ListField { record, path, place: Place.at(root, path), size: Checked.size_at(record, path) }
-}
-
-// Whether the list has an item at this index which holds the subject.
-pub fn ListField.item_holds(self, index: Int, subject: Subject) -> Bool {
-  Checked.item_holds(@record, @path, index, subject)
-}
-
 // Holds the path to the value that's being checked, and what has been found so far.
 pub type Walk { steps: List<Step>, broken: List<BrokenRule> }
 
@@ -158,48 +126,17 @@ fn Walk.measure(edit self, rules: [Rule], unit: Unit, found: Int) {
 }
 
 every record of Checked is Checked {
-  fn units_at(path: [Step]) -> List<Unit>? {
-    first = path.first() else return []
-    for part<F> in Self {
-      if step_to(part.name, part.index) == first { return F.units_at(path[1..]) }
-    }
+  fn units_at(path: [Step]) -> List<Unit>? { units_in_record<Self>(path) }
 
-    none
-  }
-
-  fn size_at(self, path: [Step]) -> Int {
-    first = path.first() else return 0
-    for part in Self {
-      if step_to(part.name, part.index) == first { return Checked.size_at(self[part], path[1..]) }
-    }
-
-    0
-  }
+  fn size_at(self, path: [Step]) -> Int { size_in_record(self, path) }
 
   fn item_holds(self, path: [Step], index: Int, subject: Subject) -> Bool {
-    first = path.first() else return false
-    for part in Self {
-      if step_to(part.name, part.index) == first {
-        return Checked.item_holds(self[part], path[1..], index, subject)
-      }
-    }
-
-    false
+    item_in_record_holds(self, path, index, subject)
   }
 
-  fn holds(self, subject: Subject) -> Bool {
-    for part in Self {
-      if Checked.holds(self[part], subject) { return true }
-    }
+  fn holds(self, subject: Subject) -> Bool { record_holds(self, subject) }
 
-    false
-  }
-
-  fn breaches_in_names(self) -> List<Breach> {
-    var breaches = List<Breach>()
-    for part in Self { breaches.append(Checked.breaches_in_names(self[part])) }
-    breaches
-  }
+  fn breaches_in_names(self) -> List<Breach> { breaches_in_record(self) }
 
   spec fn measure_at(self, _rules: [Rule], path: [Step], rule: Rule) -> Int? {
     first = try path.first()
@@ -238,27 +175,9 @@ fn suitable_field_rules<R: record of Checked>() -> List<List<Rule>> fails Refuse
 
 // A rule on a case is for the values that it holds.
 every variant of Checked is Checked {
-  fn holds(self, subject: Subject) -> Bool {
-    match self {
-      for case(values) => {
-        for part in case {
-          if Checked.holds(values[part], subject) { return true }
-        }
+  fn holds(self, subject: Subject) -> Bool { variant_holds(self, subject) }
 
-        false
-      }
-    }
-  }
-
-  fn breaches_in_names(self) -> List<Breach> {
-    match self {
-      for case(values) => {
-        var breaches = List<Breach>()
-        for part in case { breaches.append(Checked.breaches_in_names(values[part])) }
-        breaches
-      }
-    }
-  }
+  fn breaches_in_names(self) -> List<Breach> { breaches_in_variant(self) }
 
   spec fn measure_at(self, _rules: [Rule], path: [Step], rule: Rule) -> Int? {
     match self {
@@ -326,30 +245,17 @@ fn step_to(name: Str, index: Int) -> Step {
 every wrapper of Checked is Checked {
   units = units_beneath<Self>()
 
-  fn units_at(path: [Step]) -> List<Unit>? {
-    for _<F> in Self { return F.units_at(path) }
-    none
-  }
+  fn units_at(path: [Step]) -> List<Unit>? { units_in_wrapper<Self>(path) }
 
-  fn size_at(self, path: [Step]) -> Int {
-    for part in Self { return Checked.size_at(self[part], path) }
-    0
-  }
+  fn size_at(self, path: [Step]) -> Int { size_in_wrapper(self, path) }
 
   fn item_holds(self, path: [Step], index: Int, subject: Subject) -> Bool {
-    for part in Self { return Checked.item_holds(self[part], path, index, subject) }
-    false
+    item_in_wrapper_holds(self, path, index, subject)
   }
 
-  fn holds(self, subject: Subject) -> Bool {
-    for part in Self { return Checked.holds(self[part], subject) }
-    false
-  }
+  fn holds(self, subject: Subject) -> Bool { wrapper_holds(self, subject) }
 
-  fn breaches_in_names(self) -> List<Breach> {
-    for part in Self { return Checked.breaches_in_names(self[part]) }
-    []
-  }
+  fn breaches_in_names(self) -> List<Breach> { breaches_in_wrapper(self) }
 
   spec fn measure_at(self, rules: [Rule], path: [Step], rule: Rule) -> Int? {
     for part in Self { return Checked.measure_at(self[part], rules, path, rule) }
@@ -373,19 +279,15 @@ Optional<T: Checked> is Checked {
 
   fn units_at(path: [Step]) -> List<Unit>? { T.units_at(path) }
 
-  fn size_at(self, path: [Step]) -> Int {
-    if self is some(value) { Checked.size_at(value, path) } else { 0 }
-  }
+  fn size_at(self, path: [Step]) -> Int { size_in_optional(self, path) }
 
   fn item_holds(self, path: [Step], index: Int, subject: Subject) -> Bool {
-    self is some(value) and Checked.item_holds(value, path, index, subject)
+    item_in_optional_holds(self, path, index, subject)
   }
 
-  fn holds(self, subject: Subject) -> Bool { self is some(value) and Checked.holds(value, subject) }
+  fn holds(self, subject: Subject) -> Bool { optional_holds(self, subject) }
 
-  fn breaches_in_names(self) -> List<Breach> {
-    if self is some(value) { Checked.breaches_in_names(value) } else { [] }
-  }
+  fn breaches_in_names(self) -> List<Breach> { breaches_in_optional(self) }
 
   spec fn measure_at(self, rules: [Rule], path: [Step], rule: Rule) -> Int? {
     Checked.measure_at(try self, rules, path, rule)
@@ -403,12 +305,12 @@ List<T: Checked> is Checked {
   fn size_at(self, _path: [Step]) -> Int { @size }
 
   fn item_holds(self, _path: [Step], index: Int, subject: Subject) -> Bool {
-    @get(index) is some(item) and Checked.holds(item, subject)
+    item_in_list_holds(self, index, subject)
   }
 
-  fn holds(self, subject: Subject) -> Bool { @any(item => Checked.holds(item, subject)) }
+  fn holds(self, subject: Subject) -> Bool { list_holds(self, subject) }
 
-  fn breaches_in_names(self) -> List<Breach> { @flat_map(item => Checked.breaches_in_names(item)) }
+  fn breaches_in_names(self) -> List<Breach> { breaches_in_list(self) }
 
   spec fn measure_at(self, rules: [Rule], path: [Step], rule: Rule) -> Int? {
     if path.first() is some(:item(index)) and 0 <= index < @size {
@@ -441,7 +343,7 @@ List<T: Checked> is Checked {
 Name is Checked {
   units = [:bytes]
 
-  fn holds(self, subject: Subject) -> Bool { subject is :name(name) and self == name }
+  fn holds(self, subject: Subject) -> Bool { name_holds(self, subject) }
 
   fn breaches_in_names(self) -> List<Breach> { name_breaches(self) }
 
@@ -479,12 +381,7 @@ Name is Checked {
 Text is Checked {
   units = [:bytes, :characters]
 
-  fn holds(self, subject: Subject) -> Bool {
-    match subject {
-      :name(name) => Name.read(self) == name
-      :ds(ds) => Ds.read(self) == ds
-    }
-  }
+  fn holds(self, subject: Subject) -> Bool { text_holds(self, subject) }
 
   spec fn measure_at(self, rules: [Rule], path: [Step], rule: Rule) -> Int? {
     measure_here(rules, path, rule, :bytes, @size)
@@ -534,7 +431,7 @@ every Integer is Checked {
 
 // No rule applies to these, but a record may hold them.
 Ds is Checked {
-  fn holds(self, subject: Subject) -> Bool { subject is :ds(ds) and self == ds }
+  fn holds(self, subject: Subject) -> Bool { ds_holds(self, subject) }
 
   fn inspect(self, _rules: [Rule], edit _walk: Walk) {}
 }
