@@ -126,6 +126,8 @@ pub proof fn each_disagreement_is_reported_once(parent: Parent, child: Child, pr
   )
 
   nothing_is_beyond_a_limit(parent, child)
+  entries_of_a_parent_have_their_items(parent)
+  entries_of_a_child_have_their_items(child)
   prove check(parent, child).count_of(problem)
     == disagreements(parent, child, parent_layout(parent), child_layout(child)).count_of(problem)
   prove subjects(parent, child, parent_layout(parent), child_layout(child), problem)
@@ -153,6 +155,13 @@ pub proof fn each_broken_rule_is_reported_once(
     == Int(is_due(parent, [], [:field("parent")], it))
   prove check_fields(child, "child").count_of(problem)
     == Int(is_due(child, [], [:field("child")], it))
+  prove check(parent, child).count_of(problem)
+    == check_fields(parent, "parent").count_of(problem)
+      + check_fields(child, "child").count_of(problem)
+  prove is_due(parent, [], [:field("parent")], it)
+    == (place.steps.first() == :field("parent") and breaks(parent, child, place.steps, rule, found))
+  prove is_due(child, [], [:field("child")], it)
+    == (place.steps.first() == :field("child") and breaks(parent, child, place.steps, rule, found))
 }
 
 // The same laws hold for a registry's own records of any type, as their conversions describe them.
@@ -312,6 +321,23 @@ proof fn entries_of_a_parent_have_their_items(parent: Parent) {
   claim every i, glue in parent.glue {
     entry_steps(layout.addresses, i, parent.glue.size, :name(glue.name))
       == [:field("parent"), :field("glue"), :item(i)]
+  }
+
+  claim every i, ds in parent.ds {
+    entry_steps(layout.ds, i, parent.ds.size, :ds(ds)) == [:field("parent"), :field("ds"), :item(i)]
+  }
+}
+
+proof fn entries_of_a_child_have_their_items(child: Child) {
+  spec layout = child_layout(child)
+  claim every i, name in child.name_servers {
+    entry_steps(layout.name_servers, i, child.name_servers.size, :name(name))
+      == [:field("child"), :field("name_servers"), :item(i)]
+  }
+
+  claim every i, record in child.addresses {
+    entry_steps(layout.addresses, i, child.addresses.size, :name(record.name))
+      == [:field("child"), :field("addresses"), :item(i)]
   }
 }
 

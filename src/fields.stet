@@ -1,6 +1,17 @@
-// Goes through any record, and checks the rules that are declared on its fields.
+// Goes through a record of any type. That's needed for four jobs, which have files in fields/:
+//
+// - walk.stet finds the rules that a record breaks. declared_rules.stet reads those rules from its
+//   type, and rules_due.stet says for the claims which are broken.
+// - named_lists.stet finds a list that the record names.
+// - search.stet searches an item of that list for a name or a DS.
+// - breaches.stet collects the breaches of the record's Names.
+//
+// The jobs have to share one trait, since only a record's line for `Checked` says which fields are
+// skipped or may be read. And Stet has a type give all of a trait's members in one place. So this
+// file lists, for each kind of type, which function does each job.
 
-part fields/breaches, fields/named_lists, fields/search
+part fields/breaches, fields/declared_rules, fields/named_lists, fields/rules_due
+part fields/search, fields/walk
 
 import addr { Addr }
 import time
@@ -45,8 +56,7 @@ pub trait Checked reads {
   internal breaches_in_names(self) -> List<Breach> uses nothing { [] }
 
   // What a rule measures at the end of this path, or none if the rule doesn't apply there. `rules`
-  // are those of the field that holds this value. This follows one path and walks nothing, so it
-  // says which rules are due without regard to how they're found.
+  // are those of the field that holds this value.
   internal spec measure_at(self, _rules: [Rule], _path: [Step], _rule: Rule) -> Int? { none }
 
   // Checks the value against the rules of the field that holds it, and then checks its parts.
@@ -56,73 +66,9 @@ pub trait Checked reads {
   internal inspect(self, rules: [Rule], edit walk: Walk) uses nothing
 }
 
-// The walk has gained each rule that's broken in the value, once, and is back where it was.
-spec fn adds_what_is_due(value: any Checked, rules: [Rule], before: Walk, after: Walk) -> Bool {
-  after.steps == before.steps and every it: BrokenRule {
-    after.broken.count_of(it)
-      == before.broken.count_of(it) + Int(is_due(value, rules, before.steps, it))
-  }
-}
-
-// Whether this is a rule that's broken in the value, which is at the end of `steps`.
-pub spec fn is_due(value: any Checked, rules: [Rule], steps: [Step], it: BrokenRule) -> Bool {
-  steps.is_prefix_of(it.place.steps)
-    and Checked.measure_at(value, rules, it.place.steps[steps.size..], it.rule) == it.found
-    and is_beyond(it.rule, it.found)
-}
-
-// Whether the place's step at this depth goes into an item that a loop hasn't finished yet.
-spec fn is_in_later_item(place: Place, depth: Int, done: Int) -> Bool {
-  place.steps.get(depth) is some(:item(index)) and index >= done
-}
-
-// The measure of a value that has no parts to go into.
-spec fn measure_here(rules: [Rule], path: [Step], rule: Rule, unit: Unit, size: Int) -> Int? {
-  if path.size == 0 and rules.has(rule) and rule.unit == unit { size } else { none }
-}
-
-pub data BrokenRule { place: Place, rule: Rule, found: Int }
-
-// Returns each rule that the record breaks, in the order of its fields. Places begin with `root`.
-pub fn broken_rules(record: any Checked, root: Str) -> List<BrokenRule> {
-  var walk = Walk { steps: [:field(root)], broken: [] }
-
-  // This doesn't use `enter`, whose claim can't be proved for a type that isn't known.
-  Checked.inspect(record, [], edit walk)
-  walk.broken
-}
-
-// Holds the path to the value that's being checked, and what has been found so far.
-pub type Walk { steps: List<Step>, broken: List<BrokenRule> }
-
-fn Walk.enter(edit self, take step: Step, value: any Checked, rules: [Rule]) {
-  claim @steps == old @steps
-  claim every it: BrokenRule {
-    @broken.count_of(it)
-      == (old @broken).count_of(it) + Int(is_due(value, rules, old @steps + [old step], it))
-  }
-
-  @steps.push(step)
-  Checked.inspect(value, rules, edit self)
-  _ = @steps.pop()
-}
-
-fn Walk.measure(edit self, rules: [Rule], unit: Unit, found: Int) {
-  claim @steps == old @steps
-  claim every it: BrokenRule {
-    @broken.count_of(it)
-      == (old @broken).count_of(it) + Int(
-        it.place.steps == @steps
-          and rules.has(it.rule)
-          and it.rule.unit == unit
-          and it.found == found
-          and is_beyond(it.rule, found)
-      )
-  }
-
-  for rule in broken_by(rules, unit, found) {
-    @broken.push(BrokenRule { place: Place { steps: @steps }, rule, found })
-  }
+// The step that leads into a part. A tuple's parts have no names, and nor do most cases' values.
+fn step_to(name: Str, index: Int) -> Step {
+  :field(if name == "" { "{index}" } else { name })
 }
 
 every record of Checked is Checked {
@@ -139,109 +85,30 @@ every record of Checked is Checked {
   fn breaches_in_names(self) -> List<Breach> { breaches_in_record(self) }
 
   spec fn measure_at(self, _rules: [Rule], path: [Step], rule: Rule) -> Int? {
-    first = try path.first()
-    for part in Self {
-      if step_to(part.name, part.index) == first {
-        return Checked.measure_at(self[part], part.note else [], path[1..], rule)
-      }
-    }
-
-    none
+    measure_in_record(self, path, rule)
   }
 
   fn inspect(self, _rules: [Rule], edit walk: Walk) {
+    // `inspect_record` can't claim this, since it knows only that the record's parts are Checked.
     claim adds_what_is_due(self, [], old walk, walk)
 
-    for part in Self {
-      walk.enter(step_to(part.name, part.index), self[part], field_rules<Self>[part.index])
-    }
+    inspect_record(self, edit walk)
   }
 }
 
-// This is worked out as the program is built, which stops if a rule doesn't suit its field. Such a
-// rule would never be checked, or would always be broken.
-const field_rules<R: record of Checked>: List<List<Rule>> = suitable_field_rules<R>()
-
-fn suitable_field_rules<R: record of Checked>() -> List<List<Rule>> fails Refused {
-  var by_field = List<List<Rule>>()
-  for part<F> in R {
-    rules = part.note else []
-    refuse_unsuitable(rules, F.units, part.name, part.place)
-    by_field.push(copy rules)
-  }
-
-  by_field
-}
-
-// A rule on a case is for the values that it holds.
 every variant of Checked is Checked {
   fn holds(self, subject: Subject) -> Bool { variant_holds(self, subject) }
 
   fn breaches_in_names(self) -> List<Breach> { breaches_in_variant(self) }
 
   spec fn measure_at(self, _rules: [Rule], path: [Step], rule: Rule) -> Int? {
-    match self {
-      for case(values) => {
-        if path.size < 2 or path[0] != :field(case.name) { return none }
-        for part in case {
-          if step_to(part.name, part.index) == path[1] {
-            return Checked.measure_at(values[part], case.note else [], path[2..], rule)
-          }
-        }
-
-        none
-      }
-    }
+    measure_in_variant(self, path, rule)
   }
 
-  fn inspect(self, _rules: [Rule], edit walk: Walk) {
-    match self {
-      for case(values) => {
-        walk.steps.push(:field(case.name))
-        for part in case {
-          walk.enter(step_to(part.name, part.index), values[part], case_rules<Self>[case.index])
-        }
-
-        _ = walk.steps.pop()
-      }
-    }
-  }
+  fn inspect(self, _rules: [Rule], edit walk: Walk) { inspect_variant(self, edit walk) }
 }
 
-const case_rules<V: variant of Checked>: List<List<Rule>> = suitable_case_rules<V>()
-
-fn suitable_case_rules<V: variant of Checked>() -> List<List<Rule>> fails Refused {
-  var by_case = List<List<Rule>>()
-  for case in V {
-    var units = List<Unit>()
-    for _<F> in case { units.extend(F.units) }
-    rules = case.note else []
-    refuse_unsuitable(rules, units, case.name, case.place)
-    by_case.push(copy rules)
-  }
-
-  by_case
-}
-
-fn refuse_unsuitable(rules: [Rule], units: [Unit], name: Str, at: type_parts.Place) fails Refused {
-  if rules.first_where(rule => not units.has(rule.unit)) is some(rule) {
-    fail Refused { message: "Rule.{rule.unit} can't be checked on the type of `{name}`.", at }
-  }
-
-  if rules.first_where(rule => not rule.can_be_kept()) is some(rule) {
-    fail Refused {
-      message: "No value of `{name}` can keep its Rule.{rule.unit}. Check its min and max.",
-      at,
-    }
-  }
-}
-
-// A tuple's parts have no names, and nor do most cases' values.
-fn step_to(name: Str, index: Int) -> Step {
-  :field(if name == "" { "{index}" } else { name })
-}
-
-// A refined or distinct type is checked as the type beneath it. Its own `where` always holds.
+// A wrapper is a refined or distinct type, a Box or a Frozen.
 every wrapper of Checked is Checked {
   units = units_beneath<Self>()
 
@@ -258,22 +125,12 @@ every wrapper of Checked is Checked {
   fn breaches_in_names(self) -> List<Breach> { breaches_in_wrapper(self) }
 
   spec fn measure_at(self, rules: [Rule], path: [Step], rule: Rule) -> Int? {
-    for part in Self { return Checked.measure_at(self[part], rules, path, rule) }
-    none
+    measure_in_wrapper(self, rules, path, rule)
   }
 
-  fn inspect(self, rules: [Rule], edit walk: Walk) {
-    for part in Self { Checked.inspect(self[part], rules, edit walk) }
-  }
+  fn inspect(self, rules: [Rule], edit walk: Walk) { inspect_wrapper(self, rules, edit walk) }
 }
 
-fn units_beneath<W: wrapper of Checked>() -> List<Unit> {
-  var units = List<Unit>()
-  for _<F> in W { units.extend(F.units) }
-  units
-}
-
-// A value that's absent breaks no rule.
 Optional<T: Checked> is Checked {
   units = T.units
 
@@ -290,15 +147,12 @@ Optional<T: Checked> is Checked {
   fn breaches_in_names(self) -> List<Breach> { breaches_in_optional(self) }
 
   spec fn measure_at(self, rules: [Rule], path: [Step], rule: Rule) -> Int? {
-    Checked.measure_at(try self, rules, path, rule)
+    measure_in_optional(self, rules, path, rule)
   }
 
-  fn inspect(self, rules: [Rule], edit walk: Walk) {
-    if self is some(value) { Checked.inspect(value, rules, edit walk) }
-  }
+  fn inspect(self, rules: [Rule], edit walk: Walk) { inspect_optional(self, rules, edit walk) }
 }
 
-// A list answers for rules about items, and leaves the others to each of its items.
 List<T: Checked> is Checked {
   units = [Unit.items].list() + T.units
 
@@ -313,33 +167,12 @@ List<T: Checked> is Checked {
   fn breaches_in_names(self) -> List<Breach> { breaches_in_list(self) }
 
   spec fn measure_at(self, rules: [Rule], path: [Step], rule: Rule) -> Int? {
-    if path.first() is some(:item(index)) and 0 <= index < @size {
-      Checked.measure_at(self[index], rules.filter(it => it.unit != :items), path[1..], rule)
-    } else {
-      measure_here(rules, path, rule, :items, @size)
-    }
+    measure_in_list(self, rules, path, rule)
   }
 
-  fn inspect(self, rules: [Rule], edit walk: Walk) {
-    claim adds_what_is_due(self, rules, old walk, walk)
-
-    walk.measure(rules, :items, @size)
-    item_rules = rules.filter(rule => rule.unit != :items)
-    for index, item in self {
-      invariant every it: BrokenRule {
-        walk.broken.count_of(it)
-          == (old walk.broken).count_of(it) + Int(
-            is_due(self, rules, walk.steps, it)
-              and not is_in_later_item(it.place, walk.steps.size, index)
-          )
-      }
-
-      walk.enter(:item(index), item, item_rules)
-    }
-  }
+  fn inspect(self, rules: [Rule], edit walk: Walk) { inspect_list(self, rules, edit walk) }
 }
 
-// DNS's limits on a name and its labels are rules of every Name, wherever it is.
 Name is Checked {
   units = [:bytes]
 
@@ -348,34 +181,10 @@ Name is Checked {
   fn breaches_in_names(self) -> List<Breach> { name_breaches(self) }
 
   spec fn measure_at(self, rules: [Rule], path: [Step], rule: Rule) -> Int? {
-    if path is [:field("labels"), :item(index)] and 0 <= index < @labels.size {
-      if rule == label_rule { @labels[index].size } else { none }
-    } else {
-      size = @labels.sum(label => label.size) + @labels.size + 1
-      measure_here([name_rule] + rules, path, rule, :bytes, size)
-    }
+    measure_in_name(self, rules, path, rule)
   }
 
-  fn inspect(self, rules: [Rule], edit walk: Walk) {
-    claim adds_what_is_due(self, rules, old walk, walk)
-
-    walk.measure([name_rule].list() + rules, :bytes, @wire_size())
-    for index, label in @labels {
-      invariant every it: BrokenRule {
-        walk.broken.count_of(it)
-          == (old walk.broken).count_of(it) + Int(
-            is_due(self, rules, walk.steps, it)
-              and not is_in_later_item(it.place, walk.steps.size + 1, index)
-          )
-      }
-
-      // Nearly every label is sound, and spelling out its place would take longer than checking it.
-      if label_rule.allows(label.size) { continue }
-      walk.steps.extend([:field("labels"), :item(index)])
-      walk.measure([label_rule], :bytes, label.size)
-      walk.steps.truncate(walk.steps.size - 2)
-    }
-  }
+  fn inspect(self, rules: [Rule], edit walk: Walk) { inspect_name(self, rules, edit walk) }
 }
 
 Text is Checked {
@@ -384,17 +193,14 @@ Text is Checked {
   fn holds(self, subject: Subject) -> Bool { text_holds(self, subject) }
 
   spec fn measure_at(self, rules: [Rule], path: [Step], rule: Rule) -> Int? {
-    measure_here(rules, path, rule, :bytes, @size)
-      else measure_here(rules, path, rule, :characters, @char_count())
+    measure_in_text(self, rules, path, rule)
   }
 
-  fn inspect(self, rules: [Rule], edit walk: Walk) {
-    walk.measure(rules, :bytes, @size)
-    walk.measure(rules, :characters, @char_count())
-  }
+  fn inspect(self, rules: [Rule], edit walk: Walk) { inspect_text(self, rules, edit walk) }
 }
 
-// The integer types that a rule can limit. A u64 may not fit in the Int that a problem holds.
+// The integer types that a rule can limit. A line is for just one type, so each has to have its
+// own.
 trait Integer { as_int(self) -> Int uses nothing }
 
 Int is Integer {
@@ -429,7 +235,7 @@ every Integer is Checked {
   }
 }
 
-// No rule applies to these, but a record may hold them.
+// No rule applies to these, but a record may hold them. Each needs a line of its own too.
 Ds is Checked {
   fn holds(self, subject: Subject) -> Bool { ds_holds(self, subject) }
 

@@ -1,7 +1,8 @@
 // Collects the breaches of each Name that's checked in a record. The walk reports those as broken
 // rules, so they're left out when the record's conversion is held to DNS's limits.
 //
-// These lists are joined by `append`, since `+=` would copy each name at every level of the record.
+// These answer for `breaches_in_names`. They join lists by `append`, since `+=` would copy each
+// name at every level of the record.
 
 part of fields
 
