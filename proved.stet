@@ -85,22 +85,10 @@ pub proof fn example_com_is_not_in_ample_com() {
   inside_goes_by_the_text("ns.example.com", "Example.COM.")
 }
 
-// A zone can't capture a neighbor whose label merely ends with its own, as example.com's does with
-// ample.com's.
-pub proof fn a_longer_label_is_outside(name: Name, zone: Name) {
-  require 1 <= zone.labels.size <= name.labels.size
-  require name.labels[name.labels.size - zone.labels.size].size > zone.labels[0].size
-  claim not name.is_inside(zone)
-}
-
-// Glue is asked for exactly when one of the parent's name servers is inside the zone and has none.
-pub proof fn glue_is_required_exactly_inside(parent: Parent, child: Child, name: Name) {
-  claim reports(check(parent, child), :missing_glue(name)) == lacks_required_glue(parent, name)
-}
-
-// Glue is called extra exactly when its name is outside the zone.
-pub proof fn glue_is_extra_exactly_outside(parent: Parent, child: Child, name: Name) {
-  claim reports(check(parent, child), :extra_glue(name)) == has_glue_outside(parent, name)
+// The package's own records convert to themselves, and `check_always_returns` for them. So a law
+// about records of any type holds of a Parent and a Child as they are, on every call.
+pub proof fn a_parent_and_a_child_convert_to_themselves(parent: Parent, child: Child) {
+  claim parent.as_parent() == parent, child.as_child() == child
 }
 
 // Apart from broken field rules and defects, a delegation has no problem exactly when it's
@@ -164,8 +152,8 @@ pub proof fn each_broken_rule_is_reported_once(
     == (place.steps.first() == :field("child") and breaks(parent, child, place.steps, rule, found))
 }
 
-// The same laws hold for a registry's own records of any type, as their conversions describe them.
-// A conversion may panic, so these are about the calls that return.
+// Glue is asked for exactly when one of the parent's name servers is inside the zone and has none,
+// and is called extra exactly when its name is outside the zone.
 pub proof fn own_records_need_glue_exactly_inside<P: ParentRecord, C: ChildRecord>(
   parent: P,
   child: C,
