@@ -1,6 +1,6 @@
 // Laws about several calls. This file is only here for its proofs, and users can't import it.
 
-part proofs/limits, proofs/own_places, proofs/own_record, proofs/text
+part proofs/glue, proofs/limits, proofs/names, proofs/own_places, proofs/own_record, proofs/panics
 
 must be proved
 
@@ -21,69 +21,6 @@ import ./src/problems { reports }
 import ./src/records { Side, child_layout, child_side, gives, parent_layout, parent_side }
 import ./src/reporting { is_repeat, parent_subjects, subjects }
 import ./src/signing { flaw_of, has_key_for, has_match, matches_usable_key }
-
-// No text makes the reading of a name, a DS or a key panic or hang, and no problem its printing.
-pub fn reading_always_ends(text: Str) -> Name {
-  claim never panics
-  claim terminates
-
-  Name(text)
-}
-
-pub fn reading_a_ds_or_a_key_always_ends(text: Str) -> (Ds?, DnsKey?) {
-  claim never panics
-  claim terminates
-
-  (Ds.read(text), DnsKey.read(text))
-}
-
-pub fn printing_always_returns(problem: Problem) -> Text {
-  claim never panics
-  claim terminates
-
-  "{problem}"
-}
-
-// However two names are spelled, they're equal exactly when they match label by label.
-pub proof fn names_ignore_ascii_case(a: [Label], b: [Label]) {
-  claim (Name.from_labels(a) == Name.from_labels(b)) == (a.size == b.size and ends_with(a, b))
-}
-
-// However they're spelled, a name is inside a zone exactly when its last labels are the zone's.
-pub proof fn inside_goes_by_whole_labels(name: [Label], zone: [Label]) {
-  claim Name.from_labels(name).is_inside(Name.from_labels(zone)) == ends_with(name, zone)
-}
-
-// The same goes for names that are read from text, with or without escapes.
-pub proof fn inside_goes_by_the_labels_of_the_text(name: Str, zone: Str) {
-  claim if spelled_labels(name) is some(inner) and spelled_labels(zone) is some(outer) {
-    Name(name).is_inside(Name(zone)) == ends_with(inner, outer)
-  }
-}
-
-// This says it without the rules for reading a name. A text with no backslash is always read, and
-// it's inside a zone exactly when it ends with the zone's text, from the start of a label.
-pub proof fn inside_goes_by_the_text(name: Str, zone: Str) {
-  require not name.has('\\'), not zone.has('\\')
-  claim Name(name).is_inside(Name(zone)) == dotted(name).ends_with(dotted(zone))
-
-  // Each name's labels are the parts between its dots, so this comes down to a fact about `parts`.
-  plain_labels(name)
-  plain_labels(zone)
-  if name != "." and zone != "." {
-    suffix_of_parts(without_final_dot(name).lower_ascii(), without_final_dot(zone).lower_ascii())
-  }
-}
-
-// SPEC.md's own example.
-pub proof fn example_com_is_not_in_ample_com() {
-  claim not Name("ns.example.com").is_inside(Name("ample.com"))
-  claim Name("ns.example.com").is_inside(Name("Example.COM."))
-
-  // Both follow from the law above.
-  inside_goes_by_the_text("ns.example.com", "ample.com")
-  inside_goes_by_the_text("ns.example.com", "Example.COM.")
-}
 
 // The package's own records convert to themselves, and `check_always_returns` for them. So a law
 // about records of any type holds of a Parent and a Child as they are, on every call.
@@ -150,19 +87,6 @@ pub proof fn each_broken_rule_is_reported_once(
     == (place.steps.first() == :field("parent") and breaks(parent, child, place.steps, rule, found))
   prove is_due(child, [], [:field("child")], it)
     == (place.steps.first() == :field("child") and breaks(parent, child, place.steps, rule, found))
-}
-
-// Glue is asked for exactly when one of the parent's name servers is inside the zone and has none,
-// and is called extra exactly when its name is outside the zone.
-pub proof fn own_records_need_glue_exactly_inside<P: ParentRecord, C: ChildRecord>(
-  parent: P,
-  child: C,
-  name: Name,
-) {
-  claim if check(parent, child) returns problems {
-    reports(problems, :missing_glue(name)) == lacks_required_glue(parent.as_parent(), name)
-      and reports(problems, :extra_glue(name)) == has_glue_outside(parent.as_parent(), name)
-  }
 }
 
 pub proof fn only_consistent_own_records_pass<P: ParentRecord, C: ChildRecord>(
@@ -534,19 +458,6 @@ proof fn agreeing_sides_are_consistent(parent: Parent, child: Child) {
   }
 }
 
-// The definitions below come from the owner's words. The only code that they share is `is_inside`,
-// which has its own laws above.
-
-spec fn lacks_required_glue(parent: Parent, name: Name) -> Bool {
-  parent.name_servers.has(name)
-    and name.is_inside(parent.zone)
-    and every record in parent.glue { record.name != name }
-}
-
-spec fn has_glue_outside(parent: Parent, name: Name) -> Bool {
-  not name.is_inside(parent.zone) and any record in parent.glue { record.name == name }
-}
-
 spec fn is_consistent(parent: Parent, child: Child) -> Bool {
   parent.zone == child.zone
     and parent.name_servers.size > 0
@@ -697,26 +608,4 @@ spec fn ttl_breaks(ttl: Int, rule: Rule, found: Int) -> Bool {
   rule == Rule { unit: :number, min: 0, max: 2_147_483_647 }
     and found == ttl
     and (ttl < 0 or ttl >= 1 << 31)
-}
-
-// A name's text in lower case, with a dot before each label and none at the end.
-spec fn dotted(text: [u8]) -> [u8] {
-  if text == "." { "" } else { "." + without_final_dot(text).lower_ascii() }
-}
-
-spec fn without_final_dot(text: [u8]) -> [u8] {
-  if text.ends_with(".") { text[..text.size - 1] } else { text }
-}
-
-spec fn ends_with(name: [Label], zone: [Label]) -> Bool {
-  name.size >= zone.size
-    and every i in 0..zone.size { is_same_label(name[name.size - zone.size + i], zone[i]) }
-}
-
-spec fn is_same_label(a: Label, b: Label) -> Bool {
-  a.size == b.size and every i in 0..a.size { is_same_byte(a[i], b[i]) }
-}
-
-spec fn is_same_byte(a: u8, b: u8) -> Bool {
-  a == b or ('A' <= a <= 'Z' and b == a + 32) or ('A' <= b <= 'Z' and a == b + 32)
 }
