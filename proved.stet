@@ -1,6 +1,6 @@
 // Laws about several calls. This file is only here for its proofs, and users can't import it.
 
-part proofs/glue, proofs/limits, proofs/names, proofs/own_places, proofs/own_record, proofs/panics
+part proofs/field_rules, proofs/glue, proofs/limits, proofs/names, proofs/own_places, proofs/panics
 
 must be proved
 
@@ -62,33 +62,6 @@ pub proof fn each_disagreement_is_reported_once(parent: Parent, child: Child, pr
   }
 }
 
-// Each broken field rule is reported once, at its place and with what was found there, and a rule
-// that holds is never reported.
-pub proof fn each_broken_rule_is_reported_once(
-  parent: Parent,
-  child: Child,
-  place: Place,
-  rule: Rule,
-  found: Int,
-) {
-  claim check(parent, child).count_of(Problem { place, fault: :broken_rule(rule, found) })
-    == Int(breaks(parent, child, place.steps, rule, found))
-
-  spec it = BrokenRule { place, rule, found }
-  spec problem = Problem { place, fault: :broken_rule(rule, found) }
-  prove check_fields(parent, "parent").count_of(problem)
-    == Int(is_due(parent, [], [:field("parent")], it))
-  prove check_fields(child, "child").count_of(problem)
-    == Int(is_due(child, [], [:field("child")], it))
-  prove check(parent, child).count_of(problem)
-    == check_fields(parent, "parent").count_of(problem)
-      + check_fields(child, "child").count_of(problem)
-  prove is_due(parent, [], [:field("parent")], it)
-    == (place.steps.first() == :field("parent") and breaks(parent, child, place.steps, rule, found))
-  prove is_due(child, [], [:field("child")], it)
-    == (place.steps.first() == :field("child") and breaks(parent, child, place.steps, rule, found))
-}
-
 pub proof fn only_consistent_own_records_pass<P: ParentRecord, C: ChildRecord>(
   parent: P,
   child: C,
@@ -124,66 +97,6 @@ pub proof fn own_records_report_each_disagreement_once<P: ParentRecord, C: Child
       } else {
         0
       }
-  }
-}
-
-// The broken rules are those of the records themselves. They come first, the parent's before the
-// child's.
-pub proof fn own_records_keep_their_broken_rules<P: ParentRecord, C: ChildRecord>(
-  parent: P,
-  child: C,
-) {
-  claim if check(parent, child) returns problems
-      and check_fields(parent, "parent") returns in_parent
-      and check_fields(child, "child") returns in_child {
-    (in_parent + in_child).is_prefix_of(problems)
-      and every problem in problems[in_parent.size + in_child.size..] {
-        problem.fault is not :broken_rule(_, _)
-      }
-  }
-}
-
-// However the records keep their values, what passes can be put in a DNS message.
-pub proof fn nothing_passes_that_dns_cannot_carry<P: ParentRecord, C: ChildRecord>(
-  parent: P,
-  child: C,
-) {
-  claim if check(parent, child) returns problems and problems.size == 0 {
-    can_be_carried(parent.as_parent(), child.as_child())
-  }
-
-  if check(parent, child) returns problems and problems.size == 0 {
-    side_without_breaches_fits(parent_side(parent.as_parent()))
-    side_without_breaches_fits(child_side(child.as_child()))
-  }
-}
-
-// A breach is reported once for each side that has it, unless that side's own rules have reported
-// its value. No other is, so a delegation that's within the limits is never held up by them.
-pub proof fn each_breach_is_reported_once<P: ParentRecord, C: ChildRecord>(
-  parent: P,
-  child: C,
-  breach: Breach,
-) {
-  claim if check(parent, child) returns problems
-      and check_fields(parent, "parent") returns in_parent
-      and check_fields(child, "child") returns in_child {
-    problems.count(problem => problem.fault == :beyond_limit(breach))
-      == Int(is_new(parent, in_parent, parent_side(parent.as_parent()), breach))
-        + Int(is_new(child, in_child, child_side(child.as_child()), breach))
-  }
-
-  if check(parent, child) returns _ {
-    prove check_fields(parent, "parent").count(it => it.fault == :beyond_limit(breach)) == 0
-    prove check_fields(child, "child").count(it => it.fault == :beyond_limit(breach)) == 0
-    spec rest = disagreements(
-      parent.as_parent(),
-      child.as_child(),
-      parent_layout(parent),
-      child_layout(child),
-    )
-    prove not reports(rest, :beyond_limit(breach))
-    prove rest.count(it => it.fault == :beyond_limit(breach)) == 0
   }
 }
 
@@ -420,11 +333,6 @@ spec fn is_same_apart_from_sha1(a: Parent, b: Parent) -> Bool {
     and every ds in b.ds { ds.digest_type == 1 or a.ds.has(ds) }
 }
 
-// This takes the search for a record's Names from the code.
-spec fn is_new(record: any Checked, broken: [Problem], side: Side, breach: Breach) -> Bool {
-  has_breach(side, breach) and not is_left_out(record, broken, breach)
-}
-
 proof fn agreeing_sides_are_consistent(parent: Parent, child: Child) {
   require every fault: Fault { not has_disagreement(parent, child, fault) }
   claim is_consistent(parent, child)
@@ -500,25 +408,6 @@ spec fn has_complete_glue(parent: Parent, child: Child, server: Name) -> Bool {
   }
 }
 
-spec fn can_be_carried(parent: Parent, child: Child) -> Bool {
-  side_fits(parent.zone, parent.ttl, parent.name_servers, parent.glue)
-    and side_fits(child.zone, child.ttl, child.name_servers, child.addresses)
-}
-
-spec fn side_fits(zone: Name, ttl: Int, servers: [Name], records: [AddressRecord]) -> Bool {
-  name_fits(zone)
-    and ttl_fits(ttl)
-    and (every server in servers { name_fits(server) })
-    and every record in records { name_fits(record.name) and ttl_fits(record.ttl) }
-}
-
-spec fn name_fits(name: Name) -> Bool {
-  name.labels.sum(label => label.size) + name.labels.size + 1 <= 255
-    and every label in name.labels { 1 <= label.size <= 63 }
-}
-
-spec fn ttl_fits(ttl: Int) -> Bool { 0 <= ttl < 1 << 31 }
-
 spec fn are_all_different(names: [Name]) -> Bool {
   every later in 0..names.size {
     every earlier in 0..later { names[earlier] != names[later] }
@@ -562,50 +451,4 @@ spec fn points_at_a_defect(parent: Parent, problem: Problem) -> Bool {
       and leads_nowhere(glue.address)
     else => false
   }
-}
-
-// The rules of the package's own records, with their limits written out.
-spec fn breaks(parent: Parent, child: Child, steps: [Step], rule: Rule, found: Int) -> Bool {
-  match steps {
-    [:field("parent"), :field("zone"), ..] => name_breaks(parent.zone, steps[2..], rule, found)
-    [:field("child"), :field("zone"), ..] => name_breaks(child.zone, steps[2..], rule, found)
-    [:field("parent"), :field("ttl")] => ttl_breaks(parent.ttl, rule, found)
-    [:field("child"), :field("ttl")] => ttl_breaks(child.ttl, rule, found)
-    [:field("parent"), :field("name_servers"), :item(i), ..] =>
-      parent.name_servers.get(i) is some(name) and name_breaks(name, steps[3..], rule, found)
-    [:field("child"), :field("name_servers"), :item(i), ..] =>
-      child.name_servers.get(i) is some(name) and name_breaks(name, steps[3..], rule, found)
-    [:field("parent"), :field("glue"), :item(i), ..] =>
-      parent.glue.get(i) is some(record) and record_breaks(record, steps[3..], rule, found)
-    [:field("child"), :field("addresses"), :item(i), ..] =>
-      child.addresses.get(i) is some(record) and record_breaks(record, steps[3..], rule, found)
-    else => false
-  }
-}
-
-spec fn record_breaks(record: AddressRecord, steps: [Step], rule: Rule, found: Int) -> Bool {
-  match steps {
-    [:field("name"), ..] => name_breaks(record.name, steps[1..], rule, found)
-    [:field("ttl")] => ttl_breaks(record.ttl, rule, found)
-    else => false
-  }
-}
-
-spec fn name_breaks(name: Name, steps: [Step], rule: Rule, found: Int) -> Bool {
-  match steps {
-    [] => rule == Rule { unit: :bytes, min: none, max: 255 }
-      and found == name.labels.sum(label => label.size) + name.labels.size + 1
-      and found > 255
-    [:field("labels"), :item(i)] => rule == Rule { unit: :bytes, min: 1, max: 63 }
-      and name.labels.get(i) is some(label)
-      and found == label.size
-      and (found == 0 or found > 63)
-    else => false
-  }
-}
-
-spec fn ttl_breaks(ttl: Int, rule: Rule, found: Int) -> Bool {
-  rule == Rule { unit: :number, min: 0, max: 2_147_483_647 }
-    and found == ttl
-    and (ttl < 0 or ttl >= 1 << 31)
 }

@@ -1,6 +1,50 @@
-// Lemmas about the problems that hold a conversion to DNS's own limits.
+// What a conversion returns is held to DNS's own limits.
 
 part of proved
+
+// However the records keep their values, what passes can be put in a DNS message.
+pub proof fn nothing_passes_that_dns_cannot_carry<P: ParentRecord, C: ChildRecord>(
+  parent: P,
+  child: C,
+) {
+  claim if check(parent, child) returns problems and problems.size == 0 {
+    can_be_carried(parent.as_parent(), child.as_child())
+  }
+
+  if check(parent, child) returns problems and problems.size == 0 {
+    side_without_breaches_fits(parent_side(parent.as_parent()))
+    side_without_breaches_fits(child_side(child.as_child()))
+  }
+}
+
+// A breach is reported once for each side that has it, unless that side's own rules have reported
+// its value. No other is, so a delegation that's within the limits is never held up by them.
+pub proof fn each_breach_is_reported_once<P: ParentRecord, C: ChildRecord>(
+  parent: P,
+  child: C,
+  breach: Breach,
+) {
+  claim if check(parent, child) returns problems
+      and check_fields(parent, "parent") returns in_parent
+      and check_fields(child, "child") returns in_child {
+    problems.count(problem => problem.fault == :beyond_limit(breach))
+      == Int(is_new(parent, in_parent, parent_side(parent.as_parent()), breach))
+        + Int(is_new(child, in_child, child_side(child.as_child()), breach))
+  }
+
+  if check(parent, child) returns _ {
+    prove check_fields(parent, "parent").count(it => it.fault == :beyond_limit(breach)) == 0
+    prove check_fields(child, "child").count(it => it.fault == :beyond_limit(breach)) == 0
+    spec rest = disagreements(
+      parent.as_parent(),
+      child.as_child(),
+      parent_layout(parent),
+      child_layout(child),
+    )
+    prove not reports(rest, :beyond_limit(breach))
+    prove rest.count(it => it.fault == :beyond_limit(breach)) == 0
+  }
+}
 
 // In a Parent or a Child, each breach is a broken field rule, so it isn't reported again.
 proof fn nothing_is_beyond_a_limit(parent: Parent, child: Child) {
@@ -12,6 +56,34 @@ proof fn nothing_is_beyond_a_limit(parent: Parent, child: Child) {
     child_reports_its_breach(child, breach)
   }
 }
+
+// Definitions
+
+spec fn can_be_carried(parent: Parent, child: Child) -> Bool {
+  side_fits(parent.zone, parent.ttl, parent.name_servers, parent.glue)
+    and side_fits(child.zone, child.ttl, child.name_servers, child.addresses)
+}
+
+spec fn side_fits(zone: Name, ttl: Int, servers: [Name], records: [AddressRecord]) -> Bool {
+  name_fits(zone)
+    and ttl_fits(ttl)
+    and (every server in servers { name_fits(server) })
+    and every record in records { name_fits(record.name) and ttl_fits(record.ttl) }
+}
+
+spec fn name_fits(name: Name) -> Bool {
+  name.labels.sum(label => label.size) + name.labels.size + 1 <= 255
+    and every label in name.labels { 1 <= label.size <= 63 }
+}
+
+spec fn ttl_fits(ttl: Int) -> Bool { 0 <= ttl < 1 << 31 }
+
+// This takes the search for a record's Names from the code.
+spec fn is_new(record: any Checked, broken: [Problem], side: Side, breach: Breach) -> Bool {
+  has_breach(side, breach) and not is_left_out(record, broken, breach)
+}
+
+// Lemmas
 
 proof fn parent_reports_its_breach(parent: Parent, breach: Breach) {
   claim if has_breach(parent_side(parent), breach) {
