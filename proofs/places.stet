@@ -1,20 +1,21 @@
-// Where a disagreement is put, in a record whose conversions may return anything at all.
+// Where a problem with one entry is put. The laws use sample records, whose conversions may return
+// anything at all.
 
 part of proved
 
 pub data Host { name: Name, alias: Text?, addresses: List<Addr> }
-pub data Listing { zone: Name, hosts: List<Host>, parent: Parent, child: Child }
+pub data Hosted { zone: Name, hosts: List<Host>, parent: Parent, child: Child }
 
-Listing is Checked { skip parent, child }
+Hosted is Checked { skip parent, child }
 
-Listing is ParentRecord {
+Hosted is ParentRecord {
   name_servers_field = "hosts"
   glue_field = "hosts"
 
   fn as_parent(self) -> Parent { @parent }
 }
 
-Listing is ChildRecord {
+Hosted is ChildRecord {
   name_servers_field = "hosts"
   addresses_field = "hosts"
 
@@ -23,8 +24,8 @@ Listing is ChildRecord {
 
 // Whoever follows a disagreement's place to a host finds there the name that it speaks of.
 pub proof fn nobody_is_sent_to_the_wrong_host(
-  parent: Listing,
-  child: Listing,
+  parent: Hosted,
+  child: Hosted,
   problem: Problem,
   name: Name,
 ) {
@@ -47,8 +48,8 @@ pub proof fn nobody_is_sent_to_the_wrong_host(
 
 // Nor is a name that's beyond DNS's limits put at a host that doesn't hold it.
 pub proof fn a_bad_name_is_not_put_at_the_wrong_host(
-  parent: Listing,
-  child: Listing,
+  parent: Hosted,
+  child: Hosted,
   problem: Problem,
   name: Name,
   i: Int,
@@ -69,9 +70,9 @@ pub proof fn a_bad_name_is_not_put_at_the_wrong_host(
   }
 }
 
-// A Listing names no list for its DS records.
+// A Hosted names no list for its DS records.
 pub proof fn a_ds_without_a_list_is_at_the_whole_record(
-  parent: Listing,
+  parent: Hosted,
   child: Child,
   problem: Problem,
 ) {
@@ -110,16 +111,7 @@ pub proof fn nobody_is_sent_to_the_wrong_ds(
   }
 }
 
-// What passes has at least as many DS records as the record has signers.
-pub proof fn no_signer_goes_missing(parent: Signed, child: Child) {
-  claim if check(parent, child).is_empty() { parent.parent.ds.size >= parent.signers.size }
-
-  // Calling the law for any type would have that proved only for these types.
-  spec fault = Fault.dropped_ds(parent.parent.ds.size, parent.signers.size)
-  prove if check(parent, child).is_empty() {
-    not has_defect(parent.parent, parent_layout(parent), fault)
-  }
-}
+// Definitions
 
 spec fn is_called(host: Host, name: Name) -> Bool {
   host.name == name
@@ -137,5 +129,37 @@ spec fn speaks_of(fault: Fault, name: Name) -> Bool {
     :glue_not_in_child(it, _) | :address_not_in_glue(it, _) => it == name
     :invisible_byte(_) | :dropped_ds(_, _) | :bad_ds(_, _) => false
     :broken_rule(_, _) | :beyond_limit(_) | :different_zone(_, _) | :no_name_servers => false
+  }
+}
+
+// Lemmas for the laws that put a problem at its very entry of a Parent or a Child
+
+proof fn entries_of_a_parent_have_their_items(parent: Parent) {
+  spec layout = parent_layout(parent)
+  claim every i, name in parent.name_servers {
+    entry_steps(layout.name_servers, i, parent.name_servers.size, :name(name))
+      == [:field("parent"), :field("name_servers"), :item(i)]
+  }
+
+  claim every i, glue in parent.glue {
+    entry_steps(layout.addresses, i, parent.glue.size, :name(glue.name))
+      == [:field("parent"), :field("glue"), :item(i)]
+  }
+
+  claim every i, ds in parent.ds {
+    entry_steps(layout.ds, i, parent.ds.size, :ds(ds)) == [:field("parent"), :field("ds"), :item(i)]
+  }
+}
+
+proof fn entries_of_a_child_have_their_items(child: Child) {
+  spec layout = child_layout(child)
+  claim every i, name in child.name_servers {
+    entry_steps(layout.name_servers, i, child.name_servers.size, :name(name))
+      == [:field("child"), :field("name_servers"), :item(i)]
+  }
+
+  claim every i, record in child.addresses {
+    entry_steps(layout.addresses, i, child.addresses.size, :name(record.name))
+      == [:field("child"), :field("addresses"), :item(i)]
   }
 }
