@@ -1,6 +1,6 @@
 // Laws about several calls. This module is only here for its proofs, and users can't import it.
 //
-// Each topic has a file in proofs/, with its laws first, and then their definitions and lemmas.
+// Each topic has a file in proofs/, with its laws, their definitions and their lemmas.
 //
 // A law with type parameters is about records of any type, as their conversions describe them. A
 // conversion may panic, so it covers the calls that return. Don't call one from a law about

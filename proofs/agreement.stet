@@ -102,6 +102,14 @@ spec fn is_consistent(parent: Parent, child: Child) -> Bool {
     }
 }
 
+// The DS is well formed, the child doesn't have its key yet, and its algorithm works without it.
+spec fn is_for_the_next_key(parent: Parent, child: Child, ds: Ds) -> Bool {
+  ds.digest_type == 2
+    and ds.digest.size == 32
+    and not has_key_for(ds, child.keys)
+    and has_match(ds.algorithm, parent.zone, parent.ds, child.keys)
+}
+
 // The server has glue, with every address that the child gives it.
 spec fn has_complete_glue(parent: Parent, child: Child, server: Name) -> Bool {
   (any glue in parent.glue { glue.name == server }) and every record in child.addresses {

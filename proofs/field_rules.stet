@@ -93,8 +93,8 @@ spec fn ttl_breaks(ttl: Int, rule: Rule, found: Int) -> Bool {
     and (ttl < 0 or ttl >= 1 << 31)
 }
 
-// The walk is proved for each type that's checked. The record below has every kind of field, so
-// that the proof covers the code for each kind.
+// Laws about a sample record. The walk is proved for each type that's checked, and this one has
+// every kind of field, so that the proof covers the code for each kind.
 
 pub type KeyTag = u16 where it > 0
 pub type Seconds = distinct Int
@@ -179,8 +179,8 @@ pub proof fn a_deep_rule_is_not_lost(sample: Sample, i: Int, low: i32, high: Sec
   every_kind_of_field_is_reported_once(sample, "it", place, rule, Int(high))
 }
 
-// The first law takes each Rule from the code that makes it. So this says that a rule has the unit
-// and the limits that it was declared with.
+// `every_kind_of_field_is_reported_once` takes each Rule from the code that makes it. So this says
+// that a rule has the unit and the limits that it was declared with.
 pub proof fn a_rule_is_as_it_was_declared(min: Int?, max: Int?) {
   claim Rule.number(min: min, max: max) == Rule { unit: :number, min, max }
   claim Rule.bytes(min: min, max: max) == Rule { unit: :bytes, min, max }
@@ -193,7 +193,8 @@ pub proof fn a_rule_is_as_it_was_declared(min: Int?, max: Int?) {
   }
 }
 
-// It takes the names of places from the code too. A value that has no name goes by its position.
+// That law takes the names of places from the code too. A value that has no name goes by its
+// position.
 pub proof fn an_unnamed_value_is_at_its_position(sample: Sample, seconds: u32) {
   require sample.refresh == :fixed(seconds), seconds > 60
 

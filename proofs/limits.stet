@@ -47,7 +47,7 @@ pub proof fn each_breach_is_reported_once<P: ParentRecord, C: ChildRecord>(
 }
 
 // In a Parent or a Child, each breach is a broken field rule, so it isn't reported again.
-proof fn nothing_is_beyond_a_limit(parent: Parent, child: Child) {
+pub proof fn nothing_is_beyond_a_limit(parent: Parent, child: Child) {
   claim every problem in check(parent, child) { problem.fault is not :beyond_limit(_) }
 
   if check(parent, child).first_where(it => it.fault is :beyond_limit(_)) is some(problem)

@@ -76,14 +76,6 @@ pub proof fn sha1_changes_no_other_ds<P: ParentRecord, C: ChildRecord>(
 
 // Definitions. A match and each flaw are defined beside their code, in src/signing.stet.
 
-// The DS is well formed, the child doesn't have its key yet, and its algorithm works without it.
-spec fn is_for_the_next_key(parent: Parent, child: Child, ds: Ds) -> Bool {
-  ds.digest_type == 2
-    and ds.digest.size == 32
-    and not has_key_for(ds, child.keys)
-    and has_match(ds.algorithm, parent.zone, parent.ds, child.keys)
-}
-
 // The DS has a SHA-1 digest of the right length, and its algorithm works without it.
 spec fn is_spare_sha1(parent: Parent, child: Child, ds: Ds) -> Bool {
   ds.digest_type == 1
