@@ -46,16 +46,16 @@ fn Walk.measure(edit self, rules: [Rule], unit: Unit, found: Int) {
   }
 }
 
-// These answer for `inspect`.
+// These answer for `inspect`. Those that go into parts are inline, to save stack in a deep record.
 
-fn inspect_record<R: record of Checked>(record: R, edit walk: Walk) {
+inline fn inspect_record<R: record of Checked>(record: R, edit walk: Walk) {
   for part in R {
     walk.enter(step_to(part.name, part.index), record[part], field_rules<R>[part.index])
   }
 }
 
 // A rule on a case is for the values that it holds.
-fn inspect_variant<V: variant of Checked>(variant: V, edit walk: Walk) {
+inline fn inspect_variant<V: variant of Checked>(variant: V, edit walk: Walk) {
   match variant {
     for case(values) => {
       walk.steps.push(:field(case.name))
@@ -69,17 +69,17 @@ fn inspect_variant<V: variant of Checked>(variant: V, edit walk: Walk) {
 }
 
 // A wrapper is checked as the type beneath it. Its own `where` always holds.
-fn inspect_wrapper<W: wrapper of Checked>(wrapper: W, rules: [Rule], edit walk: Walk) {
+inline fn inspect_wrapper<W: wrapper of Checked>(wrapper: W, rules: [Rule], edit walk: Walk) {
   for part in W { Checked.inspect(wrapper[part], rules, edit walk) }
 }
 
 // A value that's absent breaks no rule.
-fn inspect_optional<T: Checked>(optional: T?, rules: [Rule], edit walk: Walk) {
+inline fn inspect_optional<T: Checked>(optional: T?, rules: [Rule], edit walk: Walk) {
   if optional is some(value) { Checked.inspect(value, rules, edit walk) }
 }
 
 // A list answers for rules about items, and leaves the others to each of its items.
-fn inspect_list<T: Checked>(list: List<T>, rules: [Rule], edit walk: Walk) {
+inline fn inspect_list<T: Checked>(list: List<T>, rules: [Rule], edit walk: Walk) {
   claim adds_what_is_due(list, rules, old walk, walk)
 
   walk.measure(rules, :items, list.size)
