@@ -89,7 +89,6 @@ every record of Checked is Checked {
   }
 
   fn inspect(self, _rules: [Rule], edit walk: Walk) {
-    // `inspect_record` can't claim this, since it knows only that the record's parts are Checked.
     claim adds_what_is_due(self, [], old walk, walk)
 
     inspect_record(self, edit walk)
@@ -170,7 +169,12 @@ List<T: Checked> is Checked {
     measure_in_list(self, rules, path, rule)
   }
 
-  fn inspect(self, rules: [Rule], edit walk: Walk) { inspect_list(self, rules, edit walk) }
+  fn inspect(self, rules: [Rule], edit walk: Walk) {
+    // Without a claim here, the walk would have to be proved for items of a type that isn't known.
+    claim adds_what_is_due(self, rules, old walk, walk)
+
+    inspect_list(self, rules, edit walk)
+  }
 }
 
 Name is Checked {

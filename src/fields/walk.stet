@@ -80,8 +80,6 @@ inline fn inspect_optional<T: Checked>(optional: T?, rules: [Rule], edit walk: W
 
 // A list answers for rules about items, and leaves the others to each of its items.
 inline fn inspect_list<T: Checked>(list: List<T>, rules: [Rule], edit walk: Walk) {
-  claim adds_what_is_due(list, rules, old walk, walk)
-
   walk.measure(rules, :items, list.size)
   item_rules = rules.filter(rule => rule.unit != :items)
   for index, item in list {
