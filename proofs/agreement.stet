@@ -65,14 +65,10 @@ pub proof fn each_disagreement_is_reported_once(parent: Parent, child: Child, pr
   )
 
   nothing_is_beyond_a_limit(parent, child)
-  entries_of_a_parent_have_their_items(parent)
-  entries_of_a_child_have_their_items(child)
   prove check(parent, child).count_of(problem)
     == disagreements(parent, child, parent_layout(parent), child_layout(child)).count_of(problem)
-  prove subjects(parent, child, parent_layout(parent), child_layout(child), problem)
-        == Int(points_at_its_subject(parent, child, problem))
-      or not has_disagreement(parent, child, problem.fault) by {
-    cases problem.fault
+  if has_disagreement(parent, child, problem.fault) {
+    place_leads_to_its_subject(parent, child, problem)
   }
 }
 
@@ -170,5 +166,16 @@ proof fn agreeing_sides_are_consistent(parent: Parent, child: Child) {
     if flaw_of(ds, parent.zone, parent.ds, child.keys) is some(flaw) {
       not has_disagreement(parent, child, :bad_ds(ds, flaw))
     }
+  }
+}
+
+proof fn place_leads_to_its_subject(parent: Parent, child: Child, problem: Problem) {
+  require is_disagreement(problem.fault)
+  require if problem.fault is :different_zone(a, b) { a == parent.zone and b == child.zone }
+  claim subjects(parent, child, parent_layout(parent), child_layout(child), problem)
+      == Int(points_at_its_subject(parent, child, problem)) by {
+    entries_of_a_parent_have_their_items(parent)
+    entries_of_a_child_have_their_items(child)
+    cases problem.fault
   }
 }

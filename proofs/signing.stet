@@ -72,6 +72,10 @@ pub proof fn sha1_changes_no_other_ds<P: ParentRecord, C: ChildRecord>(
       and is_same_apart_from_sha1(parent.as_parent(), changed.as_parent()) {
     reports(problems, :bad_ds(ds, flaw)) == reports(changed_problems, :bad_ds(ds, flaw))
   }
+
+  if check(parent, child) returns _ and check(changed, child) returns _ {
+    sha1_changes_no_other_flaw(parent.as_parent(), changed.as_parent(), child.as_child(), ds)
+  }
 }
 
 // Definitions. A match and each flaw are defined beside their code, in src/signing.stet.
@@ -87,4 +91,13 @@ spec fn is_same_apart_from_sha1(a: Parent, b: Parent) -> Bool {
   a.zone == b.zone
     and (every ds in a.ds { ds.digest_type == 1 or b.ds.has(ds) })
     and every ds in b.ds { ds.digest_type == 1 or a.ds.has(ds) }
+}
+
+// Lemmas
+
+proof fn sha1_changes_no_other_flaw(a: Parent, b: Parent, child: Child, ds: Ds) {
+  claim if ds.digest_type != 1 and is_same_apart_from_sha1(a, b) {
+    a.ds.has(ds) == b.ds.has(ds)
+      and flaw_of(ds, a.zone, a.ds, child.keys) == flaw_of(ds, b.zone, b.ds, child.keys)
+  }
 }

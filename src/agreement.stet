@@ -3,7 +3,7 @@ import addr { Addr }
 import ./entries { problems_in }
 import ./fields { Checked }
 import ./names { Name }
-import ./problems { Fault, Problem }
+import ./problems { Fault, Problem, reports }
 import ./records { AddressRecord, Child, Layout, Parent, gives }
 import ./reporting { parent_subjects, reports_exactly, subjects }
 import ./signing { Signing, flaw_of }
@@ -21,11 +21,18 @@ pub fn disagreements(
     problem => subjects(parent, child, in_parent, in_child, problem),
   )
 
-  zone_problems(parent, child, in_child)
+  problems = zone_problems(parent, child, in_child)
     + name_server_problems(parent, child, in_parent, in_child)
     + glue_problems(parent, in_parent)
     + address_problems(parent, child, in_parent, in_child)
     + ds_problems(parent, child, in_parent)
+
+  // This half of the claim is much quicker to prove by itself.
+  prove every fault: Fault {
+    reports(problems, fault) == has_disagreement(parent, child, fault)
+  }
+
+  problems
 }
 
 fn zone_problems(parent: Parent, child: Child, in_child: Layout<any Checked>) -> List<Problem> {
