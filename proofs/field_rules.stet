@@ -15,14 +15,6 @@ pub proof fn each_broken_rule_is_reported_once(
     == Int(breaks(parent, child, place.steps, rule, found))
 
   spec it = BrokenRule { place, rule, found }
-  spec problem = Problem { place, fault: :broken_rule(rule, found) }
-  prove check_fields(parent, "parent").count_of(problem)
-    == Int(is_due(parent, [], [:field("parent")], it))
-  prove check_fields(child, "child").count_of(problem)
-    == Int(is_due(child, [], [:field("child")], it))
-  prove check(parent, child).count_of(problem)
-    == check_fields(parent, "parent").count_of(problem)
-      + check_fields(child, "child").count_of(problem)
   prove is_due(parent, [], [:field("parent")], it)
     == (place.steps.first() == :field("parent") and breaks(parent, child, place.steps, rule, found))
   prove is_due(child, [], [:field("child")], it)

@@ -40,6 +40,8 @@ pub proof fn example_com_is_not_in_ample_com() {
 
   // Both follow from the law above.
   inside_goes_by_the_text("ns.example.com", "ample.com")
+
+  // Case and the final dot are what this one adds.
   inside_goes_by_the_text("ns.example.com", "Example.COM.")
 }
 

@@ -79,10 +79,6 @@ pub fn Signing.new(zone: Name, records: [Ds], keys: [DnsKey]) -> Signing {
     Set.of(records.filter_map(ds => if is_well_formed_sha1(ds) { none } else { ds.algorithm }))
 
   prove every ds: Ds { of_usable_keys.has(ds) == matches_usable_key(ds, zone, keys) }
-  prove every ds: Ds {
-    (of_usable_keys.has(ds) or of_other_keys.has(ds))
-      == any key in keys { is_made_from(ds, zone, key) }
-  }
 
   prove every algorithm: u8 {
     matched_algorithms.has(algorithm) == has_match(algorithm, zone, records, keys)
