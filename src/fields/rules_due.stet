@@ -90,7 +90,7 @@ spec fn measure_here(rules: [Rule], path: [Step], rule: Rule, unit: Unit, size: 
 }
 
 // The walk and `measure_at` both read an integer by `as_int`, so a slip there would change both.
-proof fn as_int_changes_no_number(a: Int, b: i32, c: u32, d: u16, e: u8) {
+pub proof fn as_int_changes_no_number(a: Int, b: i32, c: u32, d: u16, e: u8) {
   claim Integer.as_int(a) == a, Integer.as_int(b) == b, Integer.as_int(c) == c
   claim Integer.as_int(d) == d, Integer.as_int(e) == e
 }
